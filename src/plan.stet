@@ -1,0 +1,170 @@
+// The analysts' plan: which sensors there are, and what each helper reads and works out.
+import graph { Graph }
+import json { Json }
+import time
+
+// A name is one word of a line of readings, so it can't have a space or an equals sign.
+pub type Name = Text where is_name(it), "must be letters, digits, _, - or ."
+pub type TimeLimit = time.Milliseconds where it > 0ms, "must be above 0"
+type CommandLine = Text where not it.is_blank() and not it.has(0), "must be a shell command"
+type Outputs = List<Name> where it.size > 0, "needs at least one name"
+
+const name_characters =
+  ascii_set_where(c => c is 'a'..='z' | 'A'..='Z' | '0'..='9' | '_' | '-' | '.')
+
+fn is_name(text: Str) -> Bool { text.size > 0 and text.skip(0, name_characters) == text.size }
+
+pub data Sensor { name: Name, stale_after: TimeLimit? = none }
+
+pub data Calculation {
+  name: Name,
+  run: CommandLine,
+  inputs: List<Name>,
+  outputs: Outputs,
+  // How long a row waits for an answer.
+  timeout: TimeLimit = 1s,
+  // How much longer than that the helper may take, before it's killed as hung.
+  hung_after: TimeLimit = 10s,
+}
+
+// The plan as it's written, with its helpers in any order.
+pub data Draft { sensors: List<Sensor>, helpers: List<Calculation> }
+
+pub Sensor is Json { stale_after as "stale_after_ms" }
+
+pub Calculation is Json {
+  timeout as "timeout_ms"
+  hung_after as "hung_after_ms"
+}
+
+pub Draft is Json
+
+// Where a value comes from.
+pub type Source = sensor(Size) | output(step: Size, position: Size)
+
+// A calculation, and the source of each of its inputs.
+pub data Step { calculation: Calculation, sources: List<Source> }
+
+// A plan whose steps are in dependency order.
+pub type Plan { pub readonly sensors: List<Sensor>, pub readonly steps: List<Step> }
+  claim is_in_order(@sensors.size, @steps)
+
+// Each step reads only sensors and the outputs of earlier steps.
+pub spec fn is_in_order(sensor_count: Int, steps: [Step]) -> Bool {
+  every at, step in steps {
+    every source in step.sources { is_known(source, sensor_count, steps, at) }
+  }
+}
+
+// Whether the source is a sensor, or an output of one of the first `done` steps.
+pub spec fn is_known(source: Source, sensor_count: Int, steps: [Step], done: Int) -> Bool {
+  match source {
+    :sensor(at) => at < sensor_count
+    :output(at, position) =>
+      at < done and at < steps.size and position < steps[at].calculation.outputs.size
+  }
+}
+
+pub type Mistake =
+  | no_sensors
+  | repeated_value(Text)
+  | repeated_helper(Text)
+  | unknown_input(helper: Text, input: Text)
+  | cycle(List<Text>)
+
+pub Mistake is Shown {
+  fn text(self) -> Text {
+    match self {
+      :no_sensors => "there are no sensors"
+      :repeated_value(name) => "two values are named {name}"
+      :repeated_helper(name) => "two helpers are named {name}"
+      :unknown_input(helper, input) => "{helper} needs {input}, which nothing provides"
+      :cycle(names) => "helpers need each other's answers: {names.join(" needs ")}"
+    }
+  }
+}
+
+pub fn Plan.new(draft: Draft) -> Plan {
+  if draft.sensors.is_empty() { fail Mistake.no_sensors }
+  check_names(draft)
+
+  var sources = Map<Text, Source>(), steps = List<Step>()
+  for at, sensor in draft.sensors {
+    invariant every _, source in sources { is_known(source, draft.sensors.size, steps, 0) }
+
+    sources[sensor.name] = :sensor(at)
+  }
+
+  for index in dependency_order(draft.helpers) {
+    invariant is_in_order(draft.sensors.size, steps)
+    invariant every _, source in sources { is_known(source, draft.sensors.size, steps, steps.size) }
+
+    calculation = draft.helpers[index]
+    step = Step { calculation, sources: find_sources(calculation, sources) }
+    steps.push(step)
+    for position, name in calculation.outputs {
+      invariant every _, source in sources {
+        is_known(source, draft.sensors.size, steps, steps.size)
+      }
+
+      sources[name] = :output(steps.size - 1, position)
+    }
+  }
+
+  Plan { sensors: draft.sensors, steps }
+}
+
+fn check_names(draft: Draft) {
+  var values = Set<Text>(), helpers = Set<Text>()
+  for sensor in draft.sensors {
+    if not values.add(sensor.name) { fail Mistake.repeated_value(sensor.name) }
+  }
+
+  for helper in draft.helpers {
+    if not helpers.add(helper.name) { fail Mistake.repeated_helper(helper.name) }
+    for name in helper.outputs {
+      if not values.add(name) { fail Mistake.repeated_value(name) }
+    }
+  }
+}
+
+// Returns the helpers' indexes, with each after the helpers whose outputs it reads.
+fn dependency_order(helpers: [Calculation]) -> List<u32> {
+  var providers = Map<Text, Int>()
+  for at, helper in helpers {
+    for name in helper.outputs { providers[name] = at }
+  }
+
+  needs =
+    Graph.of_lists(helpers.map(helper => { helper.inputs.filter_map(name => providers.get(name)) }))
+
+  needs.reverse_toposort() catch cycle {
+    names = cycle.nodes.map(at => helpers[at].name)
+    fail Mistake.cycle(names + names.first_items(1))
+  }
+}
+
+fn find_sources(calculation: Calculation, known: Map<Text, Source>) -> List<Source> {
+  claim if succeeds {
+    result.size == calculation.inputs.size
+      and every at, source in result { known.get(calculation.inputs[at]) == source }
+  }
+
+  var sources = List<Source>()
+  for name in calculation.inputs {
+    sources.push(known.get(name) else fail Mistake.unknown_input(calculation.name, name))
+  }
+
+  sources
+}
+
+// Lists the calculations in the order that they're worked out.
+pub fn Plan.outline(self) -> Text {
+  var text = "sensors: {@sensors.map(sensor => sensor.name).join(" ")}\n"
+  for step in @steps {
+    Calculation { name, inputs, outputs, .. } = step.calculation
+    text.add("{name}: {inputs.join(" ")} -> {outputs.join(" ")}\n")
+  }
+
+  text
+}
