@@ -1,5 +1,6 @@
 // Short ways to write the values that several modules' tests need.
 import ./plan { Calculation, Draft, Name, Sensor }
+import ./values { Value }
 
 fn names(text: Str) -> List<Name> { text.words().map(word => Name(word)) }
 
@@ -9,4 +10,14 @@ pub fn calculation(name: Str, inputs: Str, outputs: Str) -> Calculation {
 
 pub fn draft(sensors: Str, helpers: [Calculation]) -> Draft {
   Draft { sensors: names(sensors).map(name => Sensor { name }), helpers }
+}
+
+// The time when a test has run for this long.
+pub fn at(elapsed: Duration) -> MonotonicTime { MonotonicTime.distant_past() + elapsed }
+
+pub fn describe(value: Value) -> Text {
+  match value {
+    :known(number, _) => number.text
+    :unavailable(cause) => "{cause}"
+  }
 }
