@@ -1,6 +1,6 @@
 // Short ways to write the values that several modules' tests need.
 import ./plan { Calculation, Draft, Name, Sensor }
-import ./values { Value }
+import ./values { Number, Value }
 
 fn names(text: Str) -> List<Name> { text.words().map(word => Name(word)) }
 
@@ -20,4 +20,8 @@ pub fn describe(value: Value) -> Text {
     :known(number, _) => number.text
     :unavailable(cause) => "{cause}"
   }
+}
+
+pub fn numbers(text: Str) -> List<Number> {
+  text.words().map(word => Number.parse(word) else panic("{word} isn't a number"))
 }

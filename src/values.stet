@@ -15,7 +15,19 @@ pub type Value = known(number: Number, read_at: MonotonicTime) | unavailable(Cau
 // The sensor or helper where the trouble began, and what's wrong with it.
 pub data Cause { origin: Text, problem: Problem }
 
-pub type Problem = no_reading | not_a_number | stale
+pub type Problem =
+  // A sensor's problems.
+  | no_reading
+  | not_a_number
+  | stale
+  // A helper's answer is no use.
+  | refused(Text)
+  | bad_answer(expected_count: Int)
+  // A helper didn't answer.
+  | late
+  | hung
+  | out_of_step
+  | ended(how: Text)
 
 pub Problem is Shown {
   fn text(self) -> Text {
@@ -23,6 +35,12 @@ pub Problem is Shown {
       :no_reading => "no reading yet"
       :not_a_number => "the reading isn't a number"
       :stale => "the reading is too old"
+      :refused(reason) => if reason.is_empty() { "gave no answer" } else { reason }
+      :bad_answer(count) => "didn't answer with {count.with_noun("number", "numbers")}"
+      :late => "didn't answer in time"
+      :hung => "hung"
+      :out_of_step => "printed a line that wasn't asked for"
+      :ended(how) => how
     }
   }
 }

@@ -1,0 +1,127 @@
+// What the coordinator knows about one helper: what it was last asked, what it said, and whether
+// rows should wait for it.
+import ./plan { Calculation }
+import ./protocol { Answer }
+import ./values { Number, Problem }
+
+// The pause keeps a helper that crashes at once from taking over the processor.
+pub const restart_pause = 1s
+
+pub data Question { ticket: Int, inputs: List<Number>, asked_at: MonotonicTime }
+
+pub type State =
+  | started
+  | asked(Question)
+  | answered(inputs: List<Number>, Answer)
+  | down(until: MonotonicTime)
+
+pub type Helper {
+  pub readonly calculation: Calculation,
+  pub readonly state: State = :started,
+  // Set from a failure until the helper next answers in time. Meanwhile it's still asked, but rows
+  // don't wait for it, so a sick helper holds up the others only once.
+  pub readonly trouble: Problem? = none,
+  last_ticket: Int = 0,
+  // The inputs of every question that the running process has been asked.
+  history: ProofOnly<List<List<Number>>> = proof_only([]),
+}
+  // A process is never asked the same thing twice in a row.
+  claim every at in 1..@history.size { @history[at - 1] != @history[at] }
+  claim match @state {
+    :started => @history.is_empty()
+    :asked(question) => @history.last() == question.inputs
+    :answered(inputs, _) => @history.last() == inputs
+    :down(_) => @trouble is not none
+  }
+
+pub fn Helper.new(calculation: Calculation) -> Helper { Helper { calculation } }
+
+// Returns the question to send, or none if the helper is busy, is down or has already answered it.
+pub fn Helper.ask(edit self, inputs: [Number], now: MonotonicTime) -> Question? {
+  claim if result is some(question) {
+    question.inputs == inputs
+      and question.ticket > old @last_ticket
+      and @state == :asked(question)
+      and @history == old @history + [inputs]
+  } else {
+    identical(self, old self)
+  }
+
+  // A helper that's free is asked whenever the inputs are new to it.
+  claim (result is not none)
+    == (old @state is :started or (old @state is :answered(previous, _) and previous != inputs))
+
+  match @state {
+    :started => {}
+    :answered(previous, _) => if previous == inputs { return none }
+    :asked(_) | :down(_) => return none
+  }
+
+  @last_ticket += 1
+  question = Question { ticket: @last_ticket, inputs, asked_at: now }
+  @state = :asked(question)
+  @history = proof_only(@history + [question.inputs])
+  question
+}
+
+// Takes in a line of the helper's output. Returns false if it doesn't answer the open question.
+pub fn Helper.hear(edit self, line: [u8], now: MonotonicTime) -> Bool {
+  // An answer is only ever kept beside the inputs that it was worked out from.
+  claim if result {
+    old @state is :asked(question)
+      and @state is :answered(inputs, answer)
+      and inputs == question.inputs
+      and protocol.parse_answer(line, question.ticket, @calculation.outputs.size) == answer
+  } else {
+    identical(self, old self)
+  }
+
+  :asked(question) = @state else return false
+  answer = protocol.parse_answer(line, question.ticket, @calculation.outputs.size) else return false
+  @trouble = if now < @late_at(question) { none } else { :late }
+  @state = :answered(question.inputs, answer)
+  true
+}
+
+// Records that the process has ended or is being killed. Its last answer goes with it.
+pub fn Helper.go_down(edit self, problem: Problem, now: MonotonicTime) {
+  @state = :down(now + restart_pause)
+  @trouble = problem
+}
+
+// Returns true if it's time to start a new process.
+pub fn Helper.restart_if_due(edit self, now: MonotonicTime) -> Bool {
+  :down(until) = @state else return false
+  if now < until { return false }
+  @state = :started
+  @history = proof_only([])
+  true
+}
+
+// Stops rows from waiting for an answer that's overdue.
+pub fn Helper.note_if_late(edit self, now: MonotonicTime) {
+  if @state is :asked(question) and now >= @late_at(question) and @trouble is none {
+    @trouble = :late
+  }
+}
+
+pub fn Helper.is_hung(self, now: MonotonicTime) -> Bool {
+  @state is :asked(question) and now >= @hung_at(question)
+}
+
+// The next time that the helper needs attention, if it stays silent.
+pub fn Helper.next_deadline(self) -> MonotonicTime? {
+  match @state {
+    :asked(question) => if @trouble is none { @late_at(question) } else { @hung_at(question) }
+    :down(until) => until
+    :started | :answered(_, _) => none
+  }
+}
+
+fn Helper.late_at(self, question: Question) -> MonotonicTime {
+  question.asked_at + @calculation.timeout
+}
+
+fn Helper.hung_at(self, question: Question) -> MonotonicTime {
+  @late_at(question) + @calculation.hung_after
+}
