@@ -1,5 +1,5 @@
 // Short ways to write the values that several modules' tests need.
-import ./plan { Calculation, Draft, Name, Sensor }
+import ./plan { Calculation, Draft, Name, Plan, Sensor }
 import ./values { Number, Value }
 
 fn names(text: Str) -> List<Name> { text.words().map(word => Name(word)) }
@@ -24,4 +24,15 @@ pub fn describe(value: Value) -> Text {
 
 pub fn numbers(text: Str) -> List<Number> {
   text.words().map(word => Number.parse(word) else panic("{word} isn't a number"))
+}
+
+// Two independent helpers, and a third that needs both of them and a sensor.
+pub fn diamond() -> Plan {
+  Plan.new(draft("a b", [
+    calculation("left", "a", "w x"),
+    calculation("right", "b", "y"),
+    calculation("join", "x y a", "z"),
+  ])) catch mistake {
+    panic("{mistake}")
+  }
 }
