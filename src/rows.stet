@@ -1,0 +1,50 @@
+// The rows that go to the crew's display.
+import json
+import ./plan { Plan }
+import ./readings { ReadingSet }
+import ./values { Value }
+import ./worksheet { Outcome }
+
+pub data Cell { name: Text, value: Value }
+
+// Every value for the set of readings with this number.
+pub data Row { set: Int, arrived_at: MonotonicTime, cells: List<Cell> }
+
+// Returns none while any value is pending.
+pub fn Row.of(plan: Plan, set: ReadingSet, outcomes: [Outcome]) -> Row? {
+  var cells = List<Cell>()
+  for at, sensor in plan.sensors {
+    cells.push(Cell { name: sensor.name, value: set.values[at] })
+  }
+
+  for at, step in plan.steps {
+    for position, name in step.calculation.outputs {
+      cells.push(Cell { name, value: try worksheet.value_of(:output(at, position), set, outcomes) })
+    }
+  }
+
+  Row { set: set.number, arrived_at: set.arrived_at, cells }
+}
+
+// One line of JSON. The ages are as of `now`, and `time` is that same moment on the wall clock, so
+// that a display can add the time that the line then spent in a pipe.
+pub fn Row.line(self, now: MonotonicTime, time: Moment) -> Text {
+  var values = json.object()
+  for cell in @cells {
+    values = values.object(cell.name, value_json(cell.value, now))
+  }
+
+  row = json.object().int("set", @set).int("age_ms", age_ms(@arrived_at, now)).put("time", time)
+  row.object("values", values).finish() + "\n"
+}
+
+fn value_json(value: Value, now: MonotonicTime) -> json.Writer {
+  match value {
+    :known(number, read_at) =>
+      json.object().raw("value", number.text).int("age_ms", age_ms(read_at, now))
+    :unavailable(cause) => json.object().text("unavailable", "{cause}")
+  }
+}
+
+// Rounds up, so that nothing looks fresher than it is.
+fn age_ms(since: MonotonicTime, now: MonotonicTime) -> Int { (now - since).micros().ceil_div(1000) }

@@ -1,0 +1,24 @@
+import ./examples { at, diamond, numbers }
+import ./values { Cause }
+
+fn row_with(last: Outcome) -> Row? {
+  values: List<Value> = [:known(numbers("1")[0], at(1s)), :known(numbers("2.5")[0], at(2s))]
+  Row.of(diamond(), ReadingSet { number: 7, arrived_at: at(2s), values }, [
+    :numbers(numbers("10 11"), at(1s)),
+    :numbers(numbers("-20"), at(2s)),
+    last,
+  ])
+}
+
+test "there's no row while a value is pending" { expect row_with(:pending) is none }
+
+test "a row has each value with its age, rounded up, or the reason that it's missing" {
+  cause = Cause { origin: "join", problem: :refused(`no "polar"`) }
+  row = row_with(:unavailable(cause)) else panic("nothing is pending")
+  expect row.line(at(2s + 30100us), Moment.epoch() + 1500ms)
+    == `{"set":7,"age_ms":31,"time":"1970-01-01T00:00:01.500Z","values":{`
+      + `"a":{"value":1,"age_ms":1031},"b":{"value":2.5,"age_ms":31},`
+      + `"w":{"value":10,"age_ms":1031},"x":{"value":11,"age_ms":1031},`
+      + `"y":{"value":-20,"age_ms":31},"z":{"unavailable":"join: no \"polar\""}}}`
+      + "\n"
+}
