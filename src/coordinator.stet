@@ -1,0 +1,114 @@
+// Decides what to ask, when a row is ready and which processes to start or stop. It's told what
+// happened and when, and uses no ports.
+//
+// One set of readings is worked on at a time. When its row is done the newest set is next, and any
+// in between are skipped.
+import ./helper { Helper, Question }
+import ./plan { Plan }
+import ./readings { ReadingSet, Readings }
+import ./rows { Row }
+import ./values { Cause, Problem }
+import ./worksheet
+
+// Helpers are identified by their step's position in the plan.
+pub type Action = start(Size) | ask(Size, Question) | stop(Size) | report(Cause)
+
+pub type Coordinator {
+  pub readonly plan: Plan,
+  readings: Readings,
+  helpers: List<Helper>,
+  in_progress: ReadingSet? = none,
+  last_row: Row? = none,
+  actions: List<Action>,
+  have_readings_ended: Bool = false,
+}
+
+pub fn Coordinator.new(plan: Plan) -> Coordinator {
+  Coordinator {
+    plan,
+    readings: Readings.new(plan.sensors),
+    helpers: plan.steps.map(step => Helper.new(step.calculation)),
+    actions: List.filled_by(plan.steps.size, at => Action.start(at)),
+  }
+}
+
+pub fn Coordinator.record(edit self, line: [u8], now: MonotonicTime) { @readings.record(line, now) }
+
+// From now on no helper is restarted, so that the work comes to an end.
+pub fn Coordinator.end_readings(edit self) { @have_readings_ended = true }
+
+// Takes in a line that a helper printed.
+pub fn Coordinator.hear(edit self, at: Size, line: [u8], now: MonotonicTime) {
+  if not @helpers[at].hear(line, now) { @give_up_on(at, :out_of_step, now) }
+}
+
+// Stops the helper's process, if it's still running, and starts another after a pause.
+pub fn Coordinator.give_up_on(edit self, at: Size, problem: Problem, now: MonotonicTime) {
+  edit helper = @helpers[at]
+  if helper.state is :down(_) { return }  // The first problem is the one to show.
+
+  // A helper that keeps failing in the same way would otherwise fill the log.
+  if helper.trouble != problem {
+    @actions.push(:report(Cause { origin: helper.calculation.name, problem }))
+  }
+
+  helper.go_down(problem, now)
+  @actions.push(:stop(at))
+}
+
+// Does all that can be done now, and returns a row if there's news for the display. Call it after
+// any of the methods above and at `next_deadline`, and then carry out `take_actions`.
+pub fn Coordinator.advance(edit self, now: MonotonicTime) -> Row? {
+  for at in 0..@helpers.size {
+    @helpers[at].note_if_late(now)
+    if @helpers[at].is_hung(now) { @give_up_on(at, :hung, now) }
+  }
+
+  var finished: Row? = none
+  if @in_progress.take() is some(set) { finished = try @work_on(set, now) }
+
+  // Restarts come between sets, so that helpers that keep crashing can't keep one from finishing.
+  if not @have_readings_ended { @restart_helpers(now) }
+
+  // The same readings may give a new row, if one has gone stale or a helper has failed or
+  // recovered.
+  newest = try @readings.freeze(now)
+  row = @work_on(newest, now) else try finished
+  if @last_row == row { return none }
+  @last_row = row
+  row
+}
+
+// Asks each helper whose inputs are ready and new. Returns the set's row, or else keeps the set as
+// the one in progress.
+fn Coordinator.work_on(edit self, set: ReadingSet, now: MonotonicTime) -> Row? {
+  outcomes = worksheet.work_out(@plan, set, @helpers)
+  for at, step in @plan.steps {
+    :numbers(inputs, _) = worksheet.gather(step.sources, set, outcomes) else continue
+    if @helpers[at].ask(inputs, now) is some(question) { @actions.push(:ask(at, question)) }
+  }
+
+  row = Row.of(@plan, set, outcomes)
+  if row is none { @in_progress = set }
+  row
+}
+
+fn Coordinator.restart_helpers(edit self, now: MonotonicTime) {
+  for at in 0..@helpers.size {
+    if @helpers[at].restart_if_due(now) { @actions.push(:start(at)) }
+  }
+}
+
+pub fn Coordinator.take_actions(edit self) -> List<Action> { replace(edit @actions, []) }
+
+// When to call `advance` again if nothing else happens, given the time of its last call.
+pub fn Coordinator.next_deadline(self, now: MonotonicTime) -> MonotonicTime? {
+  var deadlines = @helpers.filter_map(helper => helper.next_deadline()).filter(time => time > now)
+  if @readings.next_expiry(now) is some(expiry) { deadlines.push(expiry) }
+  deadlines.min()
+}
+
+// After `advance`, whether the last row has been given.
+pub fn Coordinator.is_finished(self) -> Bool {
+  @have_readings_ended and not @helpers.any(helper => helper.state is :asked(_))
+}
