@@ -1,0 +1,32 @@
+// Splits a stream into lines as its chunks arrive.
+import streams { LineReader }
+
+// Without a limit, one helper that never ends its line could use up everyone's memory.
+const max_line_bytes = 1 << 20
+
+pub type Line = whole(List<u8>) | too_long
+
+pub unique type Splitter { reader: LineReader }
+
+pub fn Splitter.new() -> Splitter { Splitter { reader: LineReader.new(max_line_bytes) } }
+
+// Returns the lines that this chunk completes. A line counts only once its newline has come, since
+// "heading=18" may be the start of "heading=181".
+pub fn Splitter.split(edit self, take chunk: List<u8>) -> List<Line> {
+  var lines = List<Line>()
+  loop {
+    has_line = @reader.next_from_buffer(edit chunk, false) catch streams.LineTooLong(_) {
+      lines.push(:too_long)
+      continue
+    }
+
+    if not has_line { return lines }
+    lines.push(:whole(@reader.line()))
+  }
+}
+
+// Whether the stream stops partway through a line.
+pub fn Splitter.is_cut_off(take self) -> Bool {
+  var nothing = List<u8>()
+  @reader.next_from_buffer(edit nothing, true) catch streams.LineTooLong(_) { true }
+}

@@ -1,0 +1,108 @@
+// The helpers' processes and pipes.
+import children { Children }
+import exec
+import system
+import tasks
+import ./lines { Line, Splitter }
+import ./values { Problem }
+
+// How long a helper has to clean up, between SIGTERM and SIGKILL.
+pub const grace = 1s
+
+pub type News = printed(helper: Size, Line) | ended(helper: Size, Problem)
+
+// A process that's being stopped may overlap with its replacement, so each has its own serial.
+data Key { helper: Size, serial: Int }
+unique type Process { key: Key, output: Splitter }
+
+pub unique type Processes {
+  folder: Path,
+  children: Children<Key>,
+  // Each helper's process. Whatever an earlier one still prints is dropped.
+  current: Map<Size, Process> = Map(),
+  last_serial: Int = 0,
+}
+
+// The helpers run in `folder`.
+pub fn Processes.new(folder: Path) -> Processes {
+  // A helper has one question at a time, so nothing needs to queue behind it.
+  Processes { folder, children: Children<Key>.new(max_queued_bytes: 0) }
+}
+
+// A failure to start is reported by `take_news`.
+pub fn Processes.start(edit self, helper: Size, command_line: Str) {
+  options = exec.Start {
+    input: :pipe,
+    output: :pipe,
+    error: :inherit,
+    folder: @folder,
+    // All that the helper starts dies with it, even if the coordinator is killed.
+    group: :tree(0s),
+    input_permit: exec.any_input(),
+  }
+
+  @last_serial += 1
+  key = Key { helper, serial: @last_serial }
+  started = exec.start(exec.any_shell("/bin/sh", command_line), options)
+  if not @children.add(key, started, stop: exec.StopOptions { grace }) { panic("keys are unique") }
+  @current[helper] = Process { key, output: Splitter.new() }
+}
+
+pub fn Processes.send(edit self, helper: Size, line: Str) {
+  process = @current.get(helper) else panic("only a running helper is asked")
+
+  // A process that can't take the line has exited or stopped reading. Its exit or its silence is
+  // what reports that, and says more.
+  _ = @children.send(process.key, line)
+}
+
+pub fn Processes.stop(edit self, helper: Size) {
+  if @current.swap_remove(helper) is some(process) { @children.stop(process.key) }
+}
+
+// Moves bytes through the pipes until there may be news. Canceling it loses nothing.
+pub fn Processes.wait(edit self) { @children.wait() }
+
+pub fn Processes.take_news(edit self) -> List<News> {
+  var news = List<News>()
+  while @children.next() is some(event) {
+    match take event {
+      :output(key, chunk) => {
+        edit process = @current.get(key.helper) else continue
+        if process.key != key { continue }
+        for line in process.output.split(chunk) { news.push(:printed(key.helper, line)) }
+      }
+      :exited(key, result) => if @current.get(key.helper)?.key == key {
+        news.push(:ended(key.helper, :ended(describe(result.status))))
+      }
+      :error(_, _) | :writable(_) => {}
+    }
+  }
+
+  news
+}
+
+fn describe(status: exec.ExitStatus) -> Text {
+  match status {
+    :exited(code) => "exited with code {code}"
+    :killed(signal) => "was killed by signal {signal}"
+    :not_runnable => "couldn't be started"
+    :failed(reason) => "couldn't be started ({reason})"
+    :needs_terminal => "needed the terminal"
+    :timed_out | :too_large | :canceled => "was stopped"
+  }
+}
+
+// Closes the helpers' input, which asks them to exit, and soon stops those that don't. In a task
+// that's been canceled, it stops them at once.
+pub fn Processes.finish(take self) {
+  for _, process in @current { @children.close(process.key) }
+  _ = tasks.within(grace, () => {
+    while not @children.is_empty() and not tasks.is_canceled() {
+      @children.wait()
+      while @children.next() is not none {}
+    }
+  })
+
+  @children.stop_all()
+}
