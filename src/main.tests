@@ -1,5 +1,10 @@
 // These tests run the real main on a simulated machine.
-import server/scenarios { CommandResult, run_command, write_file }
+import exec { Script, ScriptStep }
+import json
+import tasks
+import server/scenarios { HostProcess, run_command, start_command, write_file }
+
+with scenarios
 
 const yacht = """
   \{
@@ -16,9 +21,9 @@ fn on_board(scene: fn()) {
   scenarios.run(main, autostart: false, files: [("plan", yacht)], scene)
 }
 
-test "a plan is printed in dependency order" with scenarios {
+test "a plan is printed in dependency order" {
   on_board(() => {
-    expect run_command("plan").stdout.lines() == [
+    expect run_command("--check plan").stdout.lines() == [
       "sensors: heading wind",
       "solve: heading wind -> true_wind",
       "target: true_wind -> target_speed",
@@ -34,7 +39,7 @@ fn refusal(from: Str, to: Str) -> Text {
   result.stderr
 }
 
-test "a mistake in the plan is explained" with scenarios {
+test "a mistake in the plan is explained" {
   on_board(() => {
     expect refusal(`["heading"]`, `["depth"]`)
       == "samemoment: edited: tide needs depth, which nothing provides\n"
@@ -44,5 +49,121 @@ test "a mistake in the plan is explained" with scenarios {
     expect refusal(`["drift"]`, "[]").contains("needs at least one name")
     expect refusal("./tide", " ").contains("must be a shell command")
     expect run_command("missing").exit_code == 2
+  })
+}
+
+// The steps of a helper that expects each question in turn, and takes 100 ms over its answer.
+fn answers(exchanges: [(Str, Str)]) -> List<ScriptStep> {
+  var steps = List<ScriptStep>()
+  for (question, answer) in exchanges {
+    steps.extend([:read_until("{question}\n"), :sleep(100ms), :stdout("{answer}\n")])
+  }
+
+  steps
+}
+
+fn install(command: Text, steps: [ScriptStep]) {
+  Exec.register("/bin/sh", Script { steps: steps + [:read_to_end] }, [command])
+}
+
+// Helpers that can answer for heading=90 wind=10.
+fn install_helpers() {
+  install("./solve", answers([("1 90 10", "1 100")]))
+  install("./target", answers([("1 100", "1 7.5")]))
+  install("./tide", answers([("1 90", "1 0.2")]))
+}
+
+// Each row's set and values, without their names and ages.
+fn rows(output: Str) -> List<Text> {
+  output.lines().map(line => summary(line) catch e { panic("{line}: {e}") })
+}
+
+fn summary(line: Str) -> Text {
+  row = json.parse(line)
+  var values = List<Text>()
+  for name in ["heading", "wind", "true_wind", "target_speed", "drift"] {
+    cell = row.at("values").at(name)
+    values.push(cell.at("unavailable").opt_text() else "{cell.at("value").float()}")
+  }
+
+  "{row.at("set").int()}: {values.join(", ")}"
+}
+
+fn feed(program: HostProcess, line: Str, then_wait: Duration) {
+  program.type_text("{line}\n")
+  _ = tasks.sleep(then_wait)
+}
+
+test "the last readings get their row before the program ends" {
+  on_board(() => {
+    install_helpers()
+    result = run_command("plan", input: "heading=90 wind=10\n")
+    expect result.exit_code == 0 and result.stderr == ""
+    expect rows(result.stdout) == ["1: 90, 10, 100, 7.5, 0.2"]
+    expect 200 <= json.parse(result.stdout).at("age_ms").int() < 300
+  })
+}
+
+test "during a quick turn, sets are skipped and none is mixed with another" {
+  on_board(() => {
+    install("./solve", answers([("1 90 10", "1 100"), ("2 120 10", "2 130")]))
+    install("./target", answers([("1 100", "1 7.5"), ("2 130", "2 8")]))
+    install("./tide", answers([("1 90", "1 0.2"), ("2 120", "2 0.3")]))
+    program = start_command("plan")
+    feed(program, "heading=90 wind=10", 100ms)
+    for heading in [100, 110, 120] { feed(program, "heading={heading}", 10ms) }
+    program.close_input()
+    expect program.wait_for_exit(1m) == 0
+    expect rows(program.stdout()) == ["1: 90, 10, 100, 7.5, 0.2", "4: 120, 10, 130, 8, 0.3"]
+  })
+}
+
+test "a crash blanks the values that depend on it, until the helper is back" {
+  on_board(() => {
+    install_helpers()
+    Exec.register_once("/bin/sh", Script { code: 3 }, ["./solve"])
+    program = start_command("plan")
+    feed(program, "heading=90 wind=10", 5s)
+    crash = "solve: exited with code 3"
+    expect rows(program.stdout())
+      == ["1: 90, 10, {crash}, {crash}, 0.2", "1: 90, 10, 100, 7.5, 0.2"]
+    expect program.stderr() == "samemoment: {crash}\n"
+  })
+}
+
+test "a sensor that falls silent is noticed without any new readings" {
+  on_board(() => {
+    install_helpers()
+    program = start_command("plan")
+    feed(program, "heading=90 wind=10", 61s)
+    stale = "wind: the reading is too old"
+    expect rows(program.stdout())
+      == ["1: 90, 10, 100, 7.5, 0.2", "1: 90, {stale}, {stale}, {stale}, 0.2"]
+  })
+}
+
+test "damaged and unfinished lines are skipped, and logged" {
+  on_board(() => {
+    install_helpers()
+    result = run_command("plan", input: "heading=90 wind=10\nheading=1 oops\nheading=18")
+    expect result.exit_code == 0 and rows(result.stdout) == ["1: 90, 10, 100, 7.5, 0.2"]
+    expect result.stderr.lines() == [
+      "samemoment: skipped line 2 of the readings: it isn't NAME=VALUE pairs",
+      "samemoment: skipped line 3 of the readings: it has no newline",
+    ]
+  })
+}
+
+test "a signal or a display that goes away stops the helpers" {
+  on_board(() => {
+    install_helpers()
+    install("./tide", [:sleep(24h)])
+    program = start_command("plan")
+    is_signaled = each(true, false)
+    if not is_signaled { program.close_output() }
+    feed(program, "heading=90 wind=10", 500ms)
+    if is_signaled { program.signal(:term) }
+    expect program.wait_for_exit(5s) == if is_signaled { 143 } else { 141 }
+    expect Exec.signals.has(:term) and program.stderr() == ""
   })
 }

@@ -1,7 +1,6 @@
 // The helpers' processes and pipes.
 import children { Children }
 import exec
-import system
 import tasks
 import ./lines { Line, Splitter }
 import ./values { Problem }
@@ -16,17 +15,15 @@ data Key { helper: Size, serial: Int }
 unique type Process { key: Key, output: Splitter }
 
 pub unique type Processes {
-  folder: Path,
   children: Children<Key>,
   // Each helper's process. Whatever an earlier one still prints is dropped.
   current: Map<Size, Process> = Map(),
   last_serial: Int = 0,
 }
 
-// The helpers run in `folder`.
-pub fn Processes.new(folder: Path) -> Processes {
+pub fn Processes.new() -> Processes {
   // A helper has one question at a time, so nothing needs to queue behind it.
-  Processes { folder, children: Children<Key>.new(max_queued_bytes: 0) }
+  Processes { children: Children<Key>.new(max_queued_bytes: 0) }
 }
 
 // A failure to start is reported by `take_news`.
@@ -35,7 +32,6 @@ pub fn Processes.start(edit self, helper: Size, command_line: Str) {
     input: :pipe,
     output: :pipe,
     error: :inherit,
-    folder: @folder,
     // All that the helper starts dies with it, even if the coordinator is killed.
     group: :tree(0s),
     input_permit: exec.any_input(),

@@ -16,7 +16,7 @@ fn Processes.news_within(edit self, time: Duration) -> List<News> {
 
 test "a helper's whole lines are passed on, and then its exit" {
   Exec.register("/bin/sh", Script { steps: [:read_until("1 5\n"), :stdout("1 10\n2 1")], code: 3 })
-  var processes = Processes.new(".")
+  var processes = Processes.new()
   processes.start(4, "./double")
   processes.send(4, "1 5\n")
   expect processes.news_within(1s)
@@ -26,7 +26,7 @@ test "a helper's whole lines are passed on, and then its exit" {
 
 test "a start that fails is news too" {
   Exec.register("/bin/sh", Script { runnable: false })
-  var processes = Processes.new(".")
+  var processes = Processes.new()
   processes.start(0, "./double")
   processes.send(0, "1 5\n")
   expect processes.news_within(1s) == [:ended(0, :ended("couldn't be started"))]
@@ -36,7 +36,7 @@ test "a stopped process isn't mistaken for its replacement" {
   Exec.register("/bin/sh", Script { steps: [:read_to_end] })
   stubborn = Script { steps: [:sleep(500ms), :stdout("1 10\n"), :sleep(1h)], ignores_signals: true }
   Exec.register_once("/bin/sh", stubborn)
-  var processes = Processes.new(".")
+  var processes = Processes.new()
   processes.start(0, "./double")
   processes.stop(0)
   processes.start(0, "./double")
@@ -46,7 +46,7 @@ test "a stopped process isn't mistaken for its replacement" {
 test "at the end, only a helper that ignores the end of its input is signaled" {
   lingers = each(false, true)
   Exec.register("/bin/sh", Script { steps: [if lingers { :sleep(1h) } else { :read_to_end }] })
-  var processes = Processes.new(".")
+  var processes = Processes.new()
   processes.start(0, "./double")
   processes.finish()
   expect Exec.signals.has(:term) == lingers

@@ -3,4 +3,4 @@
 set -eu
 
 echo '{"sensors": [{"name": "a"}], "helpers": []}' > plan.json
-test "$("$PROGRAM" plan.json)" = "sensors: a"
+test "$("$PROGRAM" --check plan.json)" = "sensors: a"

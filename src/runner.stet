@@ -1,0 +1,122 @@
+// The event loop. It waits for readings, helpers and deadlines at once, tells the coordinator what
+// happened, and does what it says.
+import system
+import tasks
+import ./coordinator { Coordinator }
+import ./display { Display, Outbox }
+import ./lines { Splitter }
+import ./plan { Plan }
+import ./processes { Processes }
+import ./protocol
+
+unique type Runner {
+  coordinator: Coordinator,
+  processes: Processes,
+  // None once the readings have ended.
+  feed: Splitter?,
+  line_number: Int = 0,
+}
+
+// Turns the readings on standard input into rows on standard output, until the readings end or the
+// task is canceled. Fails if either stream does.
+pub fn run(plan: Plan) {
+  with Display = Outbox.new() {
+    _ = tasks.all(() => coordinate(plan), () => display.write_rows())
+  }
+}
+
+fn coordinate(plan: Plan) {
+  var runner = Runner {
+    coordinator: Coordinator.new(plan),
+    processes: Processes.new(),
+    feed: Splitter.new(),
+  }
+
+  runner.run_to_end() catch e {
+    (take runner.processes).finish()
+    fail e
+  }
+
+  Display.close()
+  (take runner.processes).finish()
+}
+
+fn Runner.run_to_end(edit self) {
+  while not tasks.is_canceled() {
+    now = Clock.monotonic()
+    if @coordinator.advance(now) is some(row) { Display.show(row) }
+    @take_actions()
+    if @coordinator.is_finished() { return }
+    @wait_until(@coordinator.next_deadline(now))
+  }
+}
+
+fn Runner.take_actions(edit self) {
+  for action in @coordinator.take_actions() {
+    match action {
+      :start(helper) => @processes.start(helper, @coordinator.plan.steps[helper].calculation.run)
+      :ask(helper, question) =>
+        @processes.send(helper, protocol.question_line(question.ticket, question.inputs))
+      :stop(helper) => @processes.stop(helper)
+      :report(cause) => Log.line("samemoment: {system.unquoted_line("{cause}")}")
+    }
+  }
+}
+
+// Waits for something to happen, and passes it on to the coordinator.
+fn Runner.wait_until(edit self, deadline: MonotonicTime?) {
+  time_left = if deadline is some(time) { time - Clock.monotonic() } else { forever }
+  is_reading = @feed is not none
+  (_, input, _) =
+    tasks.race(() => @processes.wait(), () => next_input(is_reading), () => tasks.sleep(time_left))
+
+  now = Clock.monotonic()
+  for news in @processes.take_news() {
+    match news {
+      :printed(helper, :whole(line)) => @coordinator.hear(helper, line, now)
+      :printed(helper, :too_long) => @coordinator.give_up_on(helper, :out_of_step, now)
+      :ended(helper, problem) => @coordinator.give_up_on(helper, problem, now)
+    }
+  }
+
+  match take input {
+    :ok(chunk) => @read(chunk, now)
+    :closed => @end_readings()
+    :timed_out | :canceled => {}
+    :failed(reason) => fail FeedFailed { reason: "{reason}" }
+    :malformed => fail FeedFailed { reason: "the read broke" }
+  }
+}
+
+pub data FeedFailed { reason: Text }
+
+fn next_input(is_reading: Bool) -> Stdin.read {
+  if is_reading { return Stdin.read(1 << 16) }
+  _ = tasks.sleep(forever)
+  :canceled
+}
+
+fn Runner.read(edit self, take chunk: List<u8>, now: MonotonicTime) {
+  edit feed = @feed else panic("nothing is read after the end")
+  for line in feed.split(chunk) {
+    @line_number += 1
+    match line {
+      :whole(bytes) => @coordinator.record(bytes, now) catch _ {
+        skip(@line_number, "it isn't NAME=VALUE pairs")
+      }
+      :too_long => skip(@line_number, "it's too long")
+    }
+  }
+}
+
+fn Runner.end_readings(edit self) {
+  if @feed.take() is some(feed) and feed.is_cut_off() {
+    skip(@line_number + 1, "it has no newline")
+  }
+
+  @coordinator.end_readings()
+}
+
+fn skip(line_number: Int, reason: LogLine) {
+  Log.line("samemoment: skipped line {line_number} of the readings: {reason}")
+}
