@@ -1,0 +1,30 @@
+{
+  "sensors": [
+    {"name": "heading", "stale_after_ms": 2000},
+    {"name": "boat_speed", "stale_after_ms": 2000},
+    {"name": "heel", "stale_after_ms": 2000},
+    {"name": "apparent_angle", "stale_after_ms": 2000},
+    {"name": "apparent_speed", "stale_after_ms": 2000}
+  ],
+  "helpers": [
+    {
+      "name": "leeway",
+      "run": "python3 demo/helpers.py leeway",
+      "inputs": ["heel", "boat_speed"],
+      "outputs": ["leeway"]
+    },
+    {
+      "name": "true_wind",
+      "run": "python3 demo/helpers.py true_wind",
+      "inputs": ["apparent_angle", "apparent_speed", "boat_speed", "leeway", "heading"],
+      "outputs": ["wind_angle", "wind_speed", "wind_direction"]
+    },
+    {
+      "name": "target_speed",
+      "run": "python3 demo/helpers.py target_speed",
+      "inputs": ["wind_angle", "wind_speed"],
+      "outputs": ["target_speed"],
+      "timeout_ms": 500
+    }
+  ]
+}
