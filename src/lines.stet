@@ -6,9 +6,15 @@ const max_line_bytes = 1 << 20
 
 pub type Line = whole(List<u8>) | too_long
 
-pub unique type Splitter { reader: LineReader }
+pub unique type Splitter { reader: LineReader, fails_fast: Bool = false }
 
+// Reports a line that's too long once it ends, and goes on to the next.
 pub fn Splitter.new() -> Splitter { Splitter { reader: LineReader.new(max_line_bytes) } }
+
+// Reports a line that's too long without waiting for its end, and reads no further.
+pub fn Splitter.new_fail_fast() -> Splitter {
+  Splitter { reader: LineReader.new_fail_fast(max_line_bytes), fails_fast: true }
+}
 
 // Returns the lines that this chunk completes. A line counts only once its newline has come, since
 // "heading=18" may be the start of "heading=181".
@@ -17,6 +23,7 @@ pub fn Splitter.split(edit self, take chunk: List<u8>) -> List<Line> {
   loop {
     has_line = @reader.next_from_buffer(edit chunk, false) catch streams.LineTooLong(_) {
       lines.push(:too_long)
+      if @fails_fast { return lines }
       continue
     }
 

@@ -11,3 +11,8 @@ test "a line that's too long is reported once, and the next is read" {
   lines += splitter.split("\nok\n".bytes)
   expect lines == [:too_long, :whole("ok".bytes)] and not splitter.is_cut_off()
 }
+
+test "a splitter that fails fast doesn't wait for a long line to end" {
+  var splitter = Splitter.new_fail_fast()
+  expect splitter.split(List.filled(2 << 20, u8('x'))) == [:too_long]
+}

@@ -41,7 +41,7 @@ pub fn Processes.start(edit self, helper: Size, command_line: Str) {
   key = Key { helper, serial: @last_serial }
   started = exec.start(exec.any_shell("/bin/sh", command_line), options)
   if not @children.add(key, started, stop: exec.StopOptions { grace }) { panic("keys are unique") }
-  @current[helper] = Process { key, output: Splitter.new() }
+  @current[helper] = Process { key, output: Splitter.new_fail_fast() }
 }
 
 pub fn Processes.send(edit self, helper: Size, line: Str) {

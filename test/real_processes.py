@@ -1,0 +1,153 @@
+#!/usr/bin/env python3
+"""Tries the built program, $PROGRAM, with real helpers, pipes and signals, in an empty folder."""
+import contextlib
+import json
+import os
+import signal
+import subprocess
+import time
+
+signal.alarm(240)  # A row that never comes fails the test instead of hanging it.
+PATIENT = 60_000  # A timeout that a busy machine won't reach.
+
+
+def helper(name, inputs, run, **limits):
+    """A helper with one output of its own name. It leaves its process id in NAME.pid."""
+    run = f"echo $$ > {name}.pid; {run}"
+    return dict(name=name, inputs=inputs.split(), outputs=[name], run=run, timeout_ms=PATIENT) | limits
+
+
+def adder(name, inputs, amount):
+    return helper(name, inputs, f'while read t n rest; do echo "$t $((n + {amount}))"; done')
+
+
+@contextlib.contextmanager
+def running(*helpers):
+    with open("plan.json", "w") as plan:
+        json.dump({"sensors": [{"name": "a"}], "helpers": helpers}, plan)
+    command = [os.environ["PROGRAM"], "plan.json"]
+    program = subprocess.Popen(command, stdin=subprocess.PIPE, stdout=subprocess.PIPE, text=True)
+    try:
+        yield program
+    finally:
+        program.kill()
+        program.wait()
+
+
+def feed(program, *numbers):
+    program.stdin.write("".join(f"a={number}\n" for number in numbers))
+    program.stdin.flush()
+
+
+def values(line):
+    cells = json.loads(line)["values"].values()
+    return [cell.get("value", cell.get("unavailable")) for cell in cells]
+
+
+def expect_row(program, *expected):
+    found = values(program.stdout.readline())
+    assert found == list(expected), found
+
+
+def pid_of(name):
+    with open(f"{name}.pid") as file:
+        return int(file.read())
+
+
+def wait_until_gone(pid):
+    while os.path.exists(f"/proc/{pid}"):
+        time.sleep(0.02)
+
+
+def a_killed_helper_comes_back():
+    with running(adder("x", "a", 10), adder("y", "x", 100), adder("z", "a", 5)) as program:
+        feed(program, 1)
+        expect_row(program, 1, 11, 111, 6)
+        os.kill(pid_of("x"), signal.SIGKILL)
+        expect_row(program, 1, "x: was killed by signal 9", "x: was killed by signal 9", 6)
+        expect_row(program, 1, 11, 111, 6)
+
+
+def a_frozen_helper_is_replaced():
+    limits = dict(timeout_ms=2000, hung_after_ms=2000)
+    with running(adder("x", "a", 10) | limits, adder("z", "a", 5)) as program:
+        feed(program, 1)
+        expect_row(program, 1, 11, 6)
+        frozen = pid_of("x")
+        os.kill(frozen, signal.SIGSTOP)
+        feed(program, 2)
+        expect_row(program, 2, "x: didn't answer in time", 7)
+        feed(program, 3)
+        expect_row(program, 3, "x: didn't answer in time", 8)
+        expect_row(program, 3, "x: hung", 8)
+        expect_row(program, 3, 13, 8)
+        wait_until_gone(frozen)
+
+
+def a_broken_helper_spoils_nothing_else():
+    for run, reason in [
+        ("./missing 2> /dev/null", "exited with code 127"),
+        ("yes flood", "printed a line that wasn't asked for"),
+        ("cat /dev/zero", "printed a line that wasn't asked for"),
+        ("read t n; printf '%s 1' $t", "exited with code 0"),
+    ]:
+        with running(helper("x", "a", run), adder("z", "a", 5)) as program:
+            feed(program, 1)
+            expect_row(program, 1, f"x: {reason}", 6)
+
+
+def nothing_outlives_the_coordinator():
+    stubborn = "trap '' TERM; setsid sleep 200 & echo $! > orphan.pid; read t n; echo $t 0; sleep 200"
+    for ending in [None, signal.SIGTERM, signal.SIGINT, signal.SIGKILL]:
+        with running(helper("x", "a", stubborn)) as program:
+            feed(program, 1)
+            expect_row(program, 1, 0)
+            if ending:
+                program.send_signal(ending)
+            else:
+                program.stdin.close()
+            assert program.wait() == -(ending or 0), program.returncode
+            wait_until_gone(pid_of("x"))
+            wait_until_gone(pid_of("orphan"))
+
+
+def a_stalled_display_gets_the_newest_row_and_its_true_age():
+    log_and_echo = 'while read t n; do echo $n > asked; echo "$t $n"; done'
+    wide = helper("x", "a", log_and_echo) | dict(outputs=["x" * (2 << 20)])  # More than a pipe holds.
+    with running(wide) as program:
+        for number in range(1, 11):
+            feed(program, number)
+            while not os.path.exists("asked") or open("asked").read() != f"{number}\n":
+                time.sleep(0.01)
+        time.sleep(1)
+        program.stdin.close()
+        first, last = program.stdout.readlines()
+        assert values(first) == [1, 1] and values(last) == [10, 10]
+        assert json.loads(last)["age_ms"] >= 1000
+
+
+def a_million_readings_through_a_chain_of_fifty():
+    names = ["a"] + [f"h{at}" for at in range(50)]
+    with open("plan.json", "w") as plan:
+        chain = [adder(name, before, 1) for before, name in zip(names, names[1:])]
+        json.dump({"sensors": [{"name": "a"}], "helpers": chain}, plan)
+    readings = "".join(f"a={number}\n" for number in range(1, 1_000_001))
+    command = [os.environ["PROGRAM"], "plan.json"]
+    output = subprocess.run(command, input=readings, stdout=subprocess.PIPE, text=True, check=True)
+    for line in output.stdout.splitlines():
+        number = json.loads(line)["set"]
+        assert values(line) == list(range(number, number + 51)), line
+    assert number == 1_000_000
+
+
+for test in [
+    a_killed_helper_comes_back,
+    a_frozen_helper_is_replaced,
+    a_broken_helper_spoils_nothing_else,
+    nothing_outlives_the_coordinator,
+    a_stalled_display_gets_the_newest_row_and_its_true_age,
+    a_million_readings_through_a_chain_of_fifty,
+]:
+    started = time.monotonic()
+    test()
+    print(f"{test.__name__}: {time.monotonic() - started:.1f} s", flush=True)
