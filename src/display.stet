@@ -4,7 +4,7 @@ import io
 import tasks
 import ./rows { Row }
 
-pub shared port Display = Outbox { show, close, next }
+pub shared port Display = Outbox { show, close, next, is_done }
 
 pub type Outbox { waiting: Row? = none, is_closed: Bool = false }
 
@@ -28,10 +28,16 @@ fn Outbox.next(edit self) -> Delivery? {
   if @waiting.take() is some(row) { :row(row) } else if @is_closed { :closed } else { none }
 }
 
+fn Outbox.is_done(self) -> Bool { @is_closed and @waiting is none }
+
 // Returns once the display is closed and its last row is written, or when the task is canceled.
-pub fn write_rows() {
+//
+// A pipe takes hundreds of rows before a write has to wait, so `pause` is what keeps a display
+// that's always slow from falling behind.
+pub fn write_rows(pause: Duration) {
   while changed.wait_for_item(() => Display.next()) is :ok(:row(row)) {
     // The ages are taken only now, so they include the wait for the row before.
     io.write_stdout(row.line(Clock.monotonic(), Clock.now()))
+    if pause > 0s { _ = changed.wait_until(pause, () => Display.is_done()) }
   }
 }

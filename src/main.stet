@@ -1,4 +1,4 @@
-// samemoment [--check] PLAN
+// samemoment [--check] [--pace DURATION] PLAN
 //
 // Reads sensor readings from standard input, passes them through the plan's helpers, and writes a
 // row of JSON for each set of readings that the helpers have time for.
@@ -13,14 +13,20 @@ import ./runner
 
 // Runs a yacht's chained calculations, and never mixes readings from different moments.
 data Options {
-  plan: cli.File,  // the sensors and helpers, in JSON
-  check: Bool,     // print the order of the calculations, and run nothing
+  plan: cli.File,    // the sensors and helpers, in JSON
+  check: Bool,       // print the order of the calculations, and run nothing
+  pace: Pause = 0s,  // the least time between rows, for a slow display
 }
 
-Options is cli.Cli { plan as "PLAN" }
+Options is cli.Cli {
+  plan as "PLAN"
+  pace as "--pace DURATION"
+}
 
-fn coordinate(plan: Plan) -> u8 {
-  runner.run(plan) catch failure {
+type Pause = Duration where it >= 0s, "can't be negative"
+
+fn coordinate(plan: Plan, row_pause: Duration) -> u8 {
+  runner.run(plan, row_pause) catch failure {
     return match failure {
       runner.FeedFailed(e) => io.report(1, "samemoment: can't read the readings: {e.reason}")
       io.Error(e) => report_lost_output(e)
@@ -54,8 +60,9 @@ fn main() -> u8 {
   }
 
   // A signal cancels the work, which then needs long enough to stop the helpers.
-  (exit_code, received) =
-    sockets.until_signal([:int, :term, :hup], processes.grace * 3, () => { coordinate(plan) })
+  (exit_code, received) = sockets.until_signal([:int, :term, :hup], processes.grace * 3, () => {
+    coordinate(plan, options.pace)
+  })
 
   if received is some(signal) { Signals.exit_with_signal(signal) }
   exit_code

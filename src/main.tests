@@ -167,3 +167,15 @@ test "a signal or a display that goes away stops the helpers" {
     expect Exec.signals.has(:term) and program.stderr() == ""
   })
 }
+
+test "a paced display gets only the newest row, and its age includes the wait" {
+  on_board(() => {
+    install_helpers()
+    program = start_command("--pace 5s plan")
+    for _ in 0..3 { feed(program, "heading=90 wind=10", 1s) }
+    program.close_input()
+    expect program.wait_for_exit(3s) == 0
+    expect rows(program.stdout()) == ["1: 90, 10, 100, 7.5, 0.2", "3: 90, 10, 100, 7.5, 0.2"]
+    expect 3200 <= json.parse(program.stdout().lines()[1]).at("age_ms").int() < 3300
+  })
+}

@@ -19,9 +19,9 @@ unique type Runner {
 
 // Turns the readings on standard input into rows on standard output, until the readings end or the
 // task is canceled. Fails if either stream does.
-pub fn run(plan: Plan) {
+pub fn run(plan: Plan, row_pause: Duration) {
   with Display = Outbox.new() {
-    _ = tasks.all(() => coordinate(plan), () => display.write_rows())
+    _ = tasks.all(() => coordinate(plan), () => display.write_rows(row_pause))
   }
 }
 
