@@ -13,9 +13,18 @@ pub type Outcome = numbers(List<Number>, read_at: MonotonicTime) | unavailable(C
 // Returns the outputs of each of the plan's steps.
 pub fn work_out(plan: Plan, set: ReadingSet, helpers: [Helper]) -> List<Outcome> {
   require helpers.size == plan.steps.size
+  claim result.size == plan.steps.size
+  claim every at, step in plan.steps {
+    is_justified(result[at], helpers[at], step.sources, set, result[..at])
+  }
 
   var outcomes = List<Outcome>()
   for at, step in plan.steps {
+    invariant outcomes.size == at
+    invariant every done in 0..at {
+      is_justified(outcomes[done], helpers[done], plan.steps[done].sources, set, outcomes[..done])
+    }
+
     outcomes.push(outputs_for(helpers[at], gather(step.sources, set, outcomes)))
   }
 
@@ -24,8 +33,20 @@ pub fn work_out(plan: Plan, set: ReadingSet, helpers: [Helper]) -> List<Outcome>
 
 // Collects a calculation's inputs, or says why the first that's missing is.
 pub fn gather(sources: [Source], set: ReadingSet, outcomes: [Outcome]) -> Outcome {
+  claim match result {
+    :numbers(numbers, read_at) => are_values_of(numbers, sources, set, outcomes)
+      and is_no_newer(read_at, sources, set, outcomes)
+    :unavailable(cause) => any source in sources {
+      entry(source, set, outcomes) == :unavailable(cause)
+    }
+    :pending => any source in sources { entry(source, set, outcomes) is none }
+  }
+
   var numbers = List<Number>(), oldest = set.arrived_at
-  for source in sources {
+  for at, source in sources {
+    invariant are_values_of(numbers, sources[..at], set, outcomes)
+    invariant is_no_newer(oldest, sources[..at], set, outcomes)
+
     match value_of(source, set, outcomes) else return :pending {
       :known(number, read_at) => {
         numbers.push(number)
@@ -61,4 +82,69 @@ fn outputs_for(helper: Helper, inputs: Outcome) -> Outcome {
   }
 
   if helper.trouble is some(problem) { :unavailable(Cause { origin, problem }) } else { :pending }
+}
+
+// The rules for one helper's outputs, given the frozen readings and the earlier steps' outputs.
+pub spec fn is_justified(
+  outputs: Outcome,
+  helper: Helper,
+  sources: [Source],
+  set: ReadingSet,
+  earlier: [Outcome],
+) -> Bool {
+  has_answered = helper.state is :answered(asked, _) and are_values_of(asked, sources, set, earlier)
+  match outputs {
+    // Numbers are the helper's answer to exactly these inputs, and are no fresher than any of them.
+    :numbers(numbers, read_at) => has_answered
+      and helper.state is :answered(_, :numbers(answer))
+      and numbers == answer
+      and is_no_newer(read_at, sources, set, earlier)
+    // A value is lost only if one of its inputs is, or its own helper has failed.
+    :unavailable(cause) => (any source in sources {
+      entry(source, set, earlier) == :unavailable(cause)
+    })
+      or (cause.origin == helper.calculation.name
+        and if has_answered {
+          helper.state is :answered(_, :problem(problem)) and problem == cause.problem
+        } else {
+          helper.trouble == cause.problem
+        })
+    // A row waits only for a healthy helper that has yet to answer.
+    :pending => (any source in sources { entry(source, set, earlier) is none })
+      or (helper.trouble is none and not has_answered)
+  }
+}
+
+spec fn are_values_of(
+  numbers: [Number],
+  sources: [Source],
+  set: ReadingSet,
+  outcomes: [Outcome],
+) -> Bool {
+  numbers.size == sources.size and every at, source in sources {
+    entry(source, set, outcomes) is some(:known(number, _)) and number == numbers[at]
+  }
+}
+
+spec fn is_no_newer(
+  time: MonotonicTime,
+  sources: [Source],
+  set: ReadingSet,
+  outcomes: [Outcome],
+) -> Bool {
+  every source in sources {
+    entry(source, set, outcomes) is some(:known(_, read_at)) and time <= read_at
+  }
+}
+
+// What the worksheet holds for a source. This is kept apart from `value_of`, which it checks.
+pub spec fn entry(source: Source, set: ReadingSet, outcomes: [Outcome]) -> Value? {
+  match source {
+    :sensor(at) => set.values.get(at)
+    :output(at, position) => match outcomes.get(at) {
+      some(:numbers(numbers, read_at)) => :known(try numbers.get(position), read_at)
+      some(:unavailable(cause)) => :unavailable(cause)
+      some(:pending) | none => none
+    }
+  }
 }
