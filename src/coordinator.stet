@@ -22,6 +22,10 @@ pub type Coordinator {
   actions: List<Action>,
   have_readings_ended: Bool = false,
 }
+  claim if @last_row is some(row) { row.set <= @readings.line_count }
+  claim if @in_progress is some(set) {
+    set.number <= @readings.line_count and if @last_row is some(row) { row.set <= set.number }
+  }
 
 pub fn Coordinator.new(plan: Plan) -> Coordinator {
   Coordinator {
@@ -59,13 +63,25 @@ pub fn Coordinator.give_up_on(edit self, at: Size, problem: Problem, now: Monoto
 // Does all that can be done now, and returns a row if there's news for the display. Call it after
 // any of the methods above and at `next_deadline`, and then carry out `take_actions`.
 pub fn Coordinator.advance(edit self, now: MonotonicTime) -> Row? {
+  // Rows never go back to an earlier set.
+  claim @last_row == if result is none { old @last_row } else { result }
+  claim if result is some(row) and old @last_row is some(previous) { row.set >= previous.set }
+
+  // The only set that's ever begun is the newest.
+  claim @in_progress is none
+    or @in_progress == old @in_progress
+    or @in_progress == @readings.freeze(now)
+
   for at in 0..@helpers.size {
     @helpers[at].note_if_late(now)
     if @helpers[at].is_hung(now) { @give_up_on(at, :hung, now) }
   }
 
   var finished: Row? = none
-  if @in_progress.take() is some(set) { finished = try @work_on(set, now) }
+  if @in_progress is some(set) {
+    finished = try @work_on(set, now)
+    @in_progress = none
+  }
 
   // Restarts come between sets, so that helpers that keep crashing can't keep one from finishing.
   if not @have_readings_ended { @restart_helpers(now) }
@@ -73,24 +89,26 @@ pub fn Coordinator.advance(edit self, now: MonotonicTime) -> Row? {
   // The same readings may give a new row, if one has gone stale or a helper has failed or
   // recovered.
   newest = try @readings.freeze(now)
-  row = @work_on(newest, now) else try finished
+  newest_row = @work_on(newest, now)
+  if newest_row is none { @in_progress = newest }
+
+  row = newest_row else try finished
   if @last_row == row { return none }
   @last_row = row
   row
 }
 
-// Asks each helper whose inputs are ready and new. Returns the set's row, or else keeps the set as
-// the one in progress.
+// Asks each helper whose inputs are ready and new. Returns the set's row, if it's complete.
 fn Coordinator.work_on(edit self, set: ReadingSet, now: MonotonicTime) -> Row? {
+  claim result == Row.of(@plan, set, worksheet.work_out(@plan, set, old @helpers))
+
   outcomes = worksheet.work_out(@plan, set, @helpers)
   for at, step in @plan.steps {
     :numbers(inputs, _) = worksheet.gather(step.sources, set, outcomes) else continue
     if @helpers[at].ask(inputs, now) is some(question) { @actions.push(:ask(at, question)) }
   }
 
-  row = Row.of(@plan, set, outcomes)
-  if row is none { @in_progress = set }
-  row
+  Row.of(@plan, set, outcomes)
 }
 
 fn Coordinator.restart_helpers(edit self, now: MonotonicTime) {

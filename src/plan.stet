@@ -45,8 +45,15 @@ pub type Source = sensor(Size) | output(step: Size, position: Size)
 // A calculation, and the source of each of its inputs.
 pub data Step { calculation: Calculation, sources: List<Source> }
 
+pub data Column { name: Text, source: Source }
+
 // A plan whose steps are in dependency order.
-pub type Plan { pub readonly sensors: List<Sensor>, pub readonly steps: List<Step> }
+pub type Plan {
+  pub readonly sensors: List<Sensor>,
+  pub readonly steps: List<Step>,
+  // Every value, in the order that a row lists them.
+  pub readonly columns: List<Column>,
+}
   claim is_in_order(@sensors.size, @steps)
 
 // Each step reads only sensors and the outputs of earlier steps.
@@ -111,7 +118,8 @@ pub fn Plan.new(draft: Draft) -> Plan {
     }
   }
 
-  Plan { sensors: draft.sensors, steps }
+  columns = sources.map((name, source) => Column { name, source })
+  Plan { sensors: draft.sensors, steps, columns }
 }
 
 fn check_names(draft: Draft) {

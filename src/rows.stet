@@ -12,15 +12,24 @@ pub data Row { set: Int, arrived_at: MonotonicTime, cells: List<Cell> }
 
 // Returns none while any value is pending.
 pub fn Row.of(plan: Plan, set: ReadingSet, outcomes: [Outcome]) -> Row? {
-  var cells = List<Cell>()
-  for at, sensor in plan.sensors {
-    cells.push(Cell { name: sensor.name, value: set.values[at] })
+  claim if result is some(row) {
+    row.set == set.number
+      and row.arrived_at == set.arrived_at
+      and row.cells.size == plan.columns.size
+      and every at, column in plan.columns {
+        row.cells[at].name == column.name
+          and worksheet.entry(column.source, set, outcomes) == row.cells[at].value
+      }
+  } else {
+    any column in plan.columns { worksheet.entry(column.source, set, outcomes) is none }
   }
 
-  for at, step in plan.steps {
-    for position, name in step.calculation.outputs {
-      cells.push(Cell { name, value: try worksheet.value_of(:output(at, position), set, outcomes) })
-    }
+  var cells = List<Cell>()
+  for column in plan.columns {
+    cells.push(Cell {
+      name: column.name,
+      value: try worksheet.value_of(column.source, set, outcomes),
+    })
   }
 
   Row { set: set.number, arrived_at: set.arrived_at, cells }

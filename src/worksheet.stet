@@ -15,14 +15,14 @@ pub fn work_out(plan: Plan, set: ReadingSet, helpers: [Helper]) -> List<Outcome>
   require helpers.size == plan.steps.size
   claim result.size == plan.steps.size
   claim every at, step in plan.steps {
-    is_justified(result[at], helpers[at], step.sources, set, result[..at])
+    is_justified(result[at], helpers[at], step.sources, set, result)
   }
 
   var outcomes = List<Outcome>()
   for at, step in plan.steps {
     invariant outcomes.size == at
     invariant every done in 0..at {
-      is_justified(outcomes[done], helpers[done], plan.steps[done].sources, set, outcomes[..done])
+      is_justified(outcomes[done], helpers[done], plan.steps[done].sources, set, outcomes)
     }
 
     outcomes.push(outputs_for(helpers[at], gather(step.sources, set, outcomes)))
@@ -84,24 +84,25 @@ fn outputs_for(helper: Helper, inputs: Outcome) -> Outcome {
   if helper.trouble is some(problem) { :unavailable(Cause { origin, problem }) } else { :pending }
 }
 
-// The rules for one helper's outputs, given the frozen readings and the earlier steps' outputs.
+// The rules for one helper's outputs, given the frozen readings and every step's outputs.
 pub spec fn is_justified(
   outputs: Outcome,
   helper: Helper,
   sources: [Source],
   set: ReadingSet,
-  earlier: [Outcome],
+  outcomes: [Outcome],
 ) -> Bool {
-  has_answered = helper.state is :answered(asked, _) and are_values_of(asked, sources, set, earlier)
+  has_answered =
+    helper.state is :answered(asked, _) and are_values_of(asked, sources, set, outcomes)
   match outputs {
     // Numbers are the helper's answer to exactly these inputs, and are no fresher than any of them.
     :numbers(numbers, read_at) => has_answered
       and helper.state is :answered(_, :numbers(answer))
       and numbers == answer
-      and is_no_newer(read_at, sources, set, earlier)
+      and is_no_newer(read_at, sources, set, outcomes)
     // A value is lost only if one of its inputs is, or its own helper has failed.
     :unavailable(cause) => (any source in sources {
-      entry(source, set, earlier) == :unavailable(cause)
+      entry(source, set, outcomes) == :unavailable(cause)
     })
       or (cause.origin == helper.calculation.name
         and if has_answered {
@@ -110,7 +111,7 @@ pub spec fn is_justified(
           helper.trouble == cause.problem
         })
     // A row waits only for a healthy helper that has yet to answer.
-    :pending => (any source in sources { entry(source, set, earlier) is none })
+    :pending => (any source in sources { entry(source, set, outcomes) is none })
       or (helper.trouble is none and not has_answered)
   }
 }
