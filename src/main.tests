@@ -179,3 +179,42 @@ test "a paced display gets only the newest row, and its age includes the wait" {
     expect 3200 <= json.parse(program.stdout().lines()[1]).at("age_ms").int() < 3300
   })
 }
+
+test "whichever helpers die or hang, each number belongs to its row's readings" {
+  on_board(() => {
+    install("./solve", answers([("1 90 10", "1 100"), ("2 120 10", "2 130")]))
+    install("./target", answers([("1 100", "1 7.5"), ("2 130", "2 8")]))
+    install("./tide", answers([("1 90", "1 0.2"), ("2 120", "2 0.3")]))
+    program = simulate(() => {
+      running = start_command("plan")
+      feed(running, "heading=90 wind=10", 150ms)
+      feed(running, "heading=120", 3s)
+      running.close_input()
+      _ = running.wait_for_exit(1h)
+      running
+    })
+
+    shown = rows(program.stdout())
+    for row in shown {
+      expect agrees(row, "1: 90, 10, 100, 7.5, 0.2") or agrees(row, "2: 120, 10, 130, 8, 0.3")
+    }
+
+    // The simulation also strikes the coordinator and its streams. Short of that, it has to see the
+    // readings through.
+    match program.exit_code() {
+      some(0) => expect shown.last()?.starts_with("2: 120") == true
+      some(1) => expect program.stderr().contains("standard output")
+        or program.stderr().contains("can't read the readings")
+      some(2) => expect shown.is_empty() and program.stderr().contains(`"plan" can't be read`)
+      else => expect program.exit_code() is some(137 | 143)  // It was sent SIGKILL or SIGTERM.
+    }
+  })
+}
+
+// Whether each value in the row is the right one, or else is missing because of a helper.
+fn agrees(row: Str, right: Str) -> Bool {
+  cells = row.split_text(", ").list()
+  every at, expected in right.split_text(", ").list() {
+    cells[at] == expected or (at >= 2 and cells[at].cut(':').0 is "solve" | "target" | "tide")
+  }
+}
