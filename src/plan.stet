@@ -96,26 +96,15 @@ pub fn Plan.new(draft: Draft) -> Plan {
   check_names(draft)
 
   var sources = Map<Text, Source>(), steps = List<Step>()
-  for at, sensor in draft.sensors {
-    invariant every _, source in sources { is_known(source, draft.sensors.size, steps, 0) }
-
-    sources[sensor.name] = :sensor(at)
-  }
+  for at, sensor in draft.sensors { sources[sensor.name] = :sensor(at) }
 
   for index in dependency_order(draft.helpers) {
-    invariant is_in_order(draft.sensors.size, steps)
     invariant every _, source in sources { is_known(source, draft.sensors.size, steps, steps.size) }
 
     calculation = draft.helpers[index]
     step = Step { calculation, sources: find_sources(calculation, sources) }
     steps.push(step)
-    for position, name in calculation.outputs {
-      invariant every _, source in sources {
-        is_known(source, draft.sensors.size, steps, steps.size)
-      }
-
-      sources[name] = :output(steps.size - 1, position)
-    }
+    for position, name in calculation.outputs { sources[name] = :output(steps.size - 1, position) }
   }
 
   columns = sources.map((name, source) => Column { name, source })

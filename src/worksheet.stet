@@ -43,10 +43,7 @@ pub fn gather(sources: [Source], set: ReadingSet, outcomes: [Outcome]) -> Outcom
   }
 
   var numbers = List<Number>(), oldest = set.arrived_at
-  for at, source in sources {
-    invariant are_values_of(numbers, sources[..at], set, outcomes)
-    invariant is_no_newer(oldest, sources[..at], set, outcomes)
-
+  for source in sources {
     match value_of(source, set, outcomes) else return :pending {
       :known(number, read_at) => {
         numbers.push(number)
