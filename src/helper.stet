@@ -19,7 +19,7 @@ pub type Helper {
   pub readonly calculation: Calculation,
   pub readonly state: State = :started,
   // Set from a failure until the helper next answers in time. Meanwhile it's still asked, but rows
-  // don't wait for it, so a sick helper holds up the others only once.
+  // don't wait for it, so it doesn't hold up the others at every set.
   pub readonly trouble: Problem? = none,
   last_ticket: Int = 0,
   // The inputs of every question that the running process has been asked.
