@@ -4,8 +4,8 @@
 - **Is a helper that failed asked again, if its inputs haven't changed?** The spec says that a
   helper whose inputs haven't changed isn't asked again. Read strictly, one crash would blank a
   value until its inputs moved. So the rule is kept for each running copy of a helper, and a copy
-  that has just been restarted is asked afresh.
-  A helper that answers `error` isn't restarted or asked again.
+  that has just been restarted is asked afresh. A helper that answers `error` isn't restarted, or
+  asked again until its inputs change.
 - **"The age of each": each row, or each value?** Both are given.
 - **How old may a sensor's reading be?** The spec gives no limit, so there's none unless the plan
   sets `stale_after_ms` for that sensor. On a real boat, set it for every instrument.

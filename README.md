@@ -73,6 +73,7 @@ Proved, for the code that decides:
 - Each helper reads only sensors and helpers that come before it in the order.
 
 Only tested: matching names to values, parsing lines and tickets, freezing and dating the readings,
-timeouts and restarts, that rows keep coming, the JSON and its ages, and all that touches processes,
-pipes and signals, including that no helper outlives the coordinator. src/voyage.tests compares
-random runs with a plain model, src/main.tests simulates faults, and test/ uses real processes.
+timeouts and restarts, that rows keep coming, that questions and rows go out just as they were made,
+the JSON and its ages, and all that touches processes, pipes and signals, including that no helper
+outlives the coordinator. src/voyage.tests compares random runs with a plain model, src/main.tests
+simulates faults, and test/ uses real processes.

@@ -8,6 +8,7 @@ import subprocess
 import time
 
 signal.alarm(240)  # A row that never comes fails the test instead of hanging it.
+signal.signal(signal.SIGINT, signal.SIG_DFL)  # A background job starts with it ignored.
 PATIENT = 60_000  # A timeout that a busy machine won't reach.
 
 
