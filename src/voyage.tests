@@ -1,38 +1,98 @@
-// Takes a coordinator through random readings, answers, delays and crashes, and checks every row
-// against a plain calculation from that row's own readings.
+// Takes a coordinator through random plans, readings, answers, delays and crashes, and checks every
+// row's JSON against a plain calculation from that row's own readings. The model goes by names, so
+// it shares neither the plan's sources nor its columns with the code.
+import json
 import ./coordinator { Coordinator }
-import ./examples { at, describe, diamond }
+import ./examples { at, calculation, draft }
+import ./plan { Calculation, Draft, Plan }
 import ./rows { Row }
 
 type Level = Int where 0 <= it <= 3  // With few values, inputs often repeat.
-type Which = Int where 0 <= it <= 2
+type Which = Int where 0 <= it <= 3
 type Pause = short | past_timeout | past_hung
 
 type Event =
   | sense(a: Level?, b: Level?)
+  | garble(is_a: Bool)
   | answer(Which)
   | answer_all
   | repeat_answer(Which)
   | crash(Which)
   | wait(Pause)
 
-// What the diamond's helpers work out. The second refuses 0, and gives the same for 2 as for 3.
-fn calculate(helper: Int, inputs: [Int]) -> List<Int>? {
-  match helper {
-    0 => [inputs[0] + 10, inputs[0] + 20]
-    1 => if inputs[0] == 0 { none } else { [inputs[0] / 2] }
-    else => [inputs[0] * 100 + inputs[1] * 10 + inputs[2]]
+// What a helper works out, which its `run` names. A coarse one refuses 0, and gives the same for 2
+// as for 3.
+type Formula = digits | offset | coarse
+
+fn calculate(helper: Calculation, inputs: [Int]) -> List<Int>? {
+  var digits = 0
+  for input in inputs { digits = digits * 10 + input }
+
+  formula = Formula.from_name(helper.run) else panic("each helper runs a formula")
+  if formula == :coarse and digits == 0 { return none }
+  List.filled_by(helper.outputs.size, position => match formula {
+    :digits => digits + position
+    :offset => digits + 10 * (position + 1)
+    :coarse => digits / 2 + position
+  })
+}
+
+fn helper_with(formula: Formula, name: Str, inputs: Str, outputs: Str) -> Calculation {
+  Calculation { ..calculation(name, inputs, outputs), run: formula.name }
+}
+
+// A helper of a random plan. Each input picks one of the values so far, counting from the newest.
+data Design { formula: Formula, inputs: Picks, has_two_outputs: Bool, is_impatient: Bool }
+type Picks = List<u8> where it.size <= 3
+data Boat { helpers: [Design; 4], is_listed_backward: Bool }
+
+fn Boat.draft(self) -> Draft {
+  var names: List<Text> = ["a", "b"], helpers = List<Calculation>()
+  for number, design in @helpers {
+    inputs = design.inputs.map(pick => names[names.size - 1 - pick % names.size]).join(" ")
+    outputs = if design.has_two_outputs { "x{number} y{number}" } else { "x{number}" }
+    var helper = helper_with(design.formula, "h{number}", inputs, outputs)
+    if design.is_impatient { helper.timeout = 300ms }
+    for name in helper.outputs { names.push(name) }
+    helpers.push(helper)
+  }
+
+  if @is_listed_backward { helpers.reverse() }
+  draft("a b", helpers)
+}
+
+// A value as the display sees it. A missing one names where the trouble began.
+type Shown = number(Int, read_at: Duration) | missing(origin: Text)
+
+// The sensors after a line of readings, or all the values in a row.
+data Sheet { set: Int, arrived_at: Duration, values: Map<Text, Shown> }
+
+// What a display reads from a row that's written at `now`.
+fn read_back(row: Row, now: Duration) -> Sheet {
+  sheet_from(row.line(at(now), Moment.epoch()), row.cells.map(cell => cell.name), now) catch e {
+    panic("{e}")
   }
 }
 
-// Where each helper's inputs and outputs are, in a row of a, b, w, x, y and z.
-const input_cells: List<List<Int>> = [[0], [1], [3, 4, 0]]
-const output_cells: List<List<Int>> = [[2, 3], [4], [5]]
+fn sheet_from(line: Str, names: [Text], now: Duration) -> Sheet {
+  row = json.parse(line)
+  var values = Map<Text, Shown>()
+  for name in names {
+    cell = row.at("values").at(name)
+    values[name] = if cell.at("unavailable").opt_text() is some(cause) {
+      :missing(cause.cut(':').0)
+    } else {
+      :number(cell.at("value").int(), now - cell.at("age_ms").int() * 1ms)
+    }
+  }
 
-data Sample { number: Int, time: Duration }
+  Sheet { set: row.at("set").int(), arrived_at: now - row.at("age_ms").int() * 1ms, values }
+}
+
 data Asked { ticket: Int, inputs: List<Int>, time: Duration }
 
 data Process {
+  helper: Calculation,
   is_running: Bool = false,
   // It crashed or was late, and hasn't answered in time since.
   is_sick: Bool = false,
@@ -41,30 +101,49 @@ data Process {
   last_answer: Text? = none,
 }
 
+fn Process.end(edit self) { self = Process { helper: @helper, is_sick: true } }
+
 type Voyage {
   coordinator: Coordinator,
-  processes: List<Process> = List.filled(3, Process {}),
+  processes: List<Process>,
   now: Duration = 0s,
-  // The readings of a and b after each line.
-  sets: List<[Sample?; 2]> = [[none, none]],
-  last_row: Row? = none,
+  // The readings before the first line, and after each.
+  sets: List<Sheet>,
+  last_row: Sheet? = none,
+}
+
+fn Voyage.new(written: Draft) -> Voyage {
+  plan = Plan.new(written) catch mistake { panic("{mistake}") }
+  expect plan.steps.size == written.helpers.size
+
+  values = Map.of(written.sensors, sensor => (Text(sensor.name), Shown.missing(sensor.name)))
+  var voyage = Voyage {
+    processes: plan.steps.map(step => Process { helper: step.calculation }),
+    coordinator: Coordinator.new(plan),
+    sets: [Sheet { set: 0, arrived_at: 0s, values }],
+  }
+
+  voyage.advance()
+  voyage
 }
 
 fn Voyage.apply(edit self, event: Event) {
+  count = @processes.size
   match event {
-    :sense(a, b) => @sense([a, b])
-    :answer(helper) => @answer(helper)
-    :answer_all => for helper in 0..3 { @answer(helper) }
-    :repeat_answer(helper) => if @processes[helper].last_answer is some(line) {
-      @coordinator.hear(helper, line, at(@now))
-      @processes[helper] = Process { is_sick: true }
+    :sense(a, b) => @sense([("a", a.map(n => "{n}")), ("b", b.map(n => "{n}"))])
+    :garble(is_a) => @sense([(if is_a { "a" } else { "b" }, "nan")])
+    :answer(which) => @answer(which % count)
+    :answer_all => for helper in 0..count { @answer(helper) }
+    :repeat_answer(which) => if @processes[which % count].last_answer is some(line) {
+      @coordinator.hear(which % count, line, at(@now))
+      @processes[which % count].end()
     }
-    :crash(helper) => {
-      @coordinator.give_up_on(helper, :ended("crashed"), at(@now))
-      @processes[helper] = Process { is_sick: true }
+    :crash(which) => {
+      @coordinator.give_up_on(which % count, :ended("crashed"), at(@now))
+      @processes[which % count].end()
     }
     :wait(pause) => @now += match pause {
-      :short => 300ms
+      :short => 100ms
       :past_timeout => 1s
       :past_hung => 11s
     }
@@ -73,36 +152,43 @@ fn Voyage.apply(edit self, event: Event) {
   @advance()
 }
 
-fn Voyage.sense(edit self, levels: [Level?; 2]) {
-  var line = "", set = copy @sets[@sets.size - 1]
-  for sensor, level in levels {
-    number = level else continue
-    line.add(" {if sensor == 0 { "a" } else { "b" }}={number}")
-    set[sensor] = Sample { number, time: @now }
+fn Voyage.sense(edit self, readings: [(Text, Text?)]) {
+  var line = "", values = copy @sets[@sets.size - 1].values
+  for (name, reading) in readings {
+    text = reading else continue
+    line.add(" {name}={text}")
+    values[name] = if text.to_int() is some(n) { :number(n, @now) } else { :missing(name) }
   }
 
-  if not line.is_empty() { @sets.push(set) }
+  if not line.is_empty() {
+    @sets.push(Sheet { set: @sets.size, arrived_at: @now, values })
+  }
+
   @coordinator.record(line, at(@now))
 }
 
 fn Voyage.answer(edit self, helper: Int) {
   edit process = @processes[helper]
   asked = process.open.take() else return
-  outputs = calculate(helper, asked.inputs).map(all => all.map(n => "{n}").join(" ")) else "error"
-  line = "{asked.ticket} {outputs}"
-  process.is_sick = @now - asked.time >= 1s
+  outputs = calculate(process.helper, asked.inputs)
+  line = "{asked.ticket} {outputs.map(all => all.map(n => "{n}").join(" ")) else "error"}"
+  process.is_sick = @now - asked.time >= process.helper.timeout
   process.last_answer = line
   @coordinator.hear(helper, line, at(@now))
 }
 
 fn Voyage.advance(edit self) {
   for edit process in @processes {
-    if process.open is some(asked) and @now - asked.time >= 1s { process.is_sick = true }
+    if process.open is some(asked) and @now - asked.time >= process.helper.timeout {
+      process.is_sick = true
+    }
   }
 
   if @coordinator.advance(at(@now)) is some(row) {
-    @check(row)
-    @last_row = row
+    sheet = read_back(row, @now)
+    expect sheet.set >= (@last_row?.set else 1)
+    @check(sheet)
+    @last_row = sheet
   }
 
   for action in @coordinator.take_actions() {
@@ -113,7 +199,7 @@ fn Voyage.advance(edit self) {
       }
       :stop(helper) => {
         expect @processes[helper].is_sick
-        @processes[helper] = Process { is_sick: true }
+        @processes[helper].end()
       }
       :ask(helper, question) => {
         inputs = question.inputs.map(input => input.text.to_int() else panic("it's an integer"))
@@ -127,46 +213,72 @@ fn Voyage.advance(edit self) {
   }
 }
 
-fn Voyage.check(self, row: Row) {
-  expect row.set >= (@last_row?.set else 1)
-  shown = row.cells.map(cell => match cell.value {
-    :known(number, read_at) =>
-      number.text.to_int().map(n => Sample { number: n, time: read_at - at(0s) })
-    :unavailable(_) => none
-  })
+fn Voyage.check(self, row: Sheet) {
+  readings = @sets[row.set]
+  expect row.arrived_at == readings.arrived_at
+  for name, reading in readings.values { expect row.values.get(name) == reading }
+  for process in @processes { process.check(row) }
+}
 
-  expect shown[..2] == @sets[row.set][..]
-  for helper, process in @processes {
-    outputs = output_cells[helper].map(cell => shown[cell])
-    if process.is_sick and outputs.all(output => output is none) { continue }
-
-    inputs = input_cells[helper].filter_map(cell => shown[cell])
-    if inputs.size == input_cells[helper].size
-        and calculate(helper, inputs.map(input => input.number)) is some(expected) {
-      time = inputs.map(input => input.time).min() else panic("each helper has inputs")
-      expect process.is_running and outputs == expected.map(number => Sample.at(number, time))
-    } else {
-      expect outputs.all(output => output is none)
+// The helper's outputs are right for the row's own inputs, or are missing for a good reason.
+fn Process.check(self, row: Sheet) {
+  var inputs = List<Int>(), oldest = row.arrived_at, culprits = List<Text>()
+  for name in @helper.inputs {
+    match row.values[name] {
+      :number(number, read_at) => {
+        inputs.push(number)
+        oldest = min(oldest, read_at)
+      }
+      :missing(origin) => culprits.push(origin)
     }
+  }
+
+  expected = if culprits.is_empty() { calculate(@helper, inputs) } else { none }
+  if @is_sick or (culprits.is_empty() and expected is none) { culprits.push(@helper.name) }
+
+  outputs = @helper.outputs.map(name => row.values[name])
+  if outputs[0] is :missing(origin) {
+    expect culprits.has(origin) and outputs.all(output => output == outputs[0])
+  } else {
+    expect @is_running
+    expect outputs == expected.map(numbers => numbers.map(n => Shown.number(n, oldest)))
   }
 }
 
-fn Sample.at(number: Int, time: Duration) -> Sample? { Sample { number, time } }
-
-test "every row is right for its own readings, and all is well once the trouble stops" (
-  events: List<Event>,
-) {
-  var voyage = Voyage { coordinator: Coordinator.new(diamond()) }
-  voyage.advance()
+// Takes the steps, and then has the readings hold still and every helper answer promptly. Returns
+// the last row.
+fn sail(written: Draft, events: [Event]) -> Sheet {
+  var voyage = Voyage.new(written)
   for event in events { voyage.apply(event) }
 
   voyage.apply(:sense(1, 2))
-  for _ in 0..10 {
+  for _ in 0..30 {
     voyage.apply(:wait(:short))
     voyage.apply(:answer_all)
   }
 
   row = voyage.last_row else panic("there were readings")
   expect row.set == voyage.sets.size - 1
-  expect row.cells.map(cell => describe(cell.value)) == ["1", "2", "11", "21", "1", "2111"]
+
+  // By now no helper has an excuse.
+  for edit process in voyage.processes { process.is_sick = false }
+  voyage.check(row)
+  row
+}
+
+test "every row is right for its own readings, and all is well once the trouble stops" (
+  events: List<Event>,
+) {
+  diamond = draft("a b", [
+    helper_with(:offset, "left", "a", "w x"),
+    helper_with(:coarse, "right", "b", "y"),
+    helper_with(:digits, "join", "x y a", "z"),
+  ])
+
+  row = sail(diamond, events)
+  expect row.values.values() == [1, 2, 11, 21, 1, 2111].map(n => Shown.number(n, row.arrived_at))
+}
+
+test "the same holds for any plan" (boat: Boat, events: List<Event>) {
+  _ = sail(boat.draft(), events)
 }
