@@ -131,6 +131,27 @@ test "a crash blanks the values that depend on it, until the helper is back" {
   })
 }
 
+test "the other values keep pace with the readings while a helper is down or silent" {
+  on_board(() => {
+    install_helpers()
+    exchanges = List.filled_by(70, n => ("{n + 1} {n}", "{n + 1} {n * 2}"))
+    install("./tide", answers(exchanges.map(((question, answer)) => (question[..], answer[..]))))
+    is_silent = each(true, false)
+    Exec.register("/bin/sh", Script { steps: if is_silent { [:read_to_end] } else { [] } }, [
+      "./solve",
+    ])
+
+    // This lasts through a timeout, a kill and a restart. Only the first row may be held up.
+    program = start_command("plan")
+    for heading in 0..70 {
+      feed(program, "heading={heading} wind=10", if heading == 0 { 1100ms } else { 200ms })
+      newest = rows(program.stdout().lines().last() else "").join("")
+      expect newest.starts_with("{heading + 1}: {heading}, 10, solve: ")
+      expect newest.ends_with(", {heading * 2}")
+    }
+  })
+}
+
 test "a sensor that falls silent is noticed without any new readings" {
   on_board(() => {
     install_helpers()

@@ -9,16 +9,26 @@ import ./rows { Row }
 
 type Level = Int where 0 <= it <= 3  // With few values, inputs often repeat.
 type Which = Int where 0 <= it <= 3
-type Pause = short | past_timeout | past_hung
+
+table Pause    | length: Duration {
+  short        | 100ms
+  past_timeout | 1s
+  past_hung    | 11s
+}
 
 type Event =
   | sense(a: Level?, b: Level?)
   | garble(is_a: Bool)
   | answer(Which)
   | answer_all
+  // The healthy helpers answer all that they're asked, and the others stay silent.
+  | settle
   | repeat_answer(Which)
   | crash(Which)
+  // Time passes, and the coordinator wakes only at the deadlines that it gave.
   | wait(Pause)
+  // Time passes, and the coordinator doesn't get to run until the end of it.
+  | stall(Pause)
 
 // What a helper works out, which its `run` names. A coarse one refuses 0, and gives the same for 2
 // as for 3.
@@ -94,6 +104,7 @@ data Asked { ticket: Int, inputs: List<Int>, time: Duration }
 data Process {
   helper: Calculation,
   is_running: Bool = false,
+  ended_at: Duration = 0s,
   // It crashed or was late, and hasn't answered in time since.
   is_sick: Bool = false,
   open: Asked? = none,
@@ -101,7 +112,18 @@ data Process {
   last_answer: Text? = none,
 }
 
-fn Process.end(edit self) { self = Process { helper: @helper, is_sick: true } }
+fn Process.end(edit self, now: Duration) {
+  if @is_running {
+    self = Process { helper: @helper, ended_at: now, is_sick: true }
+  }
+}
+
+fn Process.is_hung(self, now: Duration) -> Bool {
+  @open is some(asked) and now - asked.time >= @helper.timeout + @helper.hung_after
+}
+
+// Only such a helper may hold up a row.
+fn Process.is_awaited(self) -> Bool { @open is not none and not @is_sick }
 
 type Voyage {
   coordinator: Coordinator,
@@ -134,22 +156,46 @@ fn Voyage.apply(edit self, event: Event) {
     :garble(is_a) => @sense([(if is_a { "a" } else { "b" }, "nan")])
     :answer(which) => @answer(which % count)
     :answer_all => for helper in 0..count { @answer(helper) }
+    :settle => while @processes.find_where(process => process.is_awaited()) is some(helper) {
+      @answer(helper)
+      @advance()
+    }
     :repeat_answer(which) => if @processes[which % count].last_answer is some(line) {
       @coordinator.hear(which % count, line, at(@now))
-      @processes[which % count].end()
+      @processes[which % count].end(@now)
     }
     :crash(which) => {
       @coordinator.give_up_on(which % count, :ended("crashed"), at(@now))
-      @processes[which % count].end()
+      @processes[which % count].end(@now)
     }
-    :wait(pause) => @now += match pause {
-      :short => 100ms
-      :past_timeout => 1s
-      :past_hung => 11s
-    }
+    :wait(pause) => @sleep_until(@now + pause.length)
+    :stall(pause) => @move_clock(@now + pause.length)
   }
 
   @advance()
+}
+
+fn Voyage.sleep_until(edit self, end: Duration) {
+  while @now < end {
+    deadline = (@coordinator.next_deadline(at(@now)) else at(end)) - at(0s)
+    expect deadline > @now
+
+    // Nothing falls due before the deadline.
+    wake_at = min(deadline, end)
+    @move_clock(wake_at - 1ms)
+    @check_nothing_is_due()
+    @move_clock(wake_at)
+    @advance()
+  }
+}
+
+fn Voyage.move_clock(edit self, now: Duration) {
+  @now = now
+  for edit process in @processes {
+    if process.open is some(asked) and now - asked.time >= process.helper.timeout {
+      process.is_sick = true
+    }
+  }
 }
 
 fn Voyage.sense(edit self, readings: [(Text, Text?)]) {
@@ -178,12 +224,6 @@ fn Voyage.answer(edit self, helper: Int) {
 }
 
 fn Voyage.advance(edit self) {
-  for edit process in @processes {
-    if process.open is some(asked) and @now - asked.time >= process.helper.timeout {
-      process.is_sick = true
-    }
-  }
-
   if @coordinator.advance(at(@now)) is some(row) {
     sheet = read_back(row, @now)
     expect sheet.set >= (@last_row?.set else 1)
@@ -194,12 +234,13 @@ fn Voyage.advance(edit self) {
   for action in @coordinator.take_actions() {
     match action {
       :start(helper) => {
-        expect not @processes[helper].is_running
-        @processes[helper].is_running = true
+        edit process = @processes[helper]
+        expect not process.is_running and (not process.is_sick or @now >= process.ended_at + 1s)
+        process.is_running = true
       }
       :stop(helper) => {
-        expect @processes[helper].is_sick
-        @processes[helper].end()
+        expect not @processes[helper].is_running or @processes[helper].is_hung(@now)
+        @processes[helper].end(@now)
       }
       :ask(helper, question) => {
         inputs = question.inputs.map(input => input.text.to_int() else panic("it's an integer"))
@@ -211,6 +252,19 @@ fn Voyage.advance(edit self) {
       :report(_) => {}
     }
   }
+
+  @check_nothing_is_due()
+}
+
+// Unless a healthy helper is at work, the display has the newest set, with every value that doesn't
+// need a sick helper. This holds at every moment of the trouble, and not just after it.
+fn Voyage.check_nothing_is_due(self) {
+  expect not @processes.any(process => process.is_hung(@now))
+  if @processes.any(process => process.is_awaited()) { return }
+
+  expect @processes.all(process => process.is_running or @now < process.ended_at + 1s)
+  expect (@last_row?.set else 0) == @sets.size - 1
+  if @last_row is some(row) { @check(row) }
 }
 
 fn Voyage.check(self, row: Sheet) {
@@ -281,4 +335,22 @@ test "every row is right for its own readings, and all is well once the trouble 
 
 test "the same holds for any plan" (boat: Boat, events: List<Event>) {
   _ = sail(boat.draft(), events)
+}
+
+test "rows keep coming while a helper stays down or silent" (boat: Boat, victim: Which) {
+  var voyage = Voyage.new(boat.draft())
+  keeps_crashing = each(true, false)
+  for tick in 0..15 {
+    voyage.apply(:sense(tick % 4, tick % 3))
+    if keeps_crashing { voyage.apply(:crash(victim)) }
+    for _ in 0..8 {
+      for helper in 0..4 {
+        if helper != victim { voyage.apply(:answer(helper)) }
+      }
+    }
+
+    // The victim may hold up rows only until its first timeout.
+    if voyage.processes[victim].is_sick { expect voyage.last_row?.set == tick + 1 }
+    voyage.apply(:wait(:past_timeout))
+  }
 }
