@@ -9,13 +9,18 @@
 - **"The age of each": each row, or each value?** Both are given.
 - **How old may a sensor's reading be?** The spec gives no limit, so there's none unless the plan
   sets `stale_after_ms` for that sensor. On a real boat, set it for every instrument.
+- **At which moment does that limit apply?** When the row is written, so no number is ever shown
+  past it. The price is that with a limit of 200 ms and any helper that takes 800 ms, that sensor
+  and its results are unavailable in every row. Likewise, the row that waits out a helper's timeout
+  loses the readings whose limits are shorter. Applying it only when a set is frozen would show
+  those numbers, with ages above the limit.
 
 ## Rules that must always hold
 1. Every number in a row comes from that row's own readings. A new heading never meets an old wind.
 2. A helper isn't asked the question that it was just asked.
 3. When a helper fails, the values that depend on it say so, and no other value is lost.
 4. Helpers that fall behind skip to the newest readings, and the display never goes back in time.
-5. No number looks fresher than it is.
+5. No number looks fresher than it is, or is written once a reading behind it is past its limit.
 6. No helper is left running after the coordinator has gone.
 
 ## Other rules that a user would notice

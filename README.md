@@ -29,9 +29,12 @@ for /bin/sh, which starts in the working folder, so use only plans that you trus
 
 | Optional field | Default | Meaning |
 |-|-|-|
-| a sensor's `stale_after_ms` | never | A reading this old is unavailable |
+| a sensor's `stale_after_ms` | never | A reading this old when its row is written is unavailable, as is all that comes from it |
 | a helper's `timeout_ms` | 1000 | How long a row waits for its answer |
 | a helper's `hung_after_ms` | 10000 | How much longer it may take before it's killed |
+
+The wait for helpers counts toward a reading's age. So set `stale_after_ms` above the time between
+readings plus the time that a row may take, or a working sensor will be shown as too old.
 
 ## Readings and rows
 Each line of standard input, such as `heading=181.5 speed=7`, is one moment and makes the next set.

@@ -1,6 +1,6 @@
 // Short ways to write the values that several modules' tests need.
 import ./plan { Calculation, Draft, Name, Plan, Sensor }
-import ./values { Number, Value }
+import ./values { Dating, Number, Value }
 
 fn names(text: Str) -> List<Name> { text.words().map(word => Name(word)) }
 
@@ -14,6 +14,9 @@ pub fn draft(sensors: Str, helpers: [Calculation]) -> Draft {
 
 // The time when a test has run for this long.
 pub fn at(elapsed: Duration) -> MonotonicTime { MonotonicTime.distant_past() + elapsed }
+
+// The dating of a reading that arrived then, and never goes stale.
+pub fn dated(elapsed: Duration) -> Dating { Dating { read_at: at(elapsed) } }
 
 pub fn describe(value: Value) -> Text {
   match value {

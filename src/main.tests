@@ -163,6 +163,18 @@ test "a sensor that falls silent is noticed without any new readings" {
   })
 }
 
+test "a reading that goes stale while a helper works isn't shown, and nor is what came of it" {
+  on_board(() => {
+    install_helpers()
+    install("./target", [:read_until("1 100\n"), :sleep(700ms), :stdout("1 7.5\n")])
+    write_file("plan", yacht.replace("60000", "200"))
+    program = start_command("plan")
+    for wind in 10..30 { feed(program, "heading=90 wind={wind}", 50ms) }
+    stale = "wind: the reading is too old"
+    expect rows(program.stdout()).first() == "1: 90, {stale}, {stale}, {stale}, 0.2"
+  })
+}
+
 test "damaged and unfinished lines are skipped, and logged" {
   on_board(() => {
     install_helpers()
@@ -198,6 +210,22 @@ test "a paced display gets only the newest row, and its age includes the wait" {
     expect program.wait_for_exit(3s) == 0
     expect rows(program.stdout()) == ["1: 90, 10, 100, 7.5, 0.2", "3: 90, 10, 100, 7.5, 0.2"]
     expect 3200 <= json.parse(program.stdout().lines()[1]).at("age_ms").int() < 3300
+  })
+}
+
+test "a reading that goes stale while its row waits for a paced display isn't shown" {
+  on_board(() => {
+    install_helpers()
+    write_file("plan", yacht.replace("60000", "1000"))
+    program = start_command("--pace 1200ms plan")
+    feed(program, "heading=90 wind=10", 300ms)
+    feed(program, "heading=90 wind=10", 700ms)
+
+    // The row for this set is still being worked on when the display is ready for another.
+    feed(program, "heading=90 wind=11", 600ms)
+    stale = "wind: the reading is too old"
+    expect rows(program.stdout())
+      == ["1: 90, 10, 100, 7.5, 0.2", "2: 90, {stale}, {stale}, {stale}, 0.2"]
   })
 }
 

@@ -1,6 +1,6 @@
 // The sensors' latest readings, and the numbered sets that are frozen from them.
 import ./plan { Sensor }
-import ./values { Cause, Number, Problem, Value }
+import ./values { Cause, Dating, Expiry, Number, Problem, Value }
 
 // The readings as they stood after the `number`th line of them, which came at `arrived_at`. There's
 // a value for each of the plan's sensors.
@@ -65,8 +65,8 @@ fn Instrument.expiry(self) -> MonotonicTime? {
 fn Instrument.value(self, now: MonotonicTime) -> Value {
   reading = @latest else return @unavailable(:no_reading)
   number = reading.number else return @unavailable(:not_a_number)
-  if @expiry() is some(expiry) and now >= expiry { return @unavailable(:stale) }
-  :known(number, reading.arrived_at)
+  expiry = @expiry().map(time => Expiry { time, sensor: @sensor.name })
+  Value.known(number, Dating { read_at: reading.arrived_at, expiry }).as_of(now)
 }
 
 fn Instrument.unavailable(self, problem: Problem) -> Value {

@@ -37,10 +37,13 @@ pub fn Row.of(plan: Plan, set: ReadingSet, outcomes: [Outcome]) -> Row? {
 
 // One line of JSON. The ages are as of `now`, and `time` is that same moment on the wall clock, so
 // that a display can add the time that the line then spent in a pipe.
+//
+// The sensors' limits are applied as of `now` too, since a reading that was fresh when its set was
+// frozen may have gone stale while the row waited for a helper or for the display.
 pub fn Row.line(self, now: MonotonicTime, time: Moment) -> Text {
   var values = json.object()
   for cell in @cells {
-    values = values.object(cell.name, value_json(cell.value, now))
+    values = values.object(cell.name, value_json(cell.value.as_of(now), now))
   }
 
   row = json.object().int("set", @set).int("age_ms", age_ms(@arrived_at, now)).put("time", time)
@@ -49,8 +52,8 @@ pub fn Row.line(self, now: MonotonicTime, time: Moment) -> Text {
 
 fn value_json(value: Value, now: MonotonicTime) -> json.Writer {
   match value {
-    :known(number, read_at) =>
-      json.object().raw("value", number.text).int("age_ms", age_ms(read_at, now))
+    :known(number, dating) =>
+      json.object().raw("value", number.text).int("age_ms", age_ms(dating.read_at, now))
     :unavailable(cause) => json.object().text("unavailable", "{cause}")
   }
 }

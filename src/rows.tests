@@ -1,11 +1,11 @@
-import ./examples { at, diamond, numbers }
-import ./values { Cause }
+import ./examples { at, dated, diamond, numbers }
+import ./values { Cause, Dating, Expiry }
 
 fn row_with(last: Outcome) -> Row? {
-  values: List<Value> = [:known(numbers("1")[0], at(1s)), :known(numbers("2.5")[0], at(2s))]
+  values: List<Value> = [:known(numbers("1")[0], dated(1s)), :known(numbers("2.5")[0], dated(2s))]
   Row.of(diamond(), ReadingSet { number: 7, arrived_at: at(2s), values }, [
-    :numbers(numbers("10 11"), at(1s)),
-    :numbers(numbers("-20"), at(2s)),
+    :numbers(numbers("10 11"), dated(1s)),
+    :numbers(numbers("-20"), dated(2s)),
     last,
   ])
 }
@@ -21,4 +21,12 @@ test "a row has each value with its age, rounded up, or the reason that it's mis
       + `"w":{"value":10,"age_ms":1031},"x":{"value":11,"age_ms":1031},`
       + `"y":{"value":-20,"age_ms":31},"z":{"unavailable":"join: no \"polar\""}}}`
       + "\n"
+}
+
+test "a value is blanked from the moment that a reading behind it is as old as its limit" {
+  dating = Dating { read_at: at(1s), expiry: Expiry { time: at(3s), sensor: "a" } }
+  row = row_with(:numbers(numbers("30"), dating)) else panic("nothing is pending")
+  expect row.line(at(3s - 1us), Moment.epoch()).contains(`"z":{"value":30,"age_ms":2000}`)
+  expect row.line(at(each(3s, 1000h)), Moment.epoch())
+    .contains(`"z":{"unavailable":"a: the reading is too old"}`)
 }

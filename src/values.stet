@@ -9,8 +9,28 @@ pub fn Number.parse(word: [u8]) -> Number? {
   Number { text: "{float + 0.0}" }  // Adding 0 turns -0 into 0.
 }
 
-// `read_at` is when the oldest reading that the number comes from arrived.
-pub type Value = known(number: Number, read_at: MonotonicTime) | unavailable(Cause)
+pub type Value = known(number: Number, dating: Dating) | unavailable(Cause)
+
+// When the oldest reading behind a number arrived, and when the first of them goes stale.
+pub data Dating { read_at: MonotonicTime, expiry: Expiry? = none }
+pub data Expiry { time: MonotonicTime, sensor: Text }
+
+// Takes account of one more input.
+pub fn Dating.include(edit self, input: Dating) {
+  @read_at = min(@read_at, input.read_at)
+  expiry = input.expiry else return
+  if @expiry is some(earliest) and earliest.time <= expiry.time { return }
+  @expiry = expiry
+}
+
+// The value as it may be shown at `now`.
+pub fn Value.as_of(self, now: MonotonicTime) -> Value {
+  if self is :known(_, dating) and dating.expiry is some(expiry) and now >= expiry.time {
+    return :unavailable(Cause { origin: expiry.sensor, problem: :stale })
+  }
+
+  self
+}
 
 // The sensor or helper where the trouble began, and what's wrong with it.
 pub data Cause { origin: Text, problem: Problem }

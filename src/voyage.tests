@@ -4,7 +4,7 @@
 import json
 import ./coordinator { Coordinator }
 import ./examples { at, calculation, draft }
-import ./plan { Calculation, Draft, Plan }
+import ./plan { Calculation, Draft, Plan, TimeLimit }
 import ./rows { Row }
 
 type Level = Int where 0 <= it <= 3  // With few values, inputs often repeat.
@@ -54,7 +54,7 @@ fn helper_with(formula: Formula, name: Str, inputs: Str, outputs: Str) -> Calcul
 // A helper of a random plan. Each input picks one of the values so far, counting from the newest.
 data Design { formula: Formula, inputs: Picks, has_two_outputs: Bool, is_impatient: Bool }
 type Picks = List<u8> where it.size <= 3
-data Boat { helpers: [Design; 4], is_listed_backward: Bool }
+data Boat { limits: [Pause?; 2], helpers: [Design; 4], is_listed_backward: Bool }
 
 fn Boat.draft(self) -> Draft {
   var names: List<Text> = ["a", "b"], helpers = List<Calculation>()
@@ -68,7 +68,14 @@ fn Boat.draft(self) -> Draft {
   }
 
   if @is_listed_backward { helpers.reverse() }
-  draft("a b", helpers)
+  var written = draft("a b", helpers)
+  for sensor, limit in @limits {
+    if limit is some(pause) {
+      written.sensors[sensor].stale_after = TimeLimit(pause.length * 2)
+    }
+  }
+
+  written
 }
 
 // A value as the display sees it. A missing one names where the trouble began.
@@ -227,7 +234,11 @@ fn Voyage.advance(edit self) {
   if @coordinator.advance(at(@now)) is some(row) {
     sheet = read_back(row, @now)
     expect sheet.set >= (@last_row?.set else 1)
-    @check(sheet)
+    @check(sheet, @now)
+    for pause in Pause.all {
+      @check(read_back(row, @now + pause.length), @now + pause.length)
+    }
+
     @last_row = sheet
   }
 
@@ -264,13 +275,20 @@ fn Voyage.check_nothing_is_due(self) {
 
   expect @processes.all(process => process.is_running or @now < process.ended_at + 1s)
   expect (@last_row?.set else 0) == @sets.size - 1
-  if @last_row is some(row) { @check(row) }
+  if @last_row is some(row) { @check(row, @now) }
 }
 
-fn Voyage.check(self, row: Sheet) {
+// The row is right, if it's written at this time.
+fn Voyage.check(self, row: Sheet, time: Duration) {
   readings = @sets[row.set]
   expect row.arrived_at == readings.arrived_at
-  for name, reading in readings.values { expect row.values.get(name) == reading }
+  for sensor in @coordinator.plan.sensors {
+    reading = readings.values[sensor.name]
+    is_stale =
+      reading is :number(_, read_at) and time - read_at >= (sensor.stale_after else forever)
+    expect row.values[sensor.name] == if is_stale { :missing(sensor.name) } else { reading }
+  }
+
   for process in @processes { process.check(row) }
 }
 
@@ -288,7 +306,11 @@ fn Process.check(self, row: Sheet) {
   }
 
   expected = if culprits.is_empty() { calculate(@helper, inputs) } else { none }
-  if @is_sick or (culprits.is_empty() and expected is none) { culprits.push(@helper.name) }
+
+  // It may have refused inputs that have gone stale since.
+  if @is_sick or (expected is none and @last_answer?.ends_with("error") == true) {
+    culprits.push(@helper.name)
+  }
 
   outputs = @helper.outputs.map(name => row.values[name])
   if outputs[0] is :missing(origin) {
@@ -316,7 +338,7 @@ fn sail(written: Draft, events: [Event]) -> Sheet {
 
   // By now no helper has an excuse.
   for edit process in voyage.processes { process.is_sick = false }
-  voyage.check(row)
+  voyage.check(row, voyage.now)
   row
 }
 

@@ -5,10 +5,10 @@
 import ./helper { Helper }
 import ./plan { Plan, Source }
 import ./readings { ReadingSet }
-import ./values { Cause, Number, Value }
+import ./values { Cause, Dating, Number, Value }
 
-// A calculation's inputs, or its outputs. `read_at` is when the oldest reading behind them arrived.
-pub type Outcome = numbers(List<Number>, read_at: MonotonicTime) | unavailable(Cause) | pending
+// A calculation's inputs, or its outputs.
+pub type Outcome = numbers(List<Number>, Dating) | unavailable(Cause) | pending
 
 // Returns the outputs of each of the plan's steps.
 pub fn work_out(plan: Plan, set: ReadingSet, helpers: [Helper]) -> List<Outcome> {
@@ -34,26 +34,26 @@ pub fn work_out(plan: Plan, set: ReadingSet, helpers: [Helper]) -> List<Outcome>
 // Collects a calculation's inputs, or says why the first that's missing is.
 pub fn gather(sources: [Source], set: ReadingSet, outcomes: [Outcome]) -> Outcome {
   claim match result {
-    :numbers(numbers, read_at) => are_values_of(numbers, sources, set, outcomes)
-      and is_no_newer(read_at, sources, set, outcomes)
+    :numbers(numbers, dating) =>
+      are_values_of(numbers, sources, set, outcomes) and is_no_newer(dating, sources, set, outcomes)
     :unavailable(cause) => any source in sources {
       entry(source, set, outcomes) == :unavailable(cause)
     }
     :pending => any source in sources { entry(source, set, outcomes) is none }
   }
 
-  var numbers = List<Number>(), oldest = set.arrived_at
+  var numbers = List<Number>(), combined = Dating { read_at: set.arrived_at }
   for source in sources {
     match value_of(source, set, outcomes) else return :pending {
-      :known(number, read_at) => {
+      :known(number, dating) => {
         numbers.push(number)
-        oldest = min(oldest, read_at)
+        combined.include(dating)
       }
       :unavailable(cause) => return :unavailable(cause)
     }
   }
 
-  :numbers(numbers, oldest)
+  :numbers(numbers, combined)
 }
 
 // Returns none if the value is still pending.
@@ -61,7 +61,7 @@ pub fn value_of(source: Source, set: ReadingSet, outcomes: [Outcome]) -> Value? 
   match source {
     :sensor(at) => set.values[at]
     :output(at, position) => match outcomes[at] {
-      :numbers(numbers, read_at) => :known(numbers[position], read_at)
+      :numbers(numbers, dating) => :known(numbers[position], dating)
       :unavailable(cause) => :unavailable(cause)
       :pending => none
     }
@@ -69,11 +69,11 @@ pub fn value_of(source: Source, set: ReadingSet, outcomes: [Outcome]) -> Value? 
 }
 
 fn outputs_for(helper: Helper, inputs: Outcome) -> Outcome {
-  :numbers(numbers, read_at) = inputs else return inputs
+  :numbers(numbers, dating) = inputs else return inputs
   origin = helper.calculation.name
   if helper.state is :answered(asked, answer) and asked == numbers {
     return match answer {
-      :numbers(outputs) => :numbers(outputs, read_at)
+      :numbers(outputs) => :numbers(outputs, dating)
       :problem(problem) => :unavailable(Cause { origin, problem })
     }
   }
@@ -93,10 +93,10 @@ pub spec fn is_justified(
     helper.state is :answered(asked, _) and are_values_of(asked, sources, set, outcomes)
   match outputs {
     // Numbers are the helper's answer to exactly these inputs, and are no fresher than any of them.
-    :numbers(numbers, read_at) => has_answered
+    :numbers(numbers, dating) => has_answered
       and helper.state is :answered(_, :numbers(answer))
       and numbers == answer
-      and is_no_newer(read_at, sources, set, outcomes)
+      and is_no_newer(dating, sources, set, outcomes)
     // A value is lost only if one of its inputs is, or its own helper has failed.
     :unavailable(cause) => (any source in sources {
       entry(source, set, outcomes) == :unavailable(cause)
@@ -125,13 +125,13 @@ spec fn are_values_of(
 }
 
 spec fn is_no_newer(
-  time: MonotonicTime,
+  dating: Dating,
   sources: [Source],
   set: ReadingSet,
   outcomes: [Outcome],
 ) -> Bool {
   every source in sources {
-    entry(source, set, outcomes) is some(:known(_, read_at)) and time <= read_at
+    entry(source, set, outcomes) is some(:known(_, input)) and dating.read_at <= input.read_at
   }
 }
 
@@ -140,7 +140,7 @@ pub spec fn entry(source: Source, set: ReadingSet, outcomes: [Outcome]) -> Value
   match source {
     :sensor(at) => set.values.get(at)
     :output(at, position) => match outcomes.get(at) {
-      some(:numbers(numbers, read_at)) => :known(try numbers.get(position), read_at)
+      some(:numbers(numbers, dating)) => :known(try numbers.get(position), dating)
       some(:unavailable(cause)) => :unavailable(cause)
       some(:pending) | none => none
     }

@@ -1,4 +1,4 @@
-import ./examples { at, diamond, numbers }
+import ./examples { at, dated, diamond, numbers }
 
 fn idle_helpers() -> List<Helper> { diamond().steps.map(step => Helper.new(step.calculation)) }
 
@@ -18,7 +18,7 @@ fn settled_helpers() -> List<Helper> {
 
 // A set in which a arrived at 1s, and b at 2s.
 fn set_of(a: Str, b: Str) -> ReadingSet {
-  values: List<Value> = [:known(numbers(a)[0], at(1s)), :known(numbers(b)[0], at(2s))]
+  values: List<Value> = [:known(numbers(a)[0], dated(1s)), :known(numbers(b)[0], dated(2s))]
   ReadingSet { number: 2, arrived_at: at(2s), values }
 }
 
@@ -54,8 +54,8 @@ test "a failure reaches just the values that depend on it" {
 
 test "a result is as old as the oldest reading behind it" {
   expect work_out(diamond(), set_of("1", "2"), settled_helpers()) == [
-    :numbers(numbers("10 11"), at(1s)),
-    :numbers(numbers("20"), at(2s)),
-    :numbers(numbers("30"), at(1s)),
+    :numbers(numbers("10 11"), dated(1s)),
+    :numbers(numbers("20"), dated(2s)),
+    :numbers(numbers("30"), dated(1s)),
   ]
 }
