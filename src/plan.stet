@@ -55,6 +55,31 @@ pub type Plan {
   pub readonly columns: List<Column>,
 }
   claim is_in_order(@sensors.size, @steps)
+  claim have_distinct_names(@sensors)
+  // Each input and each column is the value that has its name.
+  claim every step in @steps { is_wired_by_name(step, @sensors, @steps) }
+  claim every column in @columns { is_named(column.source, column.name, @sensors, @steps) }
+
+pub spec fn have_distinct_names(sensors: [Sensor]) -> Bool {
+  every at, sensor in sensors {
+    every earlier in 0..at { sensors[earlier].name != sensor.name }
+  }
+}
+
+pub spec fn is_wired_by_name(step: Step, sensors: [Sensor], steps: [Step]) -> Bool {
+  step.sources.size == step.calculation.inputs.size and every at, source in step.sources {
+    is_named(source, step.calculation.inputs[at], sensors, steps)
+  }
+}
+
+pub spec fn is_named(source: Source, name: Str, sensors: [Sensor], steps: [Step]) -> Bool {
+  match source {
+    :sensor(at) => at < sensors.size and sensors[at].name == name
+    :output(at, position) => at < steps.size
+      and position < steps[at].calculation.outputs.size
+      and steps[at].calculation.outputs[position] == name
+  }
+}
 
 // Each step reads only sensors and the outputs of earlier steps.
 pub spec fn is_in_order(sensor_count: Int, steps: [Step]) -> Bool {
@@ -92,6 +117,11 @@ pub Mistake is Shown {
 }
 
 pub fn Plan.new(draft: Draft) -> Plan {
+  claim if succeeds { result.sensors == draft.sensors }
+  claim if succeeds {
+    every step in result.steps { draft.helpers.has(step.calculation) }
+  }
+
   if draft.sensors.is_empty() { fail Mistake.no_sensors }
   check_names(draft)
 
@@ -99,7 +129,8 @@ pub fn Plan.new(draft: Draft) -> Plan {
   for at, sensor in draft.sensors { sources[sensor.name] = :sensor(at) }
 
   for index in dependency_order(draft.helpers) {
-    invariant every _, source in sources { is_known(source, draft.sensors.size, steps, steps.size) }
+    invariant every name, source in sources { is_named(source, name, draft.sensors, steps) }
+    invariant every done in steps { is_wired_by_name(done, draft.sensors, steps) }
 
     calculation = draft.helpers[index]
     step = Step { calculation, sources: find_sources(calculation, sources) }
@@ -112,6 +143,8 @@ pub fn Plan.new(draft: Draft) -> Plan {
 }
 
 fn check_names(draft: Draft) {
+  claim if succeeds { have_distinct_names(draft.sensors) }
+
   var values = Set<Text>(), helpers = Set<Text>()
   for sensor in draft.sensors {
     if not values.add(sensor.name) { fail Mistake.repeated_value(sensor.name) }
