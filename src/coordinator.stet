@@ -22,6 +22,13 @@ pub type Coordinator {
   actions: List<Action>,
   have_readings_ended: Bool = false,
 }
+  claim @readings.are_for(@plan.sensors)
+  claim every method { @plan == old @plan }
+  claim every method except [record] { identical(@readings, old @readings) }
+  // Nothing that happens while a set is worked on can touch it.
+  claim every method except [advance] {
+    @in_progress == old @in_progress and @last_row == old @last_row
+  }
   claim if @last_row is some(row) { row.set <= @readings.line_count }
   claim if @in_progress is some(set) {
     set.number <= @readings.line_count and if @last_row is some(row) { row.set <= set.number }
@@ -36,7 +43,16 @@ pub fn Coordinator.new(plan: Plan) -> Coordinator {
   }
 }
 
-pub fn Coordinator.record(edit self, line: [u8], now: MonotonicTime) { @readings.record(line, now) }
+pub fn Coordinator.record(edit self, line: [u8], now: MonotonicTime) {
+  claim fails == any word in line.word_list() { not word.has('=') }
+  claim if fails {
+    identical(self, old self)
+  } else {
+    @readings.have_taken_in(line, now, old @readings)
+  }
+
+  @readings.record(line, now)
+}
 
 // From now on no helper is restarted, so that the work comes to an end.
 pub fn Coordinator.end_readings(edit self) { @have_readings_ended = true }

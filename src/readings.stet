@@ -1,5 +1,5 @@
 // The sensors' latest readings, and the numbered sets that are frozen from them.
-import ./plan { Sensor }
+import ./plan { Sensor, have_distinct_names }
 import ./values { Cause, Dating, Expiry, Number, Problem, Value }
 
 // The readings as they stood after the `number`th line of them, which came at `arrived_at`. There's
@@ -19,8 +19,17 @@ pub type Readings {
   pub readonly line_count: Int = 0,
   last_line_at: MonotonicTime? = none,
 }
+  // Each name leads to its own sensor's instrument.
+  claim every name, at in @positions {
+    at < @instruments.size and @instruments[at].sensor.name.bytes == name
+  }
+  claim every at, instrument in @instruments { @positions.get(instrument.sensor.name.bytes) == at }
 
 pub fn Readings.new(sensors: [Sensor]) -> Readings {
+  proved require have_distinct_names(sensors)
+  claim result.are_for(sensors) and result.line_count == 0 and result.last_line_at is none
+  claim every instrument in result.instruments { instrument.latest is none }
+
   var positions = Map<List<u8>, Size>()
   for at, sensor in sensors { positions[sensor.name.bytes] = at }
   Readings { instruments: sensors.map(sensor => Instrument { sensor }), positions }
@@ -29,16 +38,32 @@ pub fn Readings.new(sensors: [Sensor]) -> Readings {
 // Takes in a line such as "heading=181.5 speed=7.2". A line is one moment, so it's taken whole or
 // not at all. The feed may carry sensors that the plan doesn't use, and those are passed over.
 pub fn Readings.record(edit self, line: [u8], now: MonotonicTime) {
-  claim if fails { identical(self, old self) }
+  claim fails == any word in line.word_list() { not word.has('=') }
+  claim if fails { identical(self, old self) } else { @have_taken_in(line, now, old self) }
 
   var updates = List<(Size, Number?)>()
+  spec words = line.word_list()
+  spec var seen = 0
   for word in line.words() {
+    invariant 0 <= seen <= words.size and _rest.remaining() == words[seen..]
+    invariant every earlier in words[..seen] { earlier.has('=') }
+    invariant every at, instrument in @instruments {
+      last_update(updates, at) == last_said(words[..seen], instrument.sensor.name)
+    }
+
+    spec seen += 1
     (name, some(text)) = word.cut('=') else fail DamagedLine {}
     if @positions.get(name) is some(at) { updates.push((at, Number.parse(text))) }
   }
 
   if updates.is_empty() { return }
-  for (at, number) in updates {
+  spec before = @instruments
+  for done, (at, number) in updates {
+    invariant @instruments.size == before.size
+    invariant every position, instrument in @instruments {
+      instrument.is_updated(last_update(updates[..done], position), now, before[position])
+    }
+
     @instruments[at].latest = Reading { number, arrived_at: now }
   }
 
@@ -48,6 +73,9 @@ pub fn Readings.record(edit self, line: [u8], now: MonotonicTime) {
 
 // Returns none until the first readings have come.
 pub fn Readings.freeze(self, now: MonotonicTime) -> ReadingSet? {
+  claim (result is none) == (@last_line_at is none)
+  claim if result is some(set) { @are_frozen_in(set, now) }
+
   arrived_at = try @last_line_at
   values = @instruments.map(instrument => instrument.value(now))
   ReadingSet { number: @line_count, arrived_at, values }
@@ -55,6 +83,14 @@ pub fn Readings.freeze(self, now: MonotonicTime) -> ReadingSet? {
 
 // The next time that a reading will go stale, if no newer one comes.
 pub fn Readings.next_expiry(self, now: MonotonicTime) -> MonotonicTime? {
+  claim every instrument in @instruments {
+    if instrument.latest is some(reading)
+        and instrument.sensor.stale_after is some(limit)
+        and reading.arrived_at + limit > now {
+      result is some(time) and time <= reading.arrived_at + limit
+    }
+  }
+
   @instruments.filter_map(instrument => instrument.expiry()).filter(time => time > now).min()
 }
 
@@ -71,4 +107,82 @@ fn Instrument.value(self, now: MonotonicTime) -> Value {
 
 fn Instrument.unavailable(self, problem: Problem) -> Value {
   :unavailable(Cause { origin: @sensor.name, problem })
+}
+
+pub spec fn Readings.are_for(self, sensors: [Sensor]) -> Bool {
+  @instruments.size == sensors.size
+    and every at, instrument in @instruments { instrument.sensor == sensors[at] }
+}
+
+// Each sensor that the line names has that reading, dated `now`, and the others keep theirs, with
+// their dates. If it names any, it makes the next set.
+pub spec fn Readings.have_taken_in(self, line: [u8], now: MonotonicTime, before: Readings) -> Bool {
+  words = line.word_list()
+  is_news = any instrument in before.instruments {
+    last_said(words, instrument.sensor.name) is not none
+  }
+
+  @instruments.size == before.instruments.size
+    and (every at, earlier in before.instruments {
+      @instruments[at].is_updated(last_said(words, earlier.sensor.name), now, earlier)
+    })
+    and @line_count == before.line_count + Int(is_news)
+    and @last_line_at == if is_news { now } else { before.last_line_at }
+}
+
+spec data Said { number: Number? }
+
+spec fn Instrument.is_updated(self, said: Said?, now: MonotonicTime, before: Instrument) -> Bool {
+  @sensor == before.sensor
+    and if said is some(news) {
+      @latest is some(reading) and reading.number == news.number and reading.arrived_at == now
+    } else {
+      @latest == before.latest
+    }
+}
+
+// What the last of these words that names the sensor says of it.
+spec fn last_said(words: [List<u8>], name: Str) -> Said? {
+  word = try words.last()
+  if word.cut('=') is (key, some(text)) and key == name.bytes {
+    return Said { number: Number.parse(text) }
+  }
+
+  last_said(words[..words.size - 1], name)
+}
+
+spec fn last_update(updates: [(Size, Number?)], position: Int) -> Said? {
+  (at, number) = try updates.last()
+  if at == position { Said { number } } else { last_update(updates[..updates.size - 1], position) }
+}
+
+// The set has the last line's number and time, and each sensor's latest reading.
+pub spec fn Readings.are_frozen_in(self, set: ReadingSet, now: MonotonicTime) -> Bool {
+  set.number == @line_count
+    and @last_line_at == set.arrived_at
+    and set.values.size == @instruments.size
+    and every at, instrument in @instruments { instrument.is_shown_by(set.values[at], now) }
+}
+
+spec fn Instrument.is_shown_by(self, value: Value, now: MonotonicTime) -> Bool {
+  reading = @latest else return @is_blamed_by(value, :no_reading)
+  if reading.number is none { return @is_blamed_by(value, :not_a_number) }
+  if @sensor.stale_after is some(limit) and now >= reading.arrived_at + limit {
+    return @is_blamed_by(value, :stale)
+  }
+
+  value is :known(number, dating)
+    and reading.number == number
+    and dating.read_at == reading.arrived_at
+    and if @sensor.stale_after is some(limit) {
+      dating.expiry is some(expiry)
+        and expiry.time == reading.arrived_at + limit
+        and expiry.sensor == @sensor.name
+    } else {
+      dating.expiry is none
+    }
+}
+
+spec fn Instrument.is_blamed_by(self, value: Value, problem: Problem) -> Bool {
+  value is :unavailable(cause) and cause.origin == @sensor.name and cause.problem == problem
 }
