@@ -5,6 +5,7 @@
 // in between are skipped.
 import ./helper { Helper, Question }
 import ./plan { Plan }
+import ./protocol
 import ./readings { ReadingSet, Readings }
 import ./rows { Row }
 import ./values { Cause, Problem }
@@ -23,12 +24,16 @@ pub type Coordinator {
   have_readings_ended: Bool = false,
 }
   claim @readings.are_for(@plan.sensors)
+  claim @helpers.size == @plan.steps.size
+    and every at, helper in @helpers { helper.calculation == @plan.steps[at].calculation }
   claim every method { @plan == old @plan }
   claim every method except [record] { identical(@readings, old @readings) }
   // Nothing that happens while a set is worked on can touch it.
   claim every method except [advance] {
     @in_progress == old @in_progress and @last_row == old @last_row
   }
+  // An answer comes only from a line that its helper printed.
+  claim every method except [hear] { have_no_new_answers(@helpers, old @helpers) }
   claim if @last_row is some(row) { row.set <= @readings.line_count }
   claim if @in_progress is some(set) {
     set.number <= @readings.line_count and if @last_row is some(row) { row.set <= set.number }
@@ -59,11 +64,23 @@ pub fn Coordinator.end_readings(edit self) { @have_readings_ended = true }
 
 // Takes in a line that a helper printed.
 pub fn Coordinator.hear(edit self, at: Size, line: [u8], now: MonotonicTime) {
+  claim are_others_untouched(@helpers, old @helpers, at)
+  claim if (old @helpers)[at].state is :asked(question)
+      and protocol.parse_answer(line, question.ticket, @helpers[at].calculation.outputs.size)
+        is some(answer) {
+    @helpers[at].state == :answered(question.inputs, answer)
+  } else {
+    @helpers[at].state is :down(_)
+  }
+
   if not @helpers[at].hear(line, now) { @give_up_on(at, :out_of_step, now) }
 }
 
 // Stops the helper's process, if it's still running, and starts another after a pause.
 pub fn Coordinator.give_up_on(edit self, at: Size, problem: Problem, now: MonotonicTime) {
+  claim @helpers[at].state is :down(_) and are_others_untouched(@helpers, old @helpers, at)
+  claim (old @helpers)[at].state is :down(_) or @actions.last() == :stop(at)
+
   edit helper = @helpers[at]
   if helper.state is :down(_) { return }  // The first problem is the one to show.
 
@@ -88,10 +105,12 @@ pub fn Coordinator.advance(edit self, now: MonotonicTime) -> Row? {
     or @in_progress == old @in_progress
     or @in_progress == @readings.freeze(now)
 
-  for at in 0..@helpers.size {
-    @helpers[at].note_if_late(now)
-    if @helpers[at].is_hung(now) { @give_up_on(at, :hung, now) }
+  // A helper is written off here only if its answer is overdue.
+  claim every at, helper in old @helpers {
+    helper.is_overdue(now) or @helpers[at].trouble == helper.trouble
   }
+
+  @enforce_time_limits(now)
 
   var finished: Row? = none
   if @in_progress is some(set) {
@@ -112,6 +131,17 @@ pub fn Coordinator.advance(edit self, now: MonotonicTime) -> Row? {
   if @last_row == row { return none }
   @last_row = row
   row
+}
+
+fn Coordinator.enforce_time_limits(edit self, now: MonotonicTime) {
+  claim every at, helper in old @helpers {
+    if helper.is_overdue(now) { @helpers[at].trouble is not none } else { @helpers[at] == helper }
+  }
+
+  for at in 0..@helpers.size {
+    @helpers[at].note_if_late(now)
+    if @helpers[at].is_hung(now) { @give_up_on(at, :hung, now) }
+  }
 }
 
 // Asks each helper whose inputs are ready and new. Returns the set's row, if it's complete.
@@ -145,4 +175,15 @@ pub fn Coordinator.next_deadline(self, now: MonotonicTime) -> MonotonicTime? {
 // After `advance`, whether the last row has been given.
 pub fn Coordinator.is_finished(self) -> Bool {
   @have_readings_ended and not @helpers.any(helper => helper.state is :asked(_))
+}
+
+spec fn have_no_new_answers(helpers: [Helper], before: [Helper]) -> Bool {
+  helpers.size == before.size and every at, helper in helpers {
+    if helper.state is :answered(_, _) { helper.state == before[at].state }
+  }
+}
+
+spec fn are_others_untouched(helpers: [Helper], before: [Helper], changed: Int) -> Bool {
+  helpers.size == before.size
+    and every at, helper in helpers { at == changed or helper == before[at] }
 }

@@ -33,6 +33,13 @@ pub type Helper {
     :answered(inputs, _) => @history.last() == inputs
     :down(_) => @trouble is not none
   }
+  claim if @state is :answered(_, :numbers(outputs)) { outputs.size == @calculation.outputs.size }
+  // No ticket is used twice, even after a restart.
+  claim every method { @last_ticket >= old @last_ticket }
+  // Only an answer ends the trouble, so a restart alone doesn't make rows wait again.
+  claim every method except [hear] {
+    if old @trouble is not none { @trouble is not none }
+  }
 
 pub fn Helper.new(calculation: Calculation) -> Helper { Helper { calculation } }
 
@@ -41,6 +48,8 @@ pub fn Helper.ask(edit self, inputs: [Number], now: MonotonicTime) -> Question? 
   claim if result is some(question) {
     question.inputs == inputs
       and question.ticket > old @last_ticket
+      and question.ticket == @last_ticket
+      and question.asked_at == now
       and @state == :asked(question)
       and @history == old @history + [inputs]
   } else {
@@ -75,6 +84,13 @@ pub fn Helper.hear(edit self, line: [u8], now: MonotonicTime) -> Bool {
   } else {
     identical(self, old self)
   }
+
+  // Every line with the open question's ticket is taken, and a prompt one ends the trouble.
+  claim result
+    == (old @state is :asked(question)
+      and line.word_list().first() is some(first)
+      and first == signed_decimal(question.ticket))
+  claim if result { (@trouble is none) == not (old self).is_overdue(now) }
 
   :asked(question) = @state else return false
   answer = protocol.parse_answer(line, question.ticket, @calculation.outputs.size) else return false
@@ -124,4 +140,9 @@ fn Helper.late_at(self, question: Question) -> MonotonicTime {
 
 fn Helper.hung_at(self, question: Question) -> MonotonicTime {
   @late_at(question) + @calculation.hung_after
+}
+
+// It has had a question for as long as a row will wait.
+pub spec fn Helper.is_overdue(self, now: MonotonicTime) -> Bool {
+  @state is :asked(question) and now >= question.asked_at + @calculation.timeout
 }

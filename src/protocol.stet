@@ -16,6 +16,14 @@ pub fn question_line(ticket: Int, inputs: [Number]) -> Text {
 
 // Returns none unless the line answers the question with this ticket.
 pub fn parse_answer(line: [u8], ticket: Int, output_count: Int) -> Answer? {
+  spec said = line.word_list()
+  claim (result is not none) == (said.first() is some(first) and first == signed_decimal(ticket))
+  claim if result is some(:numbers(numbers)) {
+    numbers.size == output_count
+      and said.size == output_count + 1
+      and every at, number in numbers { Number.parse(said[at + 1]) == number }
+  }
+
   words = line.words().list()
   if (try words.first()) != "{ticket}".bytes { return none }
 
