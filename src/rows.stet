@@ -41,6 +41,11 @@ pub fn Row.of(plan: Plan, set: ReadingSet, outcomes: [Outcome]) -> Row? {
 // The sensors' limits are applied as of `now` too, since a reading that was fresh when its set was
 // frozen may have gone stale while the row waited for a helper or for the display.
 pub fn Row.line(self, now: MonotonicTime, time: Moment) -> Text {
+  // What's written for each cell is its value as of now, and never one that has gone stale.
+  claim before value_json(value, at) {
+    at == now and any cell in @cells { value == cell.value.as_of(now) }
+  }
+
   var values = json.object()
   for cell in @cells {
     values = values.object(cell.name, value_json(cell.value.as_of(now), now))
@@ -59,4 +64,8 @@ fn value_json(value: Value, now: MonotonicTime) -> json.Writer {
 }
 
 // Rounds up, so that nothing looks fresher than it is.
-fn age_ms(since: MonotonicTime, now: MonotonicTime) -> Int { (now - since).micros().ceil_div(1000) }
+fn age_ms(since: MonotonicTime, now: MonotonicTime) -> Int {
+  claim 0 <= result * 1000 - (now - since).micros() < 1000
+
+  (now - since).micros().ceil_div(1000)
+}

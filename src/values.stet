@@ -23,8 +23,20 @@ pub fn Dating.include(edit self, input: Dating) {
   @expiry = expiry
 }
 
+// It's no newer than the other, and goes stale no later.
+pub spec fn Dating.is_no_fresher_than(self, other: Dating) -> Bool {
+  @read_at <= other.read_at
+    and if other.expiry is some(limit) { @expiry is some(own) and own.time <= limit.time }
+}
+
 // The value as it may be shown at `now`.
 pub fn Value.as_of(self, now: MonotonicTime) -> Value {
+  claim if self is :known(_, dating) and dating.expiry is some(expiry) and expiry.time <= now {
+    result is :unavailable(cause) and cause.origin == expiry.sensor and cause.problem == :stale
+  } else {
+    result == self
+  }
+
   if self is :known(_, dating) and dating.expiry is some(expiry) and now >= expiry.time {
     return :unavailable(Cause { origin: expiry.sensor, problem: :stale })
   }

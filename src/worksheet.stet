@@ -35,7 +35,7 @@ pub fn work_out(plan: Plan, set: ReadingSet, helpers: [Helper]) -> List<Outcome>
 pub fn gather(sources: [Source], set: ReadingSet, outcomes: [Outcome]) -> Outcome {
   claim match result {
     :numbers(numbers, dating) =>
-      are_values_of(numbers, sources, set, outcomes) and is_no_newer(dating, sources, set, outcomes)
+      are_values_of(numbers, sources, set, outcomes) and is_dated_by(dating, sources, set, outcomes)
     :unavailable(cause) => any source in sources {
       entry(source, set, outcomes) == :unavailable(cause)
     }
@@ -96,7 +96,7 @@ pub spec fn is_justified(
     :numbers(numbers, dating) => has_answered
       and helper.state is :answered(_, :numbers(answer))
       and numbers == answer
-      and is_no_newer(dating, sources, set, outcomes)
+      and is_dated_by(dating, sources, set, outcomes)
     // A value is lost only if one of its inputs is, or its own helper has failed.
     :unavailable(cause) => (any source in sources {
       entry(source, set, outcomes) == :unavailable(cause)
@@ -124,15 +124,19 @@ spec fn are_values_of(
   }
 }
 
-spec fn is_no_newer(
+spec fn is_dated_by(
   dating: Dating,
   sources: [Source],
   set: ReadingSet,
   outcomes: [Outcome],
 ) -> Bool {
-  every source in sources {
-    entry(source, set, outcomes) is some(:known(_, input)) and dating.read_at <= input.read_at
-  }
+  // It's no fresher than any input, and goes stale only when one of them does.
+  (every source in sources {
+    entry(source, set, outcomes) is some(:known(_, input)) and dating.is_no_fresher_than(input)
+  })
+    and (dating.expiry is none or any source in sources {
+      entry(source, set, outcomes) is some(:known(_, input)) and input.expiry == dating.expiry
+    })
 }
 
 // What the worksheet holds for a source. This is kept apart from `value_of`, which it checks.
