@@ -3,6 +3,7 @@
 //
 // One set of readings is worked on at a time. When its row is done the newest set is next, and any
 // in between are skipped.
+import ./evidence { Evidence, worksheet_is_explained }
 import ./helper { Helper, Question }
 import ./plan { Plan }
 import ./protocol
@@ -96,6 +97,12 @@ pub fn Coordinator.give_up_on(edit self, at: Size, problem: Problem, now: Monoto
 // Does all that can be done now, and returns a row if there's news for the display. Call it after
 // any of the methods above and at `next_deadline`, and then carry out `take_actions`.
 pub fn Coordinator.advance(edit self, now: MonotonicTime) -> Row? {
+  // A row is true to one frozen set: the one that was being worked on, or the newest.
+  claim if result is some(row) {
+    (old @in_progress is some(set) and @evidence(set, old @helpers).supports(row))
+      or (@readings.freeze(now) is some(set) and @evidence(set, old @helpers).supports(row))
+  }
+
   // Rows never go back to an earlier set.
   claim @last_row == if result is none { old @last_row } else { result }
   claim if result is some(row) and old @last_row is some(previous) { row.set >= previous.set }
@@ -147,8 +154,13 @@ fn Coordinator.enforce_time_limits(edit self, now: MonotonicTime) {
 // Asks each helper whose inputs are ready and new. Returns the set's row, if it's complete.
 fn Coordinator.work_on(edit self, set: ReadingSet, now: MonotonicTime) -> Row? {
   claim result == Row.of(@plan, set, worksheet.work_out(@plan, set, old @helpers))
+  claim every at, helper in old @helpers { @helpers[at].trouble == helper.trouble }
+  claim every evidence: Evidence {
+    if evidence.fits(@plan, set, old @helpers) and result is some(row) { evidence.supports(row) }
+  }
 
   outcomes = worksheet.work_out(@plan, set, @helpers)
+  proof worksheet_is_explained(@plan, set, @helpers, outcomes)
   for at, step in @plan.steps {
     :numbers(inputs, _) = worksheet.gather(step.sources, set, outcomes) else continue
     if @helpers[at].ask(inputs, now) is some(question) { @actions.push(:ask(at, question)) }
@@ -186,4 +198,8 @@ spec fn have_no_new_answers(helpers: [Helper], before: [Helper]) -> Bool {
 spec fn are_others_untouched(helpers: [Helper], before: [Helper], changed: Int) -> Bool {
   helpers.size == before.size
     and every at, helper in helpers { at == changed or helper == before[at] }
+}
+
+spec fn Coordinator.evidence(self, set: ReadingSet, before: [Helper]) -> Evidence {
+  Evidence { plan: @plan, set, before, after: @helpers }
 }
