@@ -35,6 +35,8 @@ pub type Coordinator {
   }
   // An answer comes only from a line that its helper printed.
   claim every method except [hear] { have_no_new_answers(@helpers, old @helpers) }
+  // Each new question is queued once, for the helper that it's recorded against, and no other is.
+  claim every method except [take_actions] { @has_queued_its_questions(old self) }
   claim if @last_row is some(row) { row.set <= @readings.line_count }
   claim if @in_progress is some(set) {
     set.number <= @readings.line_count and if @last_row is some(row) { row.set <= set.number }
@@ -103,6 +105,16 @@ pub fn Coordinator.advance(edit self, now: MonotonicTime) -> Row? {
       or (@readings.freeze(now) is some(set) and @evidence(set, old @helpers).supports(row))
   }
 
+  // A helper is asked only about its own inputs, all from one of those two sets.
+  claim every at, helper in @helpers {
+    if helper.new_question((old @helpers)[at]) is some(question) {
+      (old @in_progress is some(set)
+          and @evidence(set, old @helpers).are_inputs(question.inputs, at))
+        or (@readings.freeze(now) is some(set)
+          and @evidence(set, old @helpers).are_inputs(question.inputs, at))
+    }
+  }
+
   // Rows never go back to an earlier set.
   claim @last_row == if result is none { old @last_row } else { result }
   claim if result is some(row) and old @last_row is some(previous) { row.set >= previous.set }
@@ -159,6 +171,21 @@ fn Coordinator.work_on(edit self, set: ReadingSet, now: MonotonicTime) -> Row? {
     if evidence.fits(@plan, set, old @helpers) and result is some(row) { evidence.supports(row) }
   }
 
+  claim every at, helper in old @helpers {
+    @helpers[at] == helper
+      or (helper.state is not :asked(_) and @helpers[at].new_question(helper) is not none)
+  }
+
+  claim every evidence: Evidence {
+    if evidence.fits(@plan, set, old @helpers) {
+      every at, helper in old @helpers {
+        if @helpers[at].new_question(helper) is some(question) {
+          evidence.are_inputs(question.inputs, at)
+        }
+      }
+    }
+  }
+
   outcomes = worksheet.work_out(@plan, set, @helpers)
   proof worksheet_is_explained(@plan, set, @helpers, outcomes)
   for at, step in @plan.steps {
@@ -175,7 +202,11 @@ fn Coordinator.restart_helpers(edit self, now: MonotonicTime) {
   }
 }
 
-pub fn Coordinator.take_actions(edit self) -> List<Action> { replace(edit @actions, []) }
+pub fn Coordinator.take_actions(edit self) -> List<Action> {
+  claim result == old @actions and @actions.is_empty() and @helpers == old @helpers
+
+  replace(edit @actions, [])
+}
 
 // When to call `advance` again if nothing else happens, given the time of its last call.
 pub fn Coordinator.next_deadline(self, now: MonotonicTime) -> MonotonicTime? {
@@ -202,4 +233,24 @@ spec fn are_others_untouched(helpers: [Helper], before: [Helper], changed: Int) 
 
 spec fn Coordinator.evidence(self, set: ReadingSet, before: [Helper]) -> Evidence {
   Evidence { plan: @plan, set, before, after: @helpers }
+}
+
+spec fn Coordinator.has_queued_its_questions(self, before: Coordinator) -> Bool {
+  @helpers.size == before.helpers.size and every at, helper in @helpers {
+    was = before.helpers[at]
+    earlier = questions_for(at, before.actions)
+    helper.last_ticket >= was.last_ticket
+      and if helper.new_question(was) is some(question) {
+        questions_for(at, @actions) == earlier + [question]
+      } else {
+        questions_for(at, @actions) == earlier
+          and if helper.state is :asked(_) { helper.state == was.state }
+      }
+  }
+}
+
+spec fn questions_for(helper: Int, actions: [Action]) -> [Question] {
+  last = actions.last() else return []
+  earlier = questions_for(helper, actions[..actions.size - 1])
+  if last is :ask(at, question) and at == helper { earlier + [question] } else { earlier }
 }

@@ -21,7 +21,7 @@ pub type Helper {
   // Set from a failure until the helper next answers in time. Meanwhile it's still asked, but rows
   // don't wait for it, so it doesn't hold up the others at every set.
   pub readonly trouble: Problem? = none,
-  last_ticket: Int = 0,
+  pub readonly last_ticket: Int = 0,
   // The inputs of every question that the running process has been asked.
   history: ProofOnly<List<List<Number>>> = proof_only([]),
 }
@@ -35,6 +35,7 @@ pub type Helper {
   }
   claim if @state is :answered(_, :numbers(outputs)) { outputs.size == @calculation.outputs.size }
   // No ticket is used twice, even after a restart.
+  claim if @state is :asked(question) { question.ticket == @last_ticket }
   claim every method { @last_ticket >= old @last_ticket }
   // Only an answer ends the trouble, so a restart alone doesn't make rows wait again.
   claim every method except [hear] {
@@ -48,7 +49,6 @@ pub fn Helper.ask(edit self, inputs: [Number], now: MonotonicTime) -> Question? 
   claim if result is some(question) {
     question.inputs == inputs
       and question.ticket > old @last_ticket
-      and question.ticket == @last_ticket
       and question.asked_at == now
       and @state == :asked(question)
       and @history == old @history + [inputs]
@@ -145,4 +145,9 @@ fn Helper.hung_at(self, question: Question) -> MonotonicTime {
 // It has had a question for as long as a row will wait.
 pub spec fn Helper.is_overdue(self, now: MonotonicTime) -> Bool {
   @state is :asked(question) and now >= question.asked_at + @calculation.timeout
+}
+
+// The question that it's been asked since it was as `before`, if any.
+pub spec fn Helper.new_question(self, before: Helper) -> Question? {
+  if @state is :asked(question) and question.ticket > before.last_ticket { question } else { none }
 }
