@@ -3,7 +3,7 @@
 //
 // One set of readings is worked on at a time. When its row is done the newest set is next, and any
 // in between are skipped.
-import ./evidence { Evidence, worksheet_is_explained }
+import ./evidence { Evidence, is_ready, pending_has_a_cause, worksheet_is_explained }
 import ./helper { Helper, Question }
 import ./plan { Plan }
 import ./protocol
@@ -37,6 +37,7 @@ pub type Coordinator {
   claim every method except [hear] { have_no_new_answers(@helpers, old @helpers) }
   // Each new question is queued once, for the helper that it's recorded against, and no other is.
   claim every method except [take_actions] { @has_queued_its_questions(old self) }
+  claim if @in_progress is some(set) { set.number > 0 and set.values.size == @plan.sensors.size }
   claim if @last_row is some(row) { row.set <= @readings.line_count }
   claim if @in_progress is some(set) {
     set.number <= @readings.line_count and if @last_row is some(row) { row.set <= set.number }
@@ -115,6 +116,19 @@ pub fn Coordinator.advance(edit self, now: MonotonicTime) -> Row? {
     }
   }
 
+  // Only a healthy helper that has a question holds up a row. Otherwise the last row is true to the
+  // newest set, whichever helpers are down.
+  claim if @in_progress is not none {
+    any helper in @helpers { helper.is_awaited() }
+  } else if @readings.freeze(now) is some(set) {
+    @last_row is some(row) and @evidence(set, old @helpers).supports(row)
+  }
+
+  // No set is dropped before its row, or a later one, has been given.
+  claim if old @in_progress is some(set) and @in_progress != set {
+    @last_row is some(row) and row.set >= set.number
+  }
+
   // Rows never go back to an earlier set.
   claim @last_row == if result is none { old @last_row } else { result }
   claim if result is some(row) and old @last_row is some(previous) { row.set >= previous.set }
@@ -124,9 +138,13 @@ pub fn Coordinator.advance(edit self, now: MonotonicTime) -> Row? {
     or @in_progress == old @in_progress
     or @in_progress == @readings.freeze(now)
 
-  // A helper is written off here only if its answer is overdue.
+  // Rows stop waiting for a helper just when its answer is overdue.
   claim every at, helper in old @helpers {
-    helper.is_overdue(now) or @helpers[at].trouble == helper.trouble
+    if helper.is_overdue(now) {
+      @helpers[at].trouble is not none
+    } else {
+      @helpers[at].trouble == helper.trouble
+    }
   }
 
   @enforce_time_limits(now)
@@ -137,8 +155,12 @@ pub fn Coordinator.advance(edit self, now: MonotonicTime) -> Row? {
     @in_progress = none
   }
 
+  // The prover is far quicker if it takes the questions one stage at a time.
+  prove @has_queued_its_questions(old self)
+
   // Restarts come between sets, so that helpers that keep crashing can't keep one from finishing.
   if not @have_readings_ended { @restart_helpers(now) }
+  prove @has_queued_its_questions(old self)  // As above.
 
   // The same readings may give a new row, if one has gone stale or a helper has failed or
   // recovered.
@@ -165,6 +187,11 @@ fn Coordinator.enforce_time_limits(edit self, now: MonotonicTime) {
 
 // Asks each helper whose inputs are ready and new. Returns the set's row, if it's complete.
 fn Coordinator.work_on(edit self, set: ReadingSet, now: MonotonicTime) -> Row? {
+  proved require set.values.size == @plan.sensors.size
+  claim if result is none {
+    any helper in @helpers { helper.is_awaited() }
+  }
+
   claim result == Row.of(@plan, set, worksheet.work_out(@plan, set, old @helpers))
   claim every at, helper in old @helpers { @helpers[at].trouble == helper.trouble }
   claim every evidence: Evidence {
@@ -188,7 +215,14 @@ fn Coordinator.work_on(edit self, set: ReadingSet, now: MonotonicTime) -> Row? {
 
   outcomes = worksheet.work_out(@plan, set, @helpers)
   proof worksheet_is_explained(@plan, set, @helpers, outcomes)
+  proof pending_has_a_cause(@plan, set, @helpers, outcomes)
+  spec before = @helpers
   for at, step in @plan.steps {
+    invariant every later in at..@helpers.size { @helpers[later] == before[later] }
+    invariant every done in 0..at {
+      if is_ready(done, @plan, set, outcomes) { @helpers[done].is_awaited() }
+    }
+
     :numbers(inputs, _) = worksheet.gather(step.sources, set, outcomes) else continue
     if @helpers[at].ask(inputs, now) is some(question) { @actions.push(:ask(at, question)) }
   }
@@ -197,6 +231,13 @@ fn Coordinator.work_on(edit self, set: ReadingSet, now: MonotonicTime) -> Row? {
 }
 
 fn Coordinator.restart_helpers(edit self, now: MonotonicTime) {
+  claim every at, helper in old @helpers {
+    @helpers[at] == helper
+      or (helper.state is :down(_)
+        and @helpers[at].state is :started
+        and @helpers[at].trouble == helper.trouble)
+  }
+
   for at in 0..@helpers.size {
     if @helpers[at].restart_if_due(now) { @actions.push(:start(at)) }
   }
@@ -210,6 +251,13 @@ pub fn Coordinator.take_actions(edit self) -> List<Action> {
 
 // When to call `advance` again if nothing else happens, given the time of its last call.
 pub fn Coordinator.next_deadline(self, now: MonotonicTime) -> MonotonicTime? {
+  // The event loop wakes by the time that any answer which a row waits for is overdue.
+  claim every helper in @helpers {
+    if helper.is_awaited() and not helper.is_overdue(now) and helper.state is :asked(question) {
+      result is some(time) and time <= question.asked_at + helper.calculation.timeout
+    }
+  }
+
   var deadlines = @helpers.filter_map(helper => helper.next_deadline()).filter(time => time > now)
   if @readings.next_expiry(now) is some(expiry) { deadlines.push(expiry) }
   deadlines.min()

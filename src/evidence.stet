@@ -4,7 +4,7 @@
 part proofs/evidence
 
 import ./helper { Helper }
-import ./plan { Plan, Source }
+import ./plan { Plan, Source, is_known }
 import ./readings { ReadingSet }
 import ./rows { Row }
 import ./values { Cause, Dating, Expiry, Number, Value }

@@ -151,3 +151,6 @@ pub spec fn Helper.is_overdue(self, now: MonotonicTime) -> Bool {
 pub spec fn Helper.new_question(self, before: Helper) -> Question? {
   if @state is :asked(question) and question.ticket > before.last_ticket { question } else { none }
 }
+
+// It has a question, and hasn't failed or been late since it last answered in time.
+pub spec fn Helper.is_awaited(self) -> Bool { @state is :asked(_) and @trouble is none }

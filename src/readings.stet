@@ -19,6 +19,7 @@ pub type Readings {
   pub readonly line_count: Int = 0,
   last_line_at: MonotonicTime? = none,
 }
+  claim if @last_line_at is none { @line_count == 0 } else { @line_count > 0 }
   // Each name leads to its own sensor's instrument.
   claim every name, at in @positions {
     at < @instruments.size and @instruments[at].sensor.name.bytes == name

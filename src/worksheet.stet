@@ -107,9 +107,11 @@ pub spec fn is_justified(
         } else {
           helper.trouble == cause.problem
         })
-    // A row waits only for a healthy helper that has yet to answer.
+    // A row waits only for a healthy helper that has its inputs and has yet to answer.
     :pending => (any source in sources { entry(source, set, outcomes) is none })
-      or (helper.trouble is none and not has_answered)
+      or (helper.trouble is none
+        and not has_answered
+        and every source in sources { entry(source, set, outcomes) is some(:known(_, _)) })
   }
 }
 

@@ -115,3 +115,50 @@ proof fn trace_cause(evidence: Evidence, outcomes: [Outcome], helpers: [Helper],
     }
   }
 }
+
+// The step has all of its inputs, and lacks only its helper's answer.
+pub spec fn is_ready(at: Int, plan: Plan, set: ReadingSet, outcomes: [Outcome]) -> Bool {
+  outcomes.get(at) is some(:pending)
+    and plan.steps.get(at) is some(step)
+    and every input in step.sources { entry(input, set, outcomes) is some(:known(_, _)) }
+}
+
+pub proof fn pending_has_a_cause(
+  plan: Plan,
+  set: ReadingSet,
+  helpers: [Helper],
+  outcomes: [Outcome],
+) {
+  require is_worked_out(plan, set, helpers, outcomes), set.values.size == plan.sensors.size
+  claim every column in plan.columns {
+    if entry(column.source, set, outcomes) is none {
+      any at in 0..plan.steps.size { is_ready(at, plan, set, outcomes) }
+    }
+  } by {
+    trace_pending(plan, set, helpers, outcomes, column.source)
+  }
+}
+
+proof fn trace_pending(
+  plan: Plan,
+  set: ReadingSet,
+  helpers: [Helper],
+  outcomes: [Outcome],
+  source: Source,
+) {
+  require is_worked_out(plan, set, helpers, outcomes), set.values.size == plan.sensors.size
+  require is_known(source, plan.sensors.size, plan.steps, plan.steps.size)
+  decreases depth(source)
+  claim if entry(source, set, outcomes) is none {
+    any at in 0..plan.steps.size { is_ready(at, plan, set, outcomes) }
+  }
+
+  if source is :output(at, _) {
+    if plan.steps[at].sources.first_where(input => entry(input, set, outcomes) is none)
+        is some(input) {
+      trace_pending(plan, set, helpers, outcomes, input)
+    } else {
+      prove if entry(source, set, outcomes) is none { is_ready(at, plan, set, outcomes) }
+    }
+  }
+}
