@@ -15,6 +15,8 @@ const changed = tasks.Notify.new()
 pub fn Outbox.new() -> Outbox { Outbox {} }
 
 fn Outbox.show(edit self, take row: Row) {
+  claim @waiting == row
+
   @waiting = row
   changed.wake_all()
 }
@@ -25,6 +27,10 @@ fn Outbox.close(edit self) {
 }
 
 fn Outbox.next(edit self) -> Delivery? {
+  // A row is handed over once, and before the news that the display is closed.
+  claim @waiting is none
+  claim if old @waiting is some(row) { result == :row(row) } else { result is none | some(:closed) }
+
   if @waiting.take() is some(row) { :row(row) } else if @is_closed { :closed } else { none }
 }
 

@@ -26,6 +26,19 @@ pub fn run(plan: Plan, row_pause: Duration) {
 }
 
 fn coordinate(plan: Plan) {
+  // The display gets each row that the coordinator makes, and nothing else.
+  claim before Display.show(row) { last Coordinator.advance returned some(made) and made == row }
+  claim after Coordinator.advance returned some(made) { Display.show(made) called }
+
+  // A helper is sent only a question that the coordinator has just queued for it.
+  claim before Processes.send(_, helper, line) {
+    last Coordinator.take_actions returned actions and any action in actions {
+      action is :ask(at, question)
+        and at == helper
+        and line == protocol.question_line(question.ticket, question.inputs)
+    }
+  }
+
   var runner = Runner {
     coordinator: Coordinator.new(plan),
     processes: Processes.new(),
