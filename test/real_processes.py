@@ -9,7 +9,12 @@ import time
 
 signal.alarm(240)  # A row that never comes fails the test instead of hanging it.
 signal.signal(signal.SIGINT, signal.SIG_DFL)  # A background job starts with it ignored.
+signal.signal(signal.SIGHUP, signal.SIG_DFL)  # So does one under nohup.
+PROMPTLY = 30  # Seconds for a process to go, which is long before a `sleep 200` would end by itself.
 PATIENT = 60_000  # A timeout that a busy machine won't reach.
+
+# Answers once, and then it and its child ignore both SIGTERM and the end of their input.
+STUBBORN = "trap '' TERM; setsid sleep 200 & echo $! > orphan.pid; read t n; echo $t 0; sleep 200"
 
 
 def helper(name, inputs, run, **limits):
@@ -23,9 +28,9 @@ def adder(name, inputs, amount):
 
 
 @contextlib.contextmanager
-def running(*helpers):
+def running(*helpers, **limit):
     with open("plan.json", "w") as plan:
-        json.dump({"sensors": [{"name": "a"}], "helpers": helpers}, plan)
+        json.dump({"sensors": [{"name": "a"} | limit], "helpers": helpers}, plan)
     command = [os.environ["PROGRAM"], "plan.json"]
     program = subprocess.Popen(command, stdin=subprocess.PIPE, stdout=subprocess.PIPE, text=True)
     try:
@@ -56,7 +61,9 @@ def pid_of(name):
 
 
 def wait_until_gone(pid):
+    deadline = time.monotonic() + PROMPTLY
     while os.path.exists(f"/proc/{pid}"):
+        assert time.monotonic() < deadline, f"process {pid} is still running"
         time.sleep(0.02)
 
 
@@ -98,18 +105,49 @@ def a_broken_helper_spoils_nothing_else():
 
 
 def nothing_outlives_the_coordinator():
-    stubborn = "trap '' TERM; setsid sleep 200 & echo $! > orphan.pid; read t n; echo $t 0; sleep 200"
-    for ending in [None, signal.SIGTERM, signal.SIGINT, signal.SIGKILL]:
-        with running(helper("x", "a", stubborn)) as program:
+    for ending in [None, signal.SIGTERM, signal.SIGINT, signal.SIGHUP, signal.SIGKILL]:
+        with running(helper("x", "a", STUBBORN)) as program:
             feed(program, 1)
             expect_row(program, 1, 0)
             if ending:
                 program.send_signal(ending)
             else:
                 program.stdin.close()
-            assert program.wait() == -(ending or 0), program.returncode
+            assert program.wait(PROMPTLY) == -(ending or 0), program.returncode
             wait_until_gone(pid_of("x"))
             wait_until_gone(pid_of("orphan"))
+
+
+def nothing_outlives_a_display_that_goes_away():
+    with running(helper("x", "a", STUBBORN)) as program:
+        feed(program, 1)
+        expect_row(program, 1, 0)
+        program.stdout.close()
+        feed(program, 1)
+        assert program.wait(PROMPTLY) == 141, program.returncode
+        wait_until_gone(pid_of("x"))
+        wait_until_gone(pid_of("orphan"))
+
+
+def a_helper_that_dies_takes_its_children_along():
+    with running(helper("x", "a", STUBBORN)) as program:
+        feed(program, 1)
+        expect_row(program, 1, 0)
+        orphan = pid_of("orphan")
+        os.kill(pid_of("x"), signal.SIGKILL)
+        expect_row(program, 1, "x: was killed by signal 9")
+        wait_until_gone(orphan)
+
+
+def no_reading_is_shown_past_its_limit():
+    slow = helper("x", "a", 'while read t n; do sleep 0.8; echo "$t $n"; done')
+    with running(slow, stale_after_ms=200) as program:
+        for number in range(40):
+            feed(program, number)
+            time.sleep(0.05)
+        program.stdin.close()
+        rows = program.stdout.readlines()
+        assert rows and all(values(row) == ["a: the reading is too old"] * 2 for row in rows), rows
 
 
 def a_stalled_display_gets_the_newest_row_and_its_true_age():
@@ -146,6 +184,9 @@ for test in [
     a_frozen_helper_is_replaced,
     a_broken_helper_spoils_nothing_else,
     nothing_outlives_the_coordinator,
+    nothing_outlives_a_display_that_goes_away,
+    a_helper_that_dies_takes_its_children_along,
+    no_reading_is_shown_past_its_limit,
     a_stalled_display_gets_the_newest_row_and_its_true_age,
     a_million_readings_through_a_chain_of_fifty,
 ]:
