@@ -152,6 +152,24 @@ test "the other values keep pace with the readings while a helper is down or sil
   })
 }
 
+test "a helper that hangs is stopped before another takes its place" {
+  on_board(() => {
+    install_helpers()
+    install("./tide", answers([("2 90", "2 0.2")]))
+    Exec.register_once("/bin/sh", Script { steps: [:sleep(24h)] }, ["./tide"])
+    program = start_command("plan")
+    feed(program, "heading=90 wind=10", 10900ms)
+    expect Exec.signals.is_empty()
+    _ = tasks.sleep(500ms)
+    expect Exec.signals.has(:term)
+    _ = tasks.sleep(1s)
+    expect rows(program.stdout())
+      == ["tide: didn't answer in time", "tide: hung", "0.2"].map(drift => {
+        "1: 90, 10, 100, 7.5, {drift}"
+      })
+  })
+}
+
 test "a sensor that falls silent is noticed without any new readings" {
   on_board(() => {
     install_helpers()
@@ -184,6 +202,16 @@ test "damaged and unfinished lines are skipped, and logged" {
       "samemoment: skipped line 2 of the readings: it isn't NAME=VALUE pairs",
       "samemoment: skipped line 3 of the readings: it has no newline",
     ]
+  })
+}
+
+test "a line of readings that's too long is skipped whole, and logged" {
+  on_board(() => {
+    install_helpers()
+    result =
+      run_command("plan", input: "heading=1{" ".repeat(1 << 20)}wind=2\nheading=90 wind=10\n")
+    expect result.exit_code == 0 and rows(result.stdout) == ["1: 90, 10, 100, 7.5, 0.2"]
+    expect result.stderr == "samemoment: skipped line 1 of the readings: it's too long\n"
   })
 }
 
