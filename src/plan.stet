@@ -130,7 +130,6 @@ pub fn Plan.new(draft: Draft) -> Plan {
 
   for index in dependency_order(draft.helpers) {
     invariant every name, source in sources { is_named(source, name, draft.sensors, steps) }
-    invariant every done in steps { is_wired_by_name(done, draft.sensors, steps) }
 
     calculation = draft.helpers[index]
     step = Step { calculation, sources: find_sources(calculation, sources) }

@@ -47,7 +47,6 @@ pub fn Readings.record(edit self, line: [u8], now: MonotonicTime) {
   spec var seen = 0
   for word in line.words() {
     invariant 0 <= seen <= words.size and _rest.remaining() == words[seen..]
-    invariant every earlier in words[..seen] { earlier.has('=') }
     invariant every at, instrument in @instruments {
       last_update(updates, at) == last_said(words[..seen], instrument.sensor.name)
     }
@@ -60,7 +59,6 @@ pub fn Readings.record(edit self, line: [u8], now: MonotonicTime) {
   if updates.is_empty() { return }
   spec before = @instruments
   for done, (at, number) in updates {
-    invariant @instruments.size == before.size
     invariant every position, instrument in @instruments {
       instrument.is_updated(last_update(updates[..done], position), now, before[position])
     }

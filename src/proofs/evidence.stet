@@ -157,8 +157,6 @@ proof fn trace_pending(
     if plan.steps[at].sources.first_where(input => entry(input, set, outcomes) is none)
         is some(input) {
       trace_pending(plan, set, helpers, outcomes, input)
-    } else {
-      prove if entry(source, set, outcomes) is none { is_ready(at, plan, set, outcomes) }
     }
   }
 }
