@@ -35,6 +35,10 @@ pub type Coordinator {
   }
   // An answer comes only from a line that its helper printed.
   claim every method except [hear] { have_no_new_answers(@helpers, old @helpers) }
+  // A helper's health changes only by its own line, its own failure or its own time limit.
+  claim every method except [hear, give_up_on, advance, enforce_time_limits] {
+    every at, helper in old @helpers { @helpers[at].trouble == helper.trouble }
+  }
   // Each new question is queued once, for the helper that it's recorded against, and no other is.
   claim every method except [take_actions] { @has_queued_its_questions(old self) }
   claim if @in_progress is some(set) { set.number > 0 and set.values.size == @plan.sensors.size }
@@ -193,7 +197,6 @@ fn Coordinator.work_on(edit self, set: ReadingSet, now: MonotonicTime) -> Row? {
   }
 
   claim result == Row.of(@plan, set, worksheet.work_out(@plan, set, old @helpers))
-  claim every at, helper in old @helpers { @helpers[at].trouble == helper.trouble }
   claim every evidence: Evidence {
     if evidence.fits(@plan, set, old @helpers) and result is some(row) { evidence.supports(row) }
   }
