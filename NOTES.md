@@ -26,6 +26,8 @@
 ## Other rules that a user would notice
 - One set is worked on at a time, with independent helpers in parallel. So a slow but healthy helper
   sets the pace of every row, and a shorter `timeout_ms` trades its values for quicker rows.
+- If a reading goes stale while a set is being worked on, the display hears of it with that set's
+  row. Until then it has the row before, whose `time` and ages say how old it is.
 - Numbers are 64-bit floats in their shortest spelling, so `045.0` is 45 and isn't a change from it.
 - A reading that isn't a number, such as `wind=nan`, makes that sensor unavailable.
 - Sensors that the plan doesn't name are ignored, and a line with only those makes no set. If a line

@@ -44,7 +44,8 @@ A sensor that the line leaves out keeps its last reading. With the plan above in
     {"set":1,"age_ms":2,"time":"2027-01-07T17:48:47.602592Z","values":{"speed":{"value":7,"age_ms":2},"twice":{"value":14,"age_ms":2}}}
 
 - A row's `age_ms` is the time since its line of readings arrived. A value's is the time since the
-  oldest reading behind it did. Both are as of `time`, when the row was written.
+  oldest reading behind it did. Both are as of `time`, when the row was written. A line
+  arrives when it's read, so any time that it spent in the pipe before that isn't counted.
 - A missing value names where the trouble began: `{"unavailable":"double: exited with code 1"}`.
 - A gap in `set` means that sets were skipped. A set is given again if a reading goes stale, or a
   helper fails or recovers.
@@ -65,18 +66,22 @@ A helper that exits, hangs or prints any other line is restarted after a second.
 timeout until it next answers in time, rows go out without waiting for it.
 
 ## What's proved, and what's tested
-Proved, for the code that decides:
-- Each calculated number in a row is its helper's recorded answer to exactly the input values in
-  that set, and is dated no later than any of them. An answer is recorded only against the question
-  whose ticket it was matched to.
-- A running helper is never given the same inputs twice in a row.
-- A calculated value has no number if one of its inputs has none, or its helper is down. It's marked
-  unavailable only if one of its inputs is, or its own helper has failed or given no usable answer.
-- Rows are never made for an earlier set than the last, and only the newest set is ever begun.
-- Each helper reads only sensors and helpers that come before it in the order.
+The proofs cover the code that decides, from a line of readings to the row that's handed to the
+display. They take the clock and the helpers' lines as given, and are about calls that return.
+src/evidence.stet defines when a row is true, and `Coordinator.advance` has the main claims.
 
-Only tested: matching names to values, parsing lines and tickets, freezing and dating the readings,
-timeouts and restarts, that rows keep coming, that questions and rows go out just as they were made,
-the JSON and its ages, and all that touches processes, pipes and signals, including that no helper
-outlives the coordinator. src/voyage.tests compares random runs with a plain model, src/main.tests
-simulates faults, and test/ uses real processes.
+| Proved | Only tested |
+|-|-|
+| **Sets.** A line gives each sensor that it names its last reading on that line, dated then, and leaves the others alone. A damaged line changes nothing. A frozen set has each sensor's latest reading, date and expiry, or the reason that it has none. Nothing changes a set while it's worked on. | Splitting the input into lines, reading a number's text, and passing in the right time |
+| **One moment.** Each number in a row is that set's reading, or its helper's recorded answer to numbers of which the same is true. An answer is recorded only from a line with the open question's ticket, against that question's inputs. | That a line is credited to the process that printed it |
+| **Questions.** Each carries its helper's own inputs, in order and all from one set, and is queued once, for that helper. The event loop sends a helper only questions that were queued for it. A helper isn't given the same inputs twice in a row between restarts. | Their text, that each is sent just once, and that a restart starts a new process |
+| **Failures.** No number depends on a helper that's down when the row is made. A missing value names a sensor or a helper that it depends on, and which has that problem. One helper's line or failure changes no other helper. | Noticing an exit, killing and restarting, and asking a helper again after its trouble |
+| **Keeping up.** A row is held up only while a healthy helper has an open question, and a helper stops being healthy when its answer is overdue. Otherwise the last row is for the newest set, whichever helpers are down. Only the newest set is ever begun, and rows never go back. The display's task is given every row, and no other. | That the event loop wakes on time, so that rows do keep coming, and what the display's task writes, with or without `--pace` |
+| **Ages.** No number is dated later than any reading behind it, and ages round up. A number becomes unavailable when a reading behind it reaches its limit, and no sooner. That's applied to each value as the row is turned into JSON. | That a date is exactly the oldest reading's, the JSON's text, and that the clock is read as the row is written |
+| **Plans.** Each input and each value in a row comes from a sensor or an output of that name. Each helper reads only sensors and earlier helpers. | Refusing a bad plan, and that no helper or value is left out |
+| | **Processes,** pipes and signals, including that no helper outlives the coordinator |
+
+src/voyage.tests runs random plans, limits and failures against a plain model. At every step it
+checks the rows' JSON, and that nothing is held up or overdue. src/main.tests runs the whole program
+on a simulated machine with faults, and test/ uses real processes. Indexes and arithmetic that the
+compiler can't show to be safe are checked at run time, and would end the program.
