@@ -193,6 +193,23 @@ test "a reading that goes stale while a helper works isn't shown, and nor is wha
   })
 }
 
+test "waiting out one helper's timeout doesn't blank a sensor that's still reporting" {
+  on_board(() => {
+    install("./solve", answers([("1 90 10", "1 100"), ("2 90 11", "2 101")]))
+    install("./target", answers([("1 100", "1 7.5"), ("2 101", "2 7.6")]))
+    install("./tide", [])
+    write_file("plan", yacht.replace("60000", "500"))
+    program = start_command("plan")
+    feed(program, "heading=90 wind=10", 100ms)
+    for _ in 0..15 { feed(program, "heading=90 wind=11", 100ms) }
+    shown = rows(program.stdout())
+    expect not shown.is_empty()
+    for row in shown {
+      expect row.ends_with(": 90, 11, 101, 7.6, tide: didn't answer in time")
+    }
+  })
+}
+
 test "damaged and unfinished lines are skipped, and logged" {
   on_board(() => {
     install_helpers()
