@@ -376,3 +376,41 @@ test "rows keep coming while a helper stays down or silent" (boat: Boat, victim:
     voyage.apply(:wait(:past_timeout))
   }
 }
+
+// From this tick on, a helper gives no answers. It may also crash, some ticks later.
+data Mishap { tick: Ticks, crashes_after: Ticks? }
+type Ticks = Int where 0 <= it <= 12
+type Spells = List<[Mishap?; 4]> where it.size <= 3
+
+fn Voyage.apply_without_losing_a_sensor(edit self, event: Event) {
+  @apply(event)
+  if @last_row is some(row) {
+    expect row.values["a"] is :number(_, _) and row.values["b"] is :number(_, _)
+  }
+}
+
+// Both sensors report, the helpers that have had no mishap answer at once, and 100 ms pass.
+fn Voyage.weather(edit self, tick: Int, mishaps: [Mishap?; 4]) {
+  var events: List<Event> = [:sense(tick % 4, tick / 3 % 4)], answers = List<Event>()
+  for helper, fate in mishaps {
+    if fate is some(mishap) and tick >= mishap.tick {
+      if mishap.crashes_after == tick - mishap.tick { events.push(:crash(helper)) }
+    } else {
+      answers.push(:answer(helper))
+    }
+  }
+
+  // One round of answers may finish the set in hand, and then the newest needs another.
+  for event in events + answers + answers + [:wait(:short)] + answers + answers {
+    @apply_without_losing_a_sensor(event)
+  }
+}
+
+// The other voyages accept any reading that's too old for its row, whatever made the row so late.
+test "however helpers fail, no sensor that keeps reporting is lost" (boat: Boat, spells: Spells) {
+  var voyage = Voyage.new(Boat { ..boat, limits: [:short, :short] }.draft())
+  for mishaps in spells {
+    for tick in 0..30 { voyage.weather(tick, mishaps) }
+    for tick in 0..15 { voyage.weather(tick, [none; 4]) }
+  }
+}
