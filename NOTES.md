@@ -11,8 +11,7 @@
   sets `stale_after_ms` for that sensor. On a real boat, set it for every instrument.
 - **At which moment does that limit apply?** When the row is written, so no number is ever shown
   past it. The price is that with a limit of 200 ms and any helper that takes 800 ms, that sensor
-  and its results are unavailable in every row. Likewise, the row that waits out a helper's timeout
-  loses the readings whose limits are shorter. Applying it only when a set is frozen would show
+  and its results are unavailable in every row. Applying it only when a set is frozen would show
   those numbers, with ages above the limit.
 
 ## Rules that must always hold
@@ -28,6 +27,8 @@
   sets the pace of every row, and a shorter `timeout_ms` trades its values for quicker rows.
 - If a reading goes stale while a set is being worked on, the display hears of it with that set's
   row. Until then it has the row before, whose `time` and ages say how old it is.
+- If a helper has failed, and a row's reading has gone stale though its sensor has a fresh one, that
+  row is skipped for the newest set's. The next is skipped too only if more helpers have failed.
 - Numbers are 64-bit floats in their shortest spelling, so `045.0` is 45 and isn't a change from it.
 - A reading that isn't a number, such as `wind=nan`, makes that sensor unavailable.
 - Sensors that the plan doesn't name are ignored, and a line with only those makes no set. If a line

@@ -21,6 +21,8 @@ pub type Coordinator {
   helpers: List<Helper>,
   in_progress: ReadingSet? = none,
   last_row: Row? = none,
+  // How many helpers were in trouble when a row was last skipped, until a set finishes in time.
+  failures_skipped: Int = 0,
   actions: List<Action>,
   have_readings_ended: Bool = false,
 }
@@ -31,8 +33,11 @@ pub type Coordinator {
   claim every method except [record] { identical(@readings, old @readings) }
   // Nothing that happens while a set is worked on can touch it.
   claim every method except [advance] {
-    @in_progress == old @in_progress and @last_row == old @last_row
+    @in_progress == old @in_progress
+      and @last_row == old @last_row
+      and @failures_skipped == old @failures_skipped
   }
+  claim 0 <= @failures_skipped <= @helpers.size
   // An answer comes only from a line that its helper printed.
   claim every method except [hear] { have_no_new_answers(@helpers, old @helpers) }
   // A helper's health changes only by its own line, its own failure or its own time limit.
@@ -128,9 +133,14 @@ pub fn Coordinator.advance(edit self, now: MonotonicTime) -> Row? {
     @last_row is some(row) and @evidence(set, old @helpers).supports(row)
   }
 
-  // No set is dropped before its row, or a later one, has been given.
-  claim if old @in_progress is some(set) and @in_progress != set {
-    @last_row is some(row) and row.set >= set.number
+  // A set is dropped without its row, or a later one, only for newer readings in place of stale
+  // ones. That raises a count which only a row lowers, so it can't go on for ever.
+  claim if old @in_progress is some(set)
+      and (@in_progress != set or @failures_skipped != old @failures_skipped) {
+    (@last_row is some(row) and row.set >= set.number)
+      or (@failures_skipped > old @failures_skipped
+        and @in_progress is some(newest)
+        and set.is_overtaken_by(newest, now))
   }
 
   // Rows never go back to an earlier set.
@@ -153,10 +163,22 @@ pub fn Coordinator.advance(edit self, now: MonotonicTime) -> Row? {
 
   @enforce_time_limits(now)
 
-  var finished: Row? = none
+  frozen = @readings.freeze(now)
+  var finished: Row? = none, is_overtaken = false
   if @in_progress is some(set) {
+    is_overtaken = frozen is some(newer) and set.is_overtaken_by(newer, now)
     finished = try @work_on(set, now)
     @in_progress = none
+  }
+
+  // A row that went stale while a helper was failing would blank values that don't depend on that
+  // helper, so it's skipped. Each skip takes one more failure, so that rows still keep coming.
+  failures = @helpers.count(helper => helper.trouble is not none)
+  if not is_overtaken {
+    @failures_skipped = 0
+  } else if failures > @failures_skipped {
+    @failures_skipped = failures
+    finished = none
   }
 
   // The prover is far quicker if it takes the questions one stage at a time.
@@ -168,7 +190,7 @@ pub fn Coordinator.advance(edit self, now: MonotonicTime) -> Row? {
 
   // The same readings may give a new row, if one has gone stale or a helper has failed or
   // recovered.
-  newest = try @readings.freeze(now)
+  newest = try frozen
   newest_row = @work_on(newest, now)
   if newest_row is none { @in_progress = newest }
 

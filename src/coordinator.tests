@@ -1,4 +1,4 @@
-import ./examples { at, describe, diamond }
+import ./examples { at, calculation, describe, diamond, draft }
 
 const left = 0
 const right = 1
@@ -101,4 +101,16 @@ test "a stray line stops the helper, and its last answer is no longer trusted" {
   boat.hear(join, "1 99", at(0s))
   cause = "join: printed a line that wasn't asked for"
   expect boat.step(0s) == "log {cause}; stop join; row 1: 1, 2, 10, 11, 20, {cause}"
+}
+
+test "a helper that stays down costs one stale row, and doesn't stop a slow helper's rows" {
+  var written = draft("a b", [calculation("left", "b", "x"), calculation("right", "b", "y")])
+  written.sensors[0].stale_after = 200ms
+  var boat = Coordinator.new(Plan.new(written))
+  boat.give_up_on(left, :ended("crashed"), at(0s))
+  _ = boat.sense("a=1 b=1")
+  for set in 1..10 {
+    _ = boat.sense("a=1 b={set + 1}", 800ms * set)
+    expect boat.answer(right, "20", 800ms * set).contains("row {set}:") == (set > 1)
+  }
 }

@@ -6,6 +6,13 @@ import ./values { Cause, Dating, Expiry, Number, Problem, Value }
 // a value for each of the plan's sensors.
 pub data ReadingSet { number: Int, arrived_at: MonotonicTime, values: List<Value> }
 
+// Whether one of its readings has gone stale since it was frozen, where the newer set has a number.
+pub fn ReadingSet.is_overtaken_by(self, newer: ReadingSet, now: MonotonicTime) -> Bool {
+  any at, value in @values {
+    value.as_of(now) != value and newer.values.get(at) is some(:known(_, _))
+  }
+}
+
 // A line has a word that isn't NAME=VALUE.
 pub data DamagedLine {}
 

@@ -411,6 +411,9 @@ test "however helpers fail, no sensor that keeps reporting is lost" (boat: Boat,
   var voyage = Voyage.new(Boat { ..boat, limits: [:short, :short] }.draft())
   for mishaps in spells {
     for tick in 0..30 { voyage.weather(tick, mishaps) }
+
+    // An answer that came before its timeout would make this a slow helper, and not a failed one.
+    while voyage.processes.any(process => process.is_awaited()) { voyage.weather(29, mishaps) }
     for tick in 0..15 { voyage.weather(tick, [none; 4]) }
   }
 }
