@@ -152,6 +152,24 @@ test "the other values keep pace with the readings while a helper is down or sil
   })
 }
 
+test "the time taken to restart one helper doesn't make another late" {
+  on_board(() => {
+    install_helpers()
+    Exec.register("/bin/sh", Script { code: 3 }, ["./solve"])
+    install("./tide", List.filled_by(30, n => answers([("", "{n + 1} 0.2")])).join([]))
+    write_file("plan", yacht.replace(`["drift"]`, `["drift"], "timeout_ms": 150`))
+    program = simulate(replay: "slow(Exec.spawn, 4, 100ms)", () => {
+      running = start_command("plan")
+      for heading in 0..40 { feed(running, "heading={heading} wind=10", 50ms) }
+      running
+    })
+
+    shown = rows(program.stdout())
+    expect Exec.calls.size == 4 and shown.size >= 15
+    for row in shown { expect row.ends_with(", 0.2") }
+  })
+}
+
 test "a helper that hangs is stopped before another takes its place" {
   on_board(() => {
     install_helpers()
