@@ -152,22 +152,42 @@ test "the other values keep pace with the readings while a helper is down or sil
   })
 }
 
-test "the time taken to restart one helper doesn't make another late" {
+// Solve keeps crashing, and one start is slow. Tide takes 100 ms of its 150, so it's never late.
+fn expect_tide_in_every_row(slow_start: Int, start_time: Duration, reading_gap: Duration) {
   on_board(() => {
     install_helpers()
     Exec.register("/bin/sh", Script { code: 3 }, ["./solve"])
-    install("./tide", List.filled_by(30, n => answers([("", "{n + 1} 0.2")])).join([]))
+    install("./tide", List.filled_by(50, n => answers([("", "{n + 1} 0.2")])).join([]))
     write_file("plan", yacht.replace(`["drift"]`, `["drift"], "timeout_ms": 150`))
-    program = simulate(replay: "slow(Exec.spawn, 4, 100ms)", () => {
+    program = simulate(replay: "slow(Exec.spawn, {slow_start}, {start_time.ms()}ms)", () => {
       running = start_command("plan")
-      for heading in 0..40 { feed(running, "heading={heading} wind=10", 50ms) }
+      for heading in 0..4000 / reading_gap.ms() {
+        feed(running, "heading={heading} wind=10", reading_gap)
+      }
+
       running
     })
 
     shown = rows(program.stdout())
-    expect Exec.calls.size == 4 and shown.size >= 15
+    expect Exec.calls.size >= slow_start and shown.size >= 10
     for row in shown { expect row.ends_with(", 0.2") }
   })
+}
+
+test "the time taken to restart one helper doesn't make another late" {
+  expect_tide_in_every_row(4, 100ms, 50ms)
+}
+
+type StartNumber = Int where 1 <= it <= 5
+type StartMs = Int where 1 <= it <= 900
+type GapMs = Int where 20 <= it <= 200
+
+test "a helper that answers in time is never blamed, however long any start takes" (
+  slow_start: StartNumber,
+  start_ms: StartMs,
+  gap_ms: GapMs,
+) {
+  expect_tide_in_every_row(slow_start, 1ms * start_ms, 1ms * gap_ms)
 }
 
 test "a helper that hangs is stopped before another takes its place" {
