@@ -42,6 +42,7 @@
 - A late answer is still shown if the inputs are the same when it comes.
 - Restarts happen between sets, and not after the readings have ended. A helper that keeps failing
   in the same way is logged once.
+- The time that the coordinator spends starting processes counts toward no helper's timeout.
 - At the end of the readings, open questions are waited for. Then the helpers' input is closed, and
   any that remain get SIGTERM after a second and SIGKILL after another. SIGINT, SIGTERM and SIGHUP
   go straight to the SIGTERM.

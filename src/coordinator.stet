@@ -106,6 +106,11 @@ pub fn Coordinator.give_up_on(edit self, at: Size, problem: Problem, now: Monoto
   @actions.push(:stop(at))
 }
 
+// For this long, no question could be sent and no answer heard. That's no helper's fault.
+pub fn Coordinator.allow_for_pause(edit self, length: Duration) {
+  for edit helper in @helpers { helper.allow_extra(length) }
+}
+
 // Does all that can be done now, and returns a row if there's news for the display. Call it after
 // any of the methods above and at `next_deadline`, and then carry out `take_actions`.
 pub fn Coordinator.advance(edit self, now: MonotonicTime) -> Row? {
@@ -279,7 +284,8 @@ pub fn Coordinator.next_deadline(self, now: MonotonicTime) -> MonotonicTime? {
   // The event loop wakes by the time that any answer which a row waits for is overdue.
   claim every helper in @helpers {
     if helper.is_awaited() and not helper.is_overdue(now) and helper.state is :asked(question) {
-      result is some(time) and time <= question.asked_at + helper.calculation.timeout
+      result is some(time)
+        and time <= question.asked_at + helper.calculation.timeout + helper.extra_time
     }
   }
 

@@ -22,6 +22,8 @@ pub type Helper {
   // don't wait for it, so it doesn't hold up the others at every set.
   pub readonly trouble: Problem? = none,
   pub readonly last_ticket: Int = 0,
+  // Time since the last question that doesn't count against the helper.
+  pub readonly extra_time: Duration = 0s,
   // The inputs of every question that the running process has been asked.
   history: ProofOnly<List<List<Number>>> = proof_only([]),
 }
@@ -50,6 +52,7 @@ pub fn Helper.ask(edit self, inputs: [Number], now: MonotonicTime) -> Question? 
     question.inputs == inputs
       and question.ticket > old @last_ticket
       and question.asked_at == now
+      and @extra_time == 0s
       and @state == :asked(question)
       and @history == old @history + [inputs]
   } else {
@@ -69,6 +72,7 @@ pub fn Helper.ask(edit self, inputs: [Number], now: MonotonicTime) -> Question? 
   @last_ticket += 1
   question = Question { ticket: @last_ticket, inputs, asked_at: now }
   @state = :asked(question)
+  @extra_time = 0s
   @history = proof_only(@history + [question.inputs])
   question
 }
@@ -114,6 +118,9 @@ pub fn Helper.restart_if_due(edit self, now: MonotonicTime) -> Bool {
   true
 }
 
+// Puts off the time limits of the open question, if there is one.
+pub fn Helper.allow_extra(edit self, time: Duration) { @extra_time += time }
+
 // Stops rows from waiting for an answer that's overdue.
 pub fn Helper.note_if_late(edit self, now: MonotonicTime) {
   if @state is :asked(question) and now >= @late_at(question) and @trouble is none {
@@ -135,7 +142,7 @@ pub fn Helper.next_deadline(self) -> MonotonicTime? {
 }
 
 fn Helper.late_at(self, question: Question) -> MonotonicTime {
-  question.asked_at + @calculation.timeout
+  question.asked_at + @calculation.timeout + @extra_time
 }
 
 fn Helper.hung_at(self, question: Question) -> MonotonicTime {
@@ -144,7 +151,7 @@ fn Helper.hung_at(self, question: Question) -> MonotonicTime {
 
 // It has had a question for as long as a row will wait.
 pub spec fn Helper.is_overdue(self, now: MonotonicTime) -> Bool {
-  @state is :asked(question) and now >= question.asked_at + @calculation.timeout
+  @state is :asked(question) and now >= question.asked_at + @calculation.timeout + @extra_time
 }
 
 // The question that it's been asked since it was as `before`, if any.

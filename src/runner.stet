@@ -67,13 +67,20 @@ fn Runner.run_to_end(edit self) {
 fn Runner.take_actions(edit self) {
   for action in @coordinator.take_actions() {
     match action {
-      :start(helper) => @processes.start(helper, @coordinator.plan.steps[helper].calculation.run)
+      :start(helper) => @start(helper)
       :ask(helper, question) =>
         @processes.send(helper, protocol.question_line(question.ticket, question.inputs))
       :stop(helper) => @processes.stop(helper)
       :report(cause) => Log.line("samemoment: {system.unquoted_line("{cause}")}")
     }
   }
+}
+
+// A start takes a millisecond or more, during which nothing moves through any helper's pipes.
+fn Runner.start(edit self, helper: Size) {
+  began_at = Clock.monotonic()
+  @processes.start(helper, @coordinator.plan.steps[helper].calculation.run)
+  @coordinator.allow_for_pause(Clock.monotonic() - began_at)
 }
 
 // Waits for something to happen, and passes it on to the coordinator.
