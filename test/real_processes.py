@@ -3,6 +3,7 @@
 import contextlib
 import json
 import os
+import select
 import signal
 import subprocess
 import time
@@ -28,11 +29,12 @@ def adder(name, inputs, amount):
 
 
 @contextlib.contextmanager
-def running(*helpers, **limit):
+def running(*helpers, log=None, **limit):
     with open("plan.json", "w") as plan:
         json.dump({"sensors": [{"name": "a"} | limit], "helpers": helpers}, plan)
     command = [os.environ["PROGRAM"], "plan.json"]
-    program = subprocess.Popen(command, stdin=subprocess.PIPE, stdout=subprocess.PIPE, text=True)
+    streams = dict(stdin=subprocess.PIPE, stdout=subprocess.PIPE, stderr=log)
+    program = subprocess.Popen(command, text=True, **streams)
     try:
         yield program
     finally:
@@ -165,6 +167,18 @@ def a_stalled_display_gets_the_newest_row_and_its_true_age():
         assert json.loads(last)["age_ms"] >= 1000
 
 
+def a_log_that_nobody_reads_holds_up_no_row():
+    noisy = helper("x", "a", "timeout 1 yes >&2; exit 3")  # This fills the log's pipe.
+    with running(noisy, adder("z", "a", 5), log=subprocess.PIPE) as program:
+        for number in range(3):
+            program.stdin.write("damaged\n" * number)
+            feed(program, number)
+            assert select.select([program.stdout], [], [], PROMPTLY)[0], "no row came"
+            expect_row(program, number, "x: exited with code 3", number + 5)
+        program.stdin.close()
+        assert program.wait(PROMPTLY) == 0, program.returncode
+
+
 def a_million_readings_through_a_chain_of_fifty():
     names = ["a"] + [f"h{at}" for at in range(50)]
     with open("plan.json", "w") as plan:
@@ -188,6 +202,7 @@ for test in [
     a_helper_that_dies_takes_its_children_along,
     no_reading_is_shown_past_its_limit,
     a_stalled_display_gets_the_newest_row_and_its_true_age,
+    a_log_that_nobody_reads_holds_up_no_row,
     a_million_readings_through_a_chain_of_fifty,
 ]:
     started = time.monotonic()
