@@ -1,5 +1,6 @@
 // The event loop. It waits for readings, helpers and deadlines at once, tells the coordinator what
 // happened, and does what it says.
+import io
 import system
 import tasks
 import ./coordinator { Coordinator }
@@ -20,6 +21,11 @@ unique type Runner {
 // Turns the readings on standard input into rows on standard output, until the readings end or the
 // task is canceled. Fails if either stream does.
 pub fn run(plan: Plan, row_pause: Duration) {
+  // Each of these stops every task for as long as its reader stalls.
+  claim never uses Log
+  claim never uses Stderr
+  claim never uses Console except [io.write_stdout]
+
   with Display = Outbox.new() {
     _ = tasks.all(() => coordinate(plan), () => display.write_rows(row_pause))
   }
