@@ -43,6 +43,8 @@
 - Restarts happen between sets, and not after the readings have ended. A helper that keeps failing
   in the same way is logged once.
 - The time that the coordinator spends starting processes counts toward no helper's timeout.
+- If standard error isn't being read, 1 MiB of messages wait, and the rest are dropped and counted.
+  At the end they get one more second. Helpers share that stream, so one that logs there then blocks.
 - At the end of the readings, open questions are waited for. Then the helpers' input is closed, and
   any that remain get SIGTERM after a second and SIGKILL after another. SIGINT, SIGTERM and SIGHUP
   go straight to the SIGTERM.

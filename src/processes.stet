@@ -1,6 +1,7 @@
 // The helpers' processes and pipes.
 import children { Children }
 import exec
+import net
 import tasks
 import ./lines { Line, Splitter }
 import ./values { Problem }
@@ -101,4 +102,9 @@ pub fn Processes.finish(take self) {
   })
 
   @children.stop_all()
+}
+
+// The log that the helpers share, as a stream whose writes let other tasks run. Call this once.
+pub fn open_standard_error() -> net.ConnId? {
+  if Exec.standard_stream(:error) is :ok(stream) { stream } else { none }
 }

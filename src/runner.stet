@@ -6,6 +6,7 @@ import tasks
 import ./coordinator { Coordinator }
 import ./display { Display, Outbox }
 import ./lines { Splitter }
+import ./logbook { Backlog, Logbook }
 import ./plan { Plan }
 import ./processes { Processes }
 import ./protocol
@@ -22,12 +23,15 @@ unique type Runner {
 // task is canceled. Fails if either stream does.
 pub fn run(plan: Plan, row_pause: Duration) {
   // Each of these stops every task for as long as its reader stalls.
-  claim never uses Log
-  claim never uses Stderr
+  claim never uses Log except [logbook.write_messages]
   claim never uses Console except [io.write_stdout]
 
-  with Display = Outbox.new() {
-    _ = tasks.all(() => coordinate(plan), () => display.write_rows(row_pause))
+  with Display = Outbox.new(), Logbook = Backlog.new() {
+    _ = tasks.all(
+      () => coordinate(plan),
+      () => display.write_rows(row_pause),
+      logbook.write_messages,
+    )
   }
 }
 
@@ -52,11 +56,13 @@ fn coordinate(plan: Plan) {
   }
 
   runner.run_to_end() catch e {
+    Logbook.close()
     (take runner.processes).finish()
     fail e
   }
 
   Display.close()
+  Logbook.close()
   (take runner.processes).finish()
 }
 
@@ -77,7 +83,7 @@ fn Runner.take_actions(edit self) {
       :ask(helper, question) =>
         @processes.send(helper, protocol.question_line(question.ticket, question.inputs))
       :stop(helper) => @processes.stop(helper)
-      :report(cause) => Log.line("samemoment: {system.unquoted_line("{cause}")}")
+      :report(cause) => Logbook.note(system.unquoted_line("{cause}"))
     }
   }
 }
@@ -144,5 +150,5 @@ fn Runner.end_readings(edit self) {
 }
 
 fn skip(line_number: Int, reason: LogLine) {
-  Log.line("samemoment: skipped line {line_number} of the readings: {reason}")
+  Logbook.note("skipped line {line_number} of the readings: {reason}")
 }

@@ -179,6 +179,14 @@ def a_log_that_nobody_reads_holds_up_no_row():
         assert program.wait(PROMPTLY) == 0, program.returncode
 
 
+def the_last_messages_are_logged_even_if_the_display_fails():
+    with running(helper("x", "a", "read t n; exit 3"), log=subprocess.PIPE) as program:
+        program.stdout.close()
+        feed(program, 1)
+        assert program.wait(PROMPTLY) == 141, program.returncode
+        assert program.stderr.read() == "samemoment: x: exited with code 3\n"
+
+
 def a_million_readings_through_a_chain_of_fifty():
     names = ["a"] + [f"h{at}" for at in range(50)]
     with open("plan.json", "w") as plan:
@@ -203,6 +211,7 @@ for test in [
     no_reading_is_shown_past_its_limit,
     a_stalled_display_gets_the_newest_row_and_its_true_age,
     a_log_that_nobody_reads_holds_up_no_row,
+    the_last_messages_are_logged_even_if_the_display_fails,
     a_million_readings_through_a_chain_of_fifty,
 ]:
     started = time.monotonic()
