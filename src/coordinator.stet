@@ -44,6 +44,12 @@ pub type Coordinator {
   claim every method except [hear, give_up_on, advance, enforce_time_limits] {
     every at, helper in old @helpers { @helpers[at].trouble == helper.trouble }
   }
+  // Nothing but a pause puts off a helper's time limits.
+  claim every method except [allow_for_pause] {
+    every at, helper in @helpers {
+      helper.extra_time == 0s or helper.extra_time == (old @helpers)[at].extra_time
+    }
+  }
   // Each new question is queued once, for the helper that it's recorded against, and no other is.
   claim every method except [take_actions] { @has_queued_its_questions(old self) }
   claim if @in_progress is some(set) { set.number > 0 and set.values.size == @plan.sensors.size }
@@ -268,6 +274,11 @@ fn Coordinator.restart_helpers(edit self, now: MonotonicTime) {
         and @helpers[at].trouble == helper.trouble)
   }
 
+  // No helper stays down past its pause.
+  claim every helper in @helpers {
+    if helper.state is :down(until) { now < until }
+  }
+
   for at in 0..@helpers.size {
     if @helpers[at].restart_if_due(now) { @actions.push(:start(at)) }
   }
@@ -281,6 +292,9 @@ pub fn Coordinator.take_actions(edit self) -> List<Action> {
 
 // When to call `advance` again if nothing else happens, given the time of its last call.
 pub fn Coordinator.next_deadline(self, now: MonotonicTime) -> MonotonicTime? {
+  // A deadline that had already come would make the event loop spin.
+  claim if result is some(time) { time > now }
+
   // The event loop wakes by the time that any answer which a row waits for is overdue.
   claim every helper in @helpers {
     if helper.is_awaited() and not helper.is_overdue(now) and helper.state is :asked(question) {

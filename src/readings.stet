@@ -89,6 +89,7 @@ pub fn Readings.freeze(self, now: MonotonicTime) -> ReadingSet? {
 
 // The next time that a reading will go stale, if no newer one comes.
 pub fn Readings.next_expiry(self, now: MonotonicTime) -> MonotonicTime? {
+  claim if result is some(time) { time > now }
   claim every instrument in @instruments {
     if instrument.latest is some(reading)
         and instrument.sensor.stale_after is some(limit)
