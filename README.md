@@ -49,8 +49,9 @@ A sensor that the line leaves out keeps its last reading. With the plan above in
 - A missing value names where the trouble began: `{"unavailable":"double: exited with code 1"}`.
 - A gap in `set` means that sets were skipped. A set is given again if a reading goes stale, or a
   helper fails or recovers.
-- Rows that are already in a pipe can't be taken back. So give a slow display `--pace 200ms`, which
-  writes only the newest row each time, and have one that may stall compare `time` with its clock.
+- Rows that are already in a pipe can't be taken back, and nor can one whose write is waiting. So
+  give a slow display `--pace 200ms`, which writes only the newest row each time, and have one that
+  may stall compare `time` with its clock.
 
 It exits with 0 after the last readings' row, 1 if its input or output fails, and 2 for a bad plan.
 
@@ -75,8 +76,8 @@ src/evidence.stet defines when a row is true, and `Coordinator.advance` has the 
 | **Sets.** A line gives each sensor that it names its last reading on that line, dated then, and leaves the others alone. A damaged line changes nothing. A frozen set has each sensor's latest reading, date and expiry, or the reason that it has none. Nothing changes a set while it's worked on. | Splitting the input into lines, reading a number's text, and passing in the right time |
 | **One moment.** Each number in a row is that set's reading, or its helper's recorded answer to numbers of which the same is true. An answer is recorded only from a line with the open question's ticket, against that question's inputs. | That a line is credited to the process that printed it |
 | **Questions.** Each carries its helper's own inputs, in order and all from one set, and is queued once, for that helper. The event loop sends a helper only questions that were queued for it. A helper isn't given the same inputs twice in a row between restarts. | Their text, that each is sent just once, and that a restart starts a new process |
-| **Failures.** No number depends on a helper that's down when the row is made. A missing value names a sensor or a helper that it depends on, and which has that problem. One helper's line or failure changes no other helper. | Noticing an exit, killing and restarting, and asking a helper again after its trouble |
-| **Keeping up.** A row is held up only while a healthy helper has an open question, and a helper stops being healthy when its answer is overdue. Otherwise the last row is for the newest set, whichever helpers are down. Only the newest set is ever begun, and rows never go back. The display's task is given every row, and no other. | That the event loop wakes on time, so that rows do keep coming, and what the display's task writes, with or without `--pace` |
+| **Failures.** No number depends on a helper that's down when the row is made. A missing value names a sensor or a helper that it depends on, and which has that problem. One helper's line or failure changes nothing that's recorded of another. | Noticing an exit, killing and restarting, asking a helper again after its trouble, and that the time lost to a failure or a restart blanks no other value |
+| **Keeping up.** A row is held up only while a healthy helper has an open question, and a helper stops being healthy when its answer is overdue. Otherwise the last row is for the newest set, whichever helpers are down. Only the newest set is ever begun, and rows never go back. The display's task is offered every row that's made, and no other. | That the event loop wakes on time, so that rows do keep coming, that a stalled log holds up none, and what the display's task writes, with or without `--pace` |
 | **Ages.** No number is dated later than any reading behind it, and ages round up. A number becomes unavailable when a reading behind it reaches its limit, and no sooner. That's applied to each value as the row is turned into JSON. | That a date is exactly the oldest reading's, the JSON's text, and that the clock is read as the row is written |
 | **Plans.** Each input and each value in a row comes from a sensor or an output of that name. Each helper reads only sensors and earlier helpers. | Refusing a bad plan, and that no helper or value is left out |
 | | **Processes,** pipes and signals, including that no helper outlives the coordinator |
