@@ -139,6 +139,8 @@ type Voyage {
   // The readings before the first line, and after each.
   sets: List<Sheet>,
   last_row: Sheet? = none,
+  // Every row so far, and when it came.
+  rows: List<(Duration, Sheet)> = [],
 }
 
 fn Voyage.new(written: Draft) -> Voyage {
@@ -240,6 +242,7 @@ fn Voyage.advance(edit self) {
     }
 
     @last_row = sheet
+    @rows.push((@now, sheet))
   }
 
   for action in @coordinator.take_actions() {
@@ -416,4 +419,92 @@ test "however helpers fail, no sensor that keeps reporting is lost" (boat: Boat,
     while voyage.processes.any(process => process.is_awaited()) { voyage.weather(29, mishaps) }
     for tick in 0..15 { voyage.weather(tick, [none; 4]) }
   }
+}
+
+// What a helper does with one question, and how long after it's asked.
+type Turn = answers(Duration) | crashes(Duration)
+
+const line_gap = 50ms
+const tick_length = 10ms
+
+// Line N is "a=N b=N". `turn` is given a helper's name and the number of its question, from 1.
+fn race(written: Draft, line_count: Int, turn: fn(Str, Int) -> Turn) -> Voyage {
+  var voyage = Voyage.new(written)
+  for line in 1..=line_count {
+    voyage.sense([("a", "{line}"), ("b", "{line}")])
+    voyage.advance()
+    voyage.work_for(line_gap, turn)
+  }
+
+  voyage
+}
+
+fn Voyage.work_for(edit self, length: Duration, turn: fn(Str, Int) -> Turn) {
+  end = @now + length
+  while @now < end {
+    while @due_event(turn) is some(event) { @apply(event) }
+    @sleep_until(@now + tick_length)
+  }
+}
+
+fn Voyage.due_event(self, turn: fn(Str, Int) -> Turn) -> Event? {
+  for helper, process in @processes {
+    asked = process.open else continue
+    match turn(process.helper.name, asked.ticket) {
+      :answers(time) => if @now >= asked.time + time { return :answer(helper) }
+      :crashes(time) => if @now >= asked.time + time { return :crash(helper) }
+    }
+  }
+
+  none
+}
+
+// Each of these values is its set's number in every row, and no wait for a row was longer.
+fn Voyage.expect_steady(self, names: [Str], longest_wait: Duration) {
+  var previous = 0s
+  for (time, row) in @rows {
+    for name in names { expect row.values[name] == :number(row.set, row.arrived_at) }
+    expect time - previous <= longest_wait
+    previous = time
+  }
+
+  expect @now - previous <= longest_wait
+}
+
+// Each helper answers with its one input.
+fn echoes(input_of_y: Str) -> Draft {
+  var written = draft("a b", [
+    helper_with(:digits, "x", "a", "x"),
+    helper_with(:digits, "y", input_of_y, "y"),
+    helper_with(:digits, "z", "b", "z"),
+  ])
+
+  written.sensors[1].stale_after = 500ms
+  written
+}
+
+test "helpers that fail by turns cost no other value, and rows keep coming" {
+  voyage = race(echoes("a"), 300, (name, question) => :answers(match (name, question % 2) {
+    ("x", 0) | ("y", 1) => 1100ms
+    ("z", _) => 50ms
+    else => 0s
+  }))
+
+  voyage.expect_steady(["b", "z"], 2500ms)
+}
+
+fn tenth_is_late(name: Str, question: Int) -> Turn {
+  :answers(match (name, question) {
+    ("x", 10) => 1020ms
+    ("y", 10) => 1500ms
+    ("z", _) => 50ms
+    else => 0s
+  })
+}
+
+test "a helper that fails just as the one that it reads recovers costs no other value" {
+  var voyage = race(echoes("x"), 120, tenth_is_late)
+  voyage.work_for(200ms, tenth_is_late)
+  voyage.expect_steady(["b", "z"], 2500ms)
+  expect voyage.last_row is some(row) and row.values.all((_, value) => value is :number(120, _))
 }
