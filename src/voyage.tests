@@ -141,6 +141,8 @@ type Voyage {
   last_row: Sheet? = none,
   // Every row so far, and when it came.
   rows: List<(Duration, Sheet)> = [],
+  // Each helper whose timeout was waited out, and how many rows had come by then.
+  timeouts: List<(Text, Int)> = [],
 }
 
 fn Voyage.new(written: Draft) -> Voyage {
@@ -202,6 +204,7 @@ fn Voyage.move_clock(edit self, now: Duration) {
   @now = now
   for edit process in @processes {
     if process.open is some(asked) and now - asked.time >= process.helper.timeout {
+      if not process.is_sick { @timeouts.push((process.helper.name, @rows.size)) }
       process.is_sick = true
     }
   }
@@ -507,4 +510,46 @@ test "a helper that fails just as the one that it reads recovers costs no other 
   voyage.work_for(200ms, tenth_is_late)
   voyage.expect_steady(["b", "z"], 2500ms)
   expect voyage.last_row is some(row) and row.values.all((_, value) => value is :number(120, _))
+}
+
+// A helper's usual time is within any timeout. It goes round its slips, one for each question.
+data Habit { usual_ticks: UsualTicks, slips: [Slip?; 5] }
+type UsualTicks = Int where 0 <= it <= 29
+type Slip = is_late_by(SlipTicks) | crashes_after(SlipTicks)
+type SlipTicks = Int where 0 <= it <= 100
+
+fn Habit.turn(self, question: Int, timeout: Duration) -> Turn {
+  match @slips[question % 5] {
+    none => :answers(tick_length * @usual_ticks)
+    some(:is_late_by(ticks)) => :answers(timeout + tick_length * ticks)
+    some(:crashes_after(ticks)) => :crashes(tick_length * ticks)
+  }
+}
+
+test "in whatever order helpers fail and recover, rows keep coming with every other value" (
+  boat: Boat,
+  habits: [Habit; 4],
+) {
+  var written = Boat { ..boat, is_listed_backward: false }.draft()
+  var ready_after = Map<Text, Duration>(), usual_time = 0s, longest_wait = line_gap
+  for number, helper in written.helpers {
+    begins = helper.inputs.filter_map(name => ready_after.get(name)).max() else 0s
+    ends = begins + tick_length * habits[number].usual_ticks
+    for name in helper.outputs { ready_after[name] = ends }
+    usual_time = max(usual_time, ends)
+    longest_wait += helper.timeout
+  }
+
+  // Healthy helpers only just meet this limit, so any time that's lost to the others shows.
+  limit = TimeLimit(line_gap + usual_time + tick_length)
+  for edit sensor in written.sensors { sensor.stale_after = limit }
+
+  voyage = race(written, 100, (name, question) => {
+    number = written.helpers.find_where(helper => helper.name == name) else panic("it's a helper")
+    habits[number].turn(question, written.helpers[number].timeout)
+  })
+
+  // Each helper may cost its timeout and one fresh start.
+  voyage.expect_steady(["a", "b"], longest_wait + usual_time * 5)
+  expect Set.of(voyage.timeouts).size == voyage.timeouts.size
 }
