@@ -153,12 +153,14 @@ test "the other values keep pace with the readings while a helper is down or sil
 }
 
 // Solve keeps crashing, and one start is slow. Tide takes 100 ms of its 150, so it's never late.
+// Nor is the wind ever too old, since it keeps being reported.
 fn expect_tide_in_every_row(slow_start: Int, start_time: Duration, reading_gap: Duration) {
   on_board(() => {
     install_helpers()
     Exec.register("/bin/sh", Script { code: 3 }, ["./solve"])
     install("./tide", List.filled_by(50, n => answers([("", "{n + 1} 0.2")])).join([]))
-    write_file("plan", yacht.replace(`["drift"]`, `["drift"], "timeout_ms": 150`))
+    written = yacht.replace("60000", "500")
+    write_file("plan", written.replace(`["drift"]`, `["drift"], "timeout_ms": 150`))
     program = simulate(replay: "slow(Exec.spawn, {slow_start}, {start_time.ms()}ms)", () => {
       running = start_command("plan")
       for heading in 0..4000 / reading_gap.ms() {
@@ -170,12 +172,18 @@ fn expect_tide_in_every_row(slow_start: Int, start_time: Duration, reading_gap: 
 
     shown = rows(program.stdout())
     expect Exec.calls.size >= slow_start and shown.size >= 10
-    for row in shown { expect row.ends_with(", 0.2") }
+    for row in shown {
+      expect row.ends_with(", 0.2") and not row.contains("too old")
+    }
   })
 }
 
 test "the time taken to restart one helper doesn't make another late" {
   expect_tide_in_every_row(4, 100ms, 50ms)
+}
+
+test "nor does it blank a sensor that's still reporting" {
+  expect_tide_in_every_row(4, each(395ms, 420ms, 900ms), each(50ms, 105ms))
 }
 
 type StartNumber = Int where 1 <= it <= 5
