@@ -97,7 +97,9 @@ fn Runner.start(edit self, helper: Size) {
 
 // Waits for something to happen, and passes it on to the coordinator.
 fn Runner.wait_until(edit self, deadline: MonotonicTime?) {
-  time_left = if deadline is some(time) { time - Clock.monotonic() } else { forever }
+  // A deadline may have passed while processes were started. If the sleep then ended at once, the
+  // readings that came meanwhile wouldn't be read, and their sensors would be shown as too old.
+  time_left = if deadline is some(time) { max(time - Clock.monotonic(), 100us) } else { forever }
   is_reading = @feed is not none
   (_, input, _) =
     tasks.race(() => @processes.wait(), () => next_input(is_reading), () => tasks.sleep(time_left))
