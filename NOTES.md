@@ -25,8 +25,11 @@ None.
   the coordinator.
 - One set is worked on at a time, with independent helpers in parallel. So a slow but healthy helper
   sets the pace of every row, and a shorter `timeout_ms` trades its values for quicker rows.
-- If a helper has failed, and a row's reading has gone stale though its sensor has a fresh one, that
-  row is skipped for the newest set's. The next is skipped too only if more helpers have failed.
+- A row is skipped for the newest set's if one of its readings has gone stale, that sensor has a fresh
+  one, and a helper has failed, recovered or answered late since the last row. Such helpers are set
+  aside: they aren't asked until the next row, which shows their last trouble. Another skip takes
+  another such helper. A row that went stale because of the time spent on restarts is skipped too.
+- An `error` answer that comes in time is a healthy helper's, however slow it is.
 - Numbers are 64-bit floats in their shortest spelling, so `045.0` is 45 and isn't a change from it.
 - A reading that isn't a number, such as `wind=nan`, makes that sensor unavailable.
 - Sensors that the plan doesn't name are ignored, and a line with only those makes no set. If a line

@@ -20,9 +20,9 @@ pub type Coordinator {
   readings: Readings,
   helpers: List<Helper>,
   in_progress: ReadingSet? = none,
+  // How long the set in hand has been held up by starting processes.
+  time_paused: Duration = 0s,
   last_row: Row? = none,
-  // How many helpers were in trouble when a row was last skipped, until a set finishes in time.
-  failures_skipped: Int = 0,
   actions: List<Action>,
   have_readings_ended: Bool = false,
 }
@@ -32,17 +32,19 @@ pub type Coordinator {
   claim every method { @plan == old @plan }
   claim every method except [record] { identical(@readings, old @readings) }
   // Nothing that happens while a set is worked on can touch it.
-  claim every method except [advance] {
-    @in_progress == old @in_progress
-      and @last_row == old @last_row
-      and @failures_skipped == old @failures_skipped
+  claim every method except [advance, finish] {
+    @in_progress == old @in_progress and @last_row == old @last_row
   }
-  claim 0 <= @failures_skipped <= @helpers.size
   // An answer comes only from a line that its helper printed.
   claim every method except [hear] { have_no_new_answers(@helpers, old @helpers) }
   // A helper's health changes only by its own line, its own failure or its own time limit.
   claim every method except [hear, give_up_on, advance, enforce_time_limits] {
-    every at, helper in old @helpers { @helpers[at].trouble == helper.trouble }
+    every at, helper in old @helpers {
+      @helpers[at].trouble == helper.trouble and @helpers[at].setback == helper.setback
+    }
+  }
+  claim every method except [advance, finish] {
+    every at, helper in old @helpers { @helpers[at].is_set_aside == helper.is_set_aside }
   }
   // Nothing but a pause puts off a helper's time limits.
   claim every method except [allow_for_pause] {
@@ -115,6 +117,7 @@ pub fn Coordinator.give_up_on(edit self, at: Size, problem: Problem, now: Monoto
 // For this long, no question could be sent and no answer heard. That's no helper's fault.
 pub fn Coordinator.allow_for_pause(edit self, length: Duration) {
   for edit helper in @helpers { helper.allow_extra(length) }
+  @time_paused += length
 }
 
 // Does all that can be done now, and returns a row if there's news for the display. Call it after
@@ -145,13 +148,38 @@ pub fn Coordinator.advance(edit self, now: MonotonicTime) -> Row? {
   }
 
   // A set is dropped without its row, or a later one, only for newer readings in place of stale
-  // ones. That raises a count which only a row lowers, so it can't go on for ever.
+  // ones. That uses up a pause or sets one more helper aside, so it can't go on for ever.
+  claim if old @in_progress is some(set) and @in_progress != set and not @has_row_for(set) {
+    @in_progress is some(newest)
+      and newest.renews(set.values, set.arrived_at, now)
+      and @time_paused == 0s
+      and (old @time_paused > 0s
+        or any at, helper in old @helpers { @helpers[at].is_set_aside and not helper.is_set_aside })
+  }
+
+  // And it has to be dropped then, if any helper that wasn't set aside has failed or recovered.
   claim if old @in_progress is some(set)
-      and (@in_progress != set or @failures_skipped != old @failures_skipped) {
-    (@last_row is some(row) and row.set >= set.number)
-      or (@failures_skipped > old @failures_skipped
-        and @in_progress is some(newest)
-        and set.is_overtaken_by(newest, now))
+      and @readings.freeze(now) is some(newest)
+      and newest.renews(set.values, set.arrived_at, now)
+      and result is some(row) {
+    row.set == newest.number or every helper in old @helpers {
+      helper.is_set_aside
+        or (helper.setback is none and not (helper.is_awaited() and helper.is_overdue(now)))
+    }
+  }
+
+  // Until the set in hand has a row, a helper that was set aside gets no question to be late for.
+  claim if old @in_progress is some(set) and not @has_row_for(set) {
+    every at, helper in old @helpers {
+      if helper.is_set_aside {
+        @helpers[at].is_set_aside and @helpers[at].new_question(helper) is none
+      }
+    }
+  }
+
+  // A helper that has recovered is blamed in one more row at most.
+  claim if result is not none {
+    every helper in @helpers { helper.setback is none }
   }
 
   // Rows never go back to an earlier set.
@@ -175,21 +203,11 @@ pub fn Coordinator.advance(edit self, now: MonotonicTime) -> Row? {
   @enforce_time_limits(now)
 
   frozen = @readings.freeze(now)
-  var finished: Row? = none, is_overtaken = false
-  if @in_progress is some(set) {
-    is_overtaken = frozen is some(newer) and set.is_overtaken_by(newer, now)
-    finished = try @work_on(set, now)
+  var finished: Row? = none
+  if @in_progress is some(set) and frozen is some(newer) {
+    finished = try @finish(set, newer, now)
     @in_progress = none
-  }
-
-  // A row that went stale while a helper was failing would blank values that don't depend on that
-  // helper, so it's skipped. Each skip takes one more failure, so that rows still keep coming.
-  failures = @helpers.count(helper => helper.trouble is not none)
-  if not is_overtaken {
-    @failures_skipped = 0
-  } else if failures > @failures_skipped {
-    @failures_skipped = failures
-    finished = none
+    forget_setbacks(edit @helpers)
   }
 
   // The prover is far quicker if it takes the questions one stage at a time.
@@ -202,8 +220,9 @@ pub fn Coordinator.advance(edit self, now: MonotonicTime) -> Row? {
   // The same readings may give a new row, if one has gone stale or a helper has failed or
   // recovered.
   newest = try frozen
+  @time_paused = 0s
   newest_row = @work_on(newest, now)
-  if newest_row is none { @in_progress = newest }
+  if newest_row is none { @in_progress = newest } else { forget_setbacks(edit @helpers) }
 
   row = newest_row else try finished
   if @last_row == row { return none }
@@ -211,9 +230,86 @@ pub fn Coordinator.advance(edit self, now: MonotonicTime) -> Row? {
   row
 }
 
+// Works on the set in hand, and returns its row once it's complete.
+//
+// A row that went stale over a helper's trouble would blank values that don't depend on that
+// helper. So the newest set is done in its place, without the helpers that may have held it up.
+fn Coordinator.finish(edit self, set: ReadingSet, newest: ReadingSet, now: MonotonicTime) -> Row? {
+  proved require @in_progress == set and @readings.freeze(now) == newest
+  claim @last_row == old @last_row
+  claim if @in_progress != set {
+    @in_progress == newest
+      and newest.renews(set.values, set.arrived_at, now)
+      and @time_paused == 0s
+      and (old @time_paused > 0s
+        or any at, helper in old @helpers { @helpers[at].is_set_aside and not helper.is_set_aside })
+  }
+
+  claim if result is not none
+      and @in_progress != newest
+      and newest.renews(set.values, set.arrived_at, now) {
+    every helper in old @helpers { not helper.is_suspect() }
+  }
+
+  claim every at, helper in old @helpers {
+    if helper.is_set_aside { @helpers[at] == helper }
+  }
+
+  claim if result is none {
+    any helper in @helpers { helper.is_awaited() }
+  }
+
+  claim if result is some(row) { @in_progress is some(done) and row.set == done.number }
+  claim every evidence: Evidence {
+    if @in_progress is some(done)
+        and evidence.fits(@plan, done, old @helpers)
+        and result is some(row) {
+      evidence.supports(row)
+    }
+  }
+
+  claim every earlier: Evidence, later: Evidence {
+    if earlier.fits(@plan, set, old @helpers) and later.fits(@plan, newest, old @helpers) {
+      every at, helper in old @helpers {
+        if @helpers[at].new_question(helper) is some(question) {
+          earlier.are_inputs(question.inputs, at) or later.are_inputs(question.inputs, at)
+        }
+      }
+    }
+  }
+
+  row = try @work_on(set, now)
+  if not @is_spoiled(set, newest, now) { return row }
+
+  for edit helper in @helpers { helper.set_aside_if_suspect() }
+  @in_progress = newest
+  @time_paused = 0s
+  @work_on(newest, now)
+}
+
+// Whether a helper's trouble, or its restart, may have cost the set a working sensor.
+fn Coordinator.is_spoiled(self, set: ReadingSet, newest: ReadingSet, now: MonotonicTime) -> Bool {
+  newest.renews(set.values, set.arrived_at, now)
+    and (@helpers.any(helper => helper.is_suspect())
+      or newest.renews(set.values, now - @time_paused, now))
+}
+
+fn forget_setbacks(edit helpers: [Helper]) {
+  claim every at, helper in old helpers { helpers[at].is_cleared_from(helper) }
+
+  for edit helper in helpers { helper.forget_setback() }
+}
+
 fn Coordinator.enforce_time_limits(edit self, now: MonotonicTime) {
   claim every at, helper in old @helpers {
-    if helper.is_overdue(now) { @helpers[at].trouble is not none } else { @helpers[at] == helper }
+    after = @helpers[at]
+    if helper.is_overdue(now) {
+      after.trouble is not none
+        and (after.setback == after.trouble
+          or (helper.trouble is not none and after.setback == helper.setback))
+    } else {
+      after == helper
+    }
   }
 
   for at in 0..@helpers.size {
@@ -236,7 +332,9 @@ fn Coordinator.work_on(edit self, set: ReadingSet, now: MonotonicTime) -> Row? {
 
   claim every at, helper in old @helpers {
     @helpers[at] == helper
-      or (helper.state is not :asked(_) and @helpers[at].new_question(helper) is not none)
+      or (helper.state is not :asked(_)
+        and not helper.is_set_aside
+        and @helpers[at].new_question(helper) is not none)
   }
 
   claim every evidence: Evidence {
@@ -311,6 +409,10 @@ pub fn Coordinator.next_deadline(self, now: MonotonicTime) -> MonotonicTime? {
 // After `advance`, whether the last row has been given.
 pub fn Coordinator.is_finished(self) -> Bool {
   @have_readings_ended and not @helpers.any(helper => helper.state is :asked(_))
+}
+
+spec fn Coordinator.has_row_for(self, set: ReadingSet) -> Bool {
+  @last_row is some(row) and row.set >= set.number
 }
 
 spec fn have_no_new_answers(helpers: [Helper], before: [Helper]) -> Bool {

@@ -114,3 +114,22 @@ test "a helper that stays down costs one stale row, and doesn't stop a slow help
     expect boat.answer(right, "20", 800ms * set).contains("row {set}:") == (set > 1)
   }
 }
+
+test "a helper that recovers late in a set is left out of the next row, and then asked again" {
+  var written = draft("a b", [calculation("left", "a", "x"), calculation("right", "b", "y")])
+  written.sensors[1].stale_after = 500ms
+  var boat = Coordinator.new(Plan.new(written))
+  _ = boat.sense("a=1 b=1")
+  _ = boat.answer(right, "10")
+  _ = boat.sense("a=2 b=1", 1s)
+  expect boat.answer(left, "10", 1s) == "ask left 2"
+  expect boat.sense("a=3 b=3", 1010ms) == "ask right 3"
+
+  // Both take 300 ms, which is within the limit only if they work at the same time.
+  expect boat.answer(left, "20", 1300ms) == "ask left 3"
+  expect boat.answer(right, "30", 1310ms) == "" and boat.sense("a=4 b=4", 1590ms) == ""
+  expect boat.answer(left, "30", 1600ms) == "ask right 4"
+  expect boat.answer(right, "40", 1900ms)
+    == "ask left 4; row 4: 4, 4, left: didn't answer in time, 40"
+  expect boat.answer(left, "40", 2s) == "row 4: 4, 4, 40, 40"
+}

@@ -83,10 +83,12 @@ spec fn Evidence.is_to_blame(self, cause: Cause, source: Source) -> Bool {
   }
 }
 
-// The helper is in trouble, or gave no usable answer to this set's inputs.
+// The helper is in trouble, has been since the last row, or gave no usable answer to this set's
+// inputs.
 spec fn Evidence.has_failed(self, at: Size, cause: Cause) -> Bool {
   @plan.steps.get(at)?.calculation.name == cause.origin
     and ((@after.get(at) is some(helper) and helper.trouble == cause.problem)
+      or (@before.get(at) is some(helper) and helper.setback == cause.problem)
       or (@before.get(at) is some(helper)
         and helper.state is :answered(asked, :problem(problem))
         and problem == cause.problem
@@ -119,6 +121,9 @@ pub spec fn Evidence.fits(self, plan: Plan, set: ReadingSet, helpers: [Helper]) 
     and @after.size == helpers.size
     and every at, helper in helpers {
       helper.trouble == @after[at].trouble
+        and (helper.setback is none
+          or helper.setback == @before[at].setback
+          or helper.setback == helper.trouble)
         and if helper.state is :answered(_, _) { helper.state == @before[at].state }
     }
 }

@@ -21,6 +21,12 @@ pub type Helper {
   // Set from a failure until the helper next answers in time. Meanwhile it's still asked, but rows
   // don't wait for it, so it doesn't hold up the others at every set.
   pub readonly trouble: Problem? = none,
+  // Set if it has failed since the last row, or answered while in trouble. Either can hold a row
+  // up: by its timeout, or by setting helpers to work when the row is nearly done.
+  pub readonly setback: Problem? = none,
+  // A set was skipped after that setback. So until the next row, the helper isn't asked and its
+  // answers aren't used.
+  pub readonly is_set_aside: Bool = false,
   pub readonly last_ticket: Int = 0,
   // Time since the last question that doesn't count against the helper.
   pub readonly extra_time: Duration = 0s,
@@ -43,10 +49,22 @@ pub type Helper {
   claim every method except [hear] {
     if old @trouble is not none { @trouble is not none }
   }
+  // No failure or recovery goes unrecorded, and none is forgotten before a row is made.
+  claim every method except [forget_setback] {
+    if old @setback is not none or (@trouble is none) != (old @trouble is none) {
+      @setback is not none
+    }
+  }
+  // A setback is only ever a trouble that the helper had.
+  claim every method except [forget_setback] {
+    @setback == old @setback or @setback == @trouble or @setback == old @trouble
+  }
+  claim if @is_set_aside { @setback is not none }
 
 pub fn Helper.new(calculation: Calculation) -> Helper { Helper { calculation } }
 
-// Returns the question to send, or none if the helper is busy, is down or has already answered it.
+// Returns the question to send, or none if the helper is busy, down or set aside, or has already
+// answered it.
 pub fn Helper.ask(edit self, inputs: [Number], now: MonotonicTime) -> Question? {
   claim if result is some(question) {
     question.inputs == inputs
@@ -61,8 +79,10 @@ pub fn Helper.ask(edit self, inputs: [Number], now: MonotonicTime) -> Question? 
 
   // A helper that's free is asked whenever the inputs are new to it.
   claim (result is not none)
-    == (old @state is :started or (old @state is :answered(previous, _) and previous != inputs))
+    == (not @is_set_aside
+      and (old @state is :started or (old @state is :answered(previous, _) and previous != inputs)))
 
+  if @is_set_aside { return none }
   match @state {
     :started => {}
     :answered(previous, _) => if previous == inputs { return none }
@@ -98,7 +118,9 @@ pub fn Helper.hear(edit self, line: [u8], now: MonotonicTime) -> Bool {
 
   :asked(question) = @state else return false
   answer = protocol.parse_answer(line, question.ticket, @calculation.outputs.size) else return false
-  @trouble = if now < @late_at(question) { none } else { :late }
+  trouble: Problem? = if now < @late_at(question) { none } else { :late }
+  @setback = trouble else @trouble else @setback
+  @trouble = trouble
   @state = :answered(question.inputs, answer)
   true
 }
@@ -106,7 +128,20 @@ pub fn Helper.hear(edit self, line: [u8], now: MonotonicTime) -> Bool {
 // Records that the process has ended or is being killed. Its last answer goes with it.
 pub fn Helper.go_down(edit self, problem: Problem, now: MonotonicTime) {
   @state = :down(now + restart_pause)
+  if @trouble is none or @setback is not none { @setback = problem }
   @trouble = problem
+}
+
+// Whether it may be why the set in hand took so long.
+pub fn Helper.is_suspect(self) -> Bool { @setback is not none and not @is_set_aside }
+
+pub fn Helper.set_aside_if_suspect(edit self) {
+  if @is_suspect() { @is_set_aside = true }
+}
+
+pub fn Helper.forget_setback(edit self) {
+  @setback = none
+  @is_set_aside = false
 }
 
 // Returns true if it's time to start a new process.
@@ -125,6 +160,7 @@ pub fn Helper.allow_extra(edit self, time: Duration) { @extra_time += time }
 pub fn Helper.note_if_late(edit self, now: MonotonicTime) {
   if @state is :asked(question) and now >= @late_at(question) and @trouble is none {
     @trouble = :late
+    @setback = :late
   }
 }
 
@@ -161,3 +197,14 @@ pub spec fn Helper.new_question(self, before: Helper) -> Question? {
 
 // It has a question, and hasn't failed or been late since it last answered in time.
 pub spec fn Helper.is_awaited(self) -> Bool { @state is :asked(_) and @trouble is none }
+
+// It's as it was before, but with no setback.
+pub spec fn Helper.is_cleared_from(self, before: Helper) -> Bool {
+  @setback is none
+    and not @is_set_aside
+    and @calculation == before.calculation
+    and @state == before.state
+    and @trouble == before.trouble
+    and @last_ticket == before.last_ticket
+    and @extra_time == before.extra_time
+}

@@ -6,10 +6,12 @@ import ./values { Cause, Dating, Expiry, Number, Problem, Value }
 // a value for each of the plan's sensors.
 pub data ReadingSet { number: Int, arrived_at: MonotonicTime, values: List<Value> }
 
-// Whether one of its readings has gone stale since it was frozen, where the newer set has a number.
-pub fn ReadingSet.is_overtaken_by(self, newer: ReadingSet, now: MonotonicTime) -> Bool {
-  any at, value in @values {
-    value.as_of(now) != value and newer.values.get(at) is some(:known(_, _))
+// Whether it has a fresh number for a sensor whose earlier reading went stale after `since`.
+pub fn ReadingSet.renews(self, earlier: [Value], since: MonotonicTime, now: MonotonicTime) -> Bool {
+  any at, value in earlier {
+    value.as_of(since) is :known(_, _)
+      and value.as_of(now) is :unavailable(_)
+      and @values.get(at)?.as_of(now) is some(:known(_, _))
   }
 }
 

@@ -114,6 +114,8 @@ data Process {
   ended_at: Duration = 0s,
   // It crashed or was late, and hasn't answered in time since.
   is_sick: Bool = false,
+  // It has answered while sick since the last row, so the next may still blame it.
+  was_sick: Bool = false,
   open: Asked? = none,
   last_inputs: List<Int>? = none,
   last_answer: Text? = none,
@@ -230,6 +232,7 @@ fn Voyage.answer(edit self, helper: Int) {
   asked = process.open.take() else return
   outputs = calculate(process.helper, asked.inputs)
   line = "{asked.ticket} {outputs.map(all => all.map(n => "{n}").join(" ")) else "error"}"
+  if process.is_sick { process.was_sick = true }
   process.is_sick = @now - asked.time >= process.helper.timeout
   process.last_answer = line
   @coordinator.hear(helper, line, at(@now))
@@ -246,6 +249,7 @@ fn Voyage.advance(edit self) {
 
     @last_row = sheet
     @rows.push((@now, sheet))
+    for edit process in @processes { process.was_sick = false }
   }
 
   for action in @coordinator.take_actions() {
@@ -314,7 +318,7 @@ fn Process.check(self, row: Sheet) {
   expected = if culprits.is_empty() { calculate(@helper, inputs) } else { none }
 
   // It may have refused inputs that have gone stale since.
-  if @is_sick or (expected is none and @last_answer?.ends_with("error") == true) {
+  if @is_sick or @was_sick or (expected is none and @last_answer?.ends_with("error") == true) {
     culprits.push(@helper.name)
   }
 

@@ -71,6 +71,10 @@ pub fn value_of(source: Source, set: ReadingSet, outcomes: [Outcome]) -> Value? 
 fn outputs_for(helper: Helper, inputs: Outcome) -> Outcome {
   :numbers(numbers, dating) = inputs else return inputs
   origin = helper.calculation.name
+  if helper.is_set_aside and helper.setback is some(problem) {
+    return :unavailable(Cause { origin, problem })
+  }
+
   if helper.state is :answered(asked, answer) and asked == numbers {
     return match answer {
       :numbers(outputs) => :numbers(outputs, dating)
@@ -102,7 +106,9 @@ pub spec fn is_justified(
       entry(source, set, outcomes) == :unavailable(cause)
     })
       or (cause.origin == helper.calculation.name
-        and if has_answered {
+        and if helper.is_set_aside {
+          helper.setback == cause.problem
+        } else if has_answered {
           helper.state is :answered(_, :problem(problem)) and problem == cause.problem
         } else {
           helper.trouble == cause.problem
@@ -110,6 +116,7 @@ pub spec fn is_justified(
     // A row waits only for a healthy helper that has its inputs and has yet to answer.
     :pending => (any source in sources { entry(source, set, outcomes) is none })
       or (helper.trouble is none
+        and not helper.is_set_aside
         and not has_answered
         and every source in sources { entry(source, set, outcomes) is some(:known(_, _)) })
   }
