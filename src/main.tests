@@ -256,6 +256,25 @@ test "waiting out one helper's timeout doesn't blank a sensor that's still repor
   })
 }
 
+test "a failing helper doesn't blank a sensor in the row that waits for a paced display" {
+  pace = each(200ms, 700ms, 1500ms)
+  turn_at = each(7, 14, 21)
+  on_board(() => {
+    install("./solve", answers([("1 90 10", "1 100"), ("2 91 10", "2 100")]))
+    install("./target", answers([("1 100", "1 7.5")]))
+    install("./tide", answers([("1 90", "1 0.2")]))
+    write_file("plan", yacht.replace("60000", "500"))
+    program = start_command("--pace {pace} plan")
+    for line in 1..=110 {
+      feed(program, "heading={if line < turn_at { 90 } else { 91 }} wind=10", 50ms)
+    }
+
+    shown = rows(program.stdout())
+    for row in shown { expect row.contains(", 10, 100, 7.5, ") }
+    expect shown.last()?.ends_with("tide: didn't answer in time") == true
+  })
+}
+
 test "damaged and unfinished lines are skipped, and logged" {
   on_board(() => {
     install_helpers()
