@@ -29,6 +29,8 @@ None.
   one, and a helper has failed, recovered or answered late since the last row. Such helpers are set
   aside: they aren't asked until the next row, which shows their last trouble. Another skip takes
   another such helper. A row that went stale because of the time spent on restarts is skipped too.
+- A row that goes stale while it waits for the display is passed over if that sensor has a fresh
+  reading, since a failing helper may be holding up the next. That next one is always written.
 - An `error` answer that comes in time is a healthy helper's, however slow it is.
 - Numbers are 64-bit floats in their shortest spelling, so `045.0` is 45 and isn't a change from it.
 - A reading that isn't a number, such as `wind=nan`, makes that sensor unavailable.

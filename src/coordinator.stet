@@ -17,7 +17,7 @@ pub type Action = start(Size) | ask(Size, Question) | stop(Size) | report(Cause)
 
 pub type Coordinator {
   pub readonly plan: Plan,
-  readings: Readings,
+  pub readonly readings: Readings,
   helpers: List<Helper>,
   in_progress: ReadingSet? = none,
   // How long the set in hand has been held up by starting processes.

@@ -2,11 +2,19 @@
 // the readings nor the helpers. Only the newest row waits its turn.
 import io
 import tasks
+import ./readings { ReadingSet }
 import ./rows { Row }
 
-pub shared port Display = Outbox { show, close, next, is_done }
+pub shared port Display = Outbox { show, note_newest, close, next, passes_over, is_done }
 
-pub type Outbox { waiting: Row? = none, is_closed: Bool = false }
+pub type Outbox {
+  waiting: Row? = none,
+  // When the latest row was made.
+  made_at: MonotonicTime = MonotonicTime.distant_past(),
+  newest: ReadingSet? = none,
+  has_just_passed_over: Bool = false,
+  is_closed: Bool = false,
+}
 
 type Delivery = row(Row) | closed
 
@@ -14,12 +22,15 @@ const changed = tasks.Notify.new()
 
 pub fn Outbox.new() -> Outbox { Outbox {} }
 
-fn Outbox.show(edit self, take row: Row) {
+fn Outbox.show(edit self, take row: Row, now: MonotonicTime) {
   claim @waiting == row
 
   @waiting = row
+  @made_at = now
   changed.wake_all()
 }
+
+fn Outbox.note_newest(edit self, take set: ReadingSet?) { @newest = set }
 
 fn Outbox.close(edit self) {
   @is_closed = true
@@ -34,6 +45,23 @@ fn Outbox.next(edit self) -> Delivery? {
   if @waiting.take() is some(row) { :row(row) } else if @is_closed { :closed } else { none }
 }
 
+// Whether to leave out the row that `next` has just given, since it went stale while it waited and
+// a fresh one is on its way. That one may be held up by a helper that has yet to time out.
+fn Outbox.passes_over(edit self, row: Row, now: MonotonicTime) -> Bool {
+  // The last set's row is always written, and so is one of any two in a row.
+  claim if result {
+    not old @has_just_passed_over and @newest is some(set) and set.number > row.set
+  }
+
+  claim @has_just_passed_over == result
+
+  @has_just_passed_over = not @has_just_passed_over
+    and @newest is some(set)
+    and set.number > row.set
+    and set.renews(row.readings(set.values.size), @made_at, now)
+  @has_just_passed_over
+}
+
 fn Outbox.is_done(self) -> Bool { @is_closed and @waiting is none }
 
 // Returns once the display is closed and its last row is written, or when the task is canceled.
@@ -43,7 +71,9 @@ fn Outbox.is_done(self) -> Bool { @is_closed and @waiting is none }
 pub fn write_rows(pause: Duration) {
   while changed.wait_for_item(() => Display.next()) is :ok(:row(row)) {
     // The ages are taken only now, so they include the wait for the row before.
-    io.write_stdout(row.line(Clock.monotonic(), Clock.now()))
+    now = Clock.monotonic()
+    if Display.passes_over(row, now) { continue }
+    io.write_stdout(row.line(now, Clock.now()))
     if pause > 0s { _ = changed.wait_until(pause, () => Display.is_done()) }
   }
 }

@@ -332,7 +332,7 @@ test "a reading that goes stale while its row waits for a paced display isn't sh
     feed(program, "heading=90 wind=10", 700ms)
 
     // The row for this set is still being worked on when the display is ready for another.
-    feed(program, "heading=90 wind=11", 600ms)
+    feed(program, "heading=91", 600ms)
     stale = "wind: the reading is too old"
     expect rows(program.stdout())
       == ["1: 90, 10, 100, 7.5, 0.2", "2: 90, {stale}, {stale}, {stale}, 0.2"]

@@ -37,8 +37,8 @@ pub fn run(plan: Plan, row_pause: Duration) {
 
 fn coordinate(plan: Plan) {
   // The display gets each row that the coordinator makes, and nothing else.
-  claim before Display.show(row) { last Coordinator.advance returned some(made) and made == row }
-  claim after Coordinator.advance returned some(made) { Display.show(made) called }
+  claim before Display.show(row, _) { last Coordinator.advance returned some(made) and made == row }
+  claim after Coordinator.advance returned some(made) { Display.show(row: made) called }
 
   // A helper is sent only a question that the coordinator has just queued for it.
   claim before Processes.send(_, helper, line) {
@@ -69,7 +69,7 @@ fn coordinate(plan: Plan) {
 fn Runner.run_to_end(edit self) {
   while not tasks.is_canceled() {
     now = Clock.monotonic()
-    if @coordinator.advance(now) is some(row) { Display.show(row) }
+    if @coordinator.advance(now) is some(row) { Display.show(row, now) }
     @take_actions()
     if @coordinator.is_finished() { return }
     @wait_until(@coordinator.next_deadline(now))
@@ -141,6 +141,8 @@ fn Runner.read(edit self, take chunk: List<u8>, now: MonotonicTime) {
       :too_long => skip(@line_number, "it's too long")
     }
   }
+
+  Display.note_newest(@coordinator.readings.freeze(now))
 }
 
 fn Runner.end_readings(edit self) {
