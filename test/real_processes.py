@@ -187,6 +187,66 @@ def the_last_messages_are_logged_even_if_the_display_fails():
         assert program.stderr.read() == "samemoment: x: exited with code 3\n"
 
 
+def echo(name, source, before_answer=":"):
+    return helper(name, source, f'while read t n; do {before_answer}; echo "$t $n"; done')
+
+
+def race(helpers, line_count, log):
+    """Feeds `a=N b=N` every 50 ms. Every row has to have `z`. Returns the last row's values."""
+    with open("plan.json", "w") as plan, open("rows", "w") as rows:
+        json.dump({"sensors": [{"name": "a"}, {"name": "b"}], "helpers": helpers}, plan)
+        plan.flush()
+        command = [os.environ["PROGRAM"], "plan.json"]
+        program = subprocess.Popen(command, stdin=subprocess.PIPE, stdout=rows, stderr=log, bufsize=0)
+    try:
+        for number in range(1, line_count + 1):
+            program.stdin.write(f"a={number} b={number}\n".encode())
+            time.sleep(0.05)
+        program.stdin.close()
+        assert program.wait(PROMPTLY) == 0, program.returncode
+    finally:
+        program.kill()
+        program.wait()
+    rows = [json.loads(line) for line in open("rows")]
+    for row in rows:
+        assert row["values"]["z"].get("value") == row["set"], row
+    assert rows[-1]["set"] == line_count, rows[-1]
+    return rows[-1]["values"]
+
+
+CHATTY = echo("z", "b", "sleep 0.05; echo word >&2") | dict(timeout_ms=10_000)
+
+
+@contextlib.contextmanager
+def pipe(has_reader):
+    reading, writing = os.pipe()
+    with open(reading) as reader, open(writing, "w") as writer:
+        if not has_reader:
+            reader.close()
+        yield writer
+
+
+def a_helper_that_fills_the_log_blocks_no_other():
+    noisy = echo("x", "a", "if [ $n -ge 20 ]; then head -c 100000 /dev/zero >&2; exit 1; fi")
+    with pipe(has_reader=True) as log:
+        last = race([noisy | dict(timeout_ms=1000), CHATTY], 120, log)
+    assert last["x"] == {"unavailable": "x: exited with code 1"}, last
+
+
+def a_log_whose_reader_has_gone_kills_no_helper():
+    with pipe(has_reader=False) as log:
+        race([CHATTY | dict(run="echo started >> starts; " + CHATTY["run"])], 30, log)
+    assert open("starts").read() == "started\n"
+
+
+def a_helpers_last_words_are_logged():
+    dying = echo("x", "a", "echo first >&2; echo second >&2; exit 1")
+    with open("log", "w") as log:
+        last = race([dying, echo("z", "b", "sleep 0.05")], 1, log)
+    assert last["x"] == {"unavailable": "x: exited with code 1"}, last
+    assert open("log").read() == "first\nsecond\nsamemoment: x: exited with code 1\n"
+
+
 def a_million_readings_through_a_chain_of_fifty():
     names = ["a"] + [f"h{at}" for at in range(50)]
     with open("plan.json", "w") as plan:
@@ -212,6 +272,9 @@ for test in [
     a_stalled_display_gets_the_newest_row_and_its_true_age,
     a_log_that_nobody_reads_holds_up_no_row,
     the_last_messages_are_logged_even_if_the_display_fails,
+    a_helper_that_fills_the_log_blocks_no_other,
+    a_log_whose_reader_has_gone_kills_no_helper,
+    a_helpers_last_words_are_logged,
     a_million_readings_through_a_chain_of_fifty,
 ]:
     started = time.monotonic()
