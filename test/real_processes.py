@@ -5,6 +5,7 @@ import json
 import os
 import select
 import signal
+import socket
 import subprocess
 import time
 
@@ -202,6 +203,8 @@ def race(helpers, line_count, log):
         for number in range(1, line_count + 1):
             program.stdin.write(f"a={number} b={number}\n".encode())
             time.sleep(0.05)
+        peak_kb = int(open(f"/proc/{program.pid}/status").read().split("VmHWM:")[1].split()[0])
+        assert peak_kb < 50_000, peak_kb
         program.stdin.close()
         assert program.wait(PROMPTLY) == 0, program.returncode
     finally:
@@ -247,6 +250,41 @@ def a_helpers_last_words_are_logged():
     assert open("log").read() == "first\nsecond\nsamemoment: x: exited with code 1\n"
 
 
+def no_noise_on_any_kind_of_log_costs_a_value():
+    noises = [
+        echo("x", "a", "head -c 3000000 /dev/zero >&2"),
+        helper("x", "a", 'yes >&2 & while read t n; do echo "$t $n"; done'),
+        helper("x", "a", 'exec 2>&-; while read t n; do echo "$t $n"; done'),
+    ]
+    stalled_socket, _peer = socket.socketpair()
+    lone_socket = socket.socketpair()[0]
+    _master, stalled_terminal = os.openpty()
+    with pipe(has_reader=True) as stalled, pipe(has_reader=False) as lone, open("/dev/full", "w") as full:
+        for log in [lone, stalled, lone_socket, stalled_socket, stalled_terminal, full, subprocess.DEVNULL]:
+            for noisy in noises:
+                last = race([noisy, CHATTY], 6, log)
+                assert last["x"].get("value") == 6, (log, noisy, last)
+
+
+def a_log_that_keeps_up_gets_every_byte_to_the_very_end():
+    words = bytes(range(256)) * 12_000  # More than the backlog holds, and no text.
+    with open("words", "wb") as file:
+        file.write(words)
+    say = "cat words >&2"
+    talker = f"trap '{say}; exit' TERM; read t n; {say}; echo $t $n; read t; {say}; sleep 200 & wait"
+    for ending, count in [(None, 3), (signal.SIGTERM, 2)]:
+        with open("log", "w") as log, running(helper("x", "a", talker), log=log) as program:
+            feed(program, 1)
+            expect_row(program, 1, 1)
+            if ending:
+                time.sleep(0.2)  # The shell misses a signal that comes just before its `read`.
+                program.send_signal(ending)
+            else:
+                program.stdin.close()
+            assert program.wait(PROMPTLY) == -(ending or 0), program.returncode
+        assert open("log", "rb").read() == words * count, os.path.getsize("log")
+
+
 def a_million_readings_through_a_chain_of_fifty():
     names = ["a"] + [f"h{at}" for at in range(50)]
     with open("plan.json", "w") as plan:
@@ -275,6 +313,8 @@ for test in [
     a_helper_that_fills_the_log_blocks_no_other,
     a_log_whose_reader_has_gone_kills_no_helper,
     a_helpers_last_words_are_logged,
+    no_noise_on_any_kind_of_log_costs_a_value,
+    a_log_that_keeps_up_gets_every_byte_to_the_very_end,
     a_million_readings_through_a_chain_of_fifty,
 ]:
     started = time.monotonic()
