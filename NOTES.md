@@ -47,7 +47,8 @@ None.
   in the same way is logged once.
 - The time that the coordinator spends starting processes counts toward no helper's timeout.
 - If standard error isn't being read, 1 MiB of messages wait, and the rest are dropped and counted.
-  At the end they get one more second. Helpers share that stream, so one that logs there then blocks.
+  Once the helpers have gone, they get one more second. What helpers log takes the same way, byte for
+  byte, and each of their lines counts as a message. So a helper's standard error is always a pipe.
 - At the end of the readings, open questions are waited for. Then the helpers' input is closed, and
   any that remain get SIGTERM after a second and SIGKILL after another. SIGINT, SIGTERM and SIGHUP
   go straight to the SIGTERM.

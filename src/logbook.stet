@@ -1,14 +1,14 @@
-// Writes messages to standard error from a task of its own. `Log.line` would stop every task, and
-// so every row, for as long as the log's reader stalled.
+// Writes the program's messages and the helpers' to standard error, from a task of its own.
+// `Log.line` would stop every task, and so every row, for as long as the log's reader stalled.
 import net
 import tasks
 import ./processes
 
-pub shared port Logbook = Backlog { note, close, next, has_ended }
+pub shared port Logbook = Backlog { note, relay, close, next, has_ended }
 
-pub type Backlog { lines: Text = "", lost_count: Int = 0, is_closed: Bool = false }
+pub type Backlog { lines: List<u8> = [], lost_count: Int = 0, is_closed: Bool = false }
 
-type Delivery = lines(Text) | closed
+type Delivery = lines(List<u8>) | closed
 
 const max_backlog_bytes = 1 << 20
 const last_chance = 1s
@@ -16,12 +16,26 @@ const changed = tasks.Notify.new()
 
 pub fn Backlog.new() -> Backlog { Backlog {} }
 
-fn Backlog.note(edit self, message: LogLine) {
-  if @lines.size < max_backlog_bytes { @add(message) } else { @lost_count += 1 }
+fn Backlog.note(edit self, message: LogLine) { @relay(own_line(message)) }
+
+fn own_line(message: LogLine) -> Text { "samemoment: {message}\n" }
+
+// If there's no room, each line counts as a lost message, and so does a piece with no newline.
+fn Backlog.relay(edit self, bytes: [u8]) {
+  claim if old @lines.size < max_backlog_bytes {
+    @lines == old @lines + bytes and @lost_count == old @lost_count
+  } else {
+    @lines == old @lines and @lost_count > old @lost_count
+  }
+
+  if @lines.size < max_backlog_bytes {
+    @lines.extend(bytes)
+  } else {
+    @lost_count += max(bytes.count(byte => byte == '\n'), 1)
+  }
+
   changed.wake_all()
 }
-
-fn Backlog.add(edit self, message: LogLine) { @lines.add("samemoment: {message}\n") }
 
 fn Backlog.close(edit self) {
   @is_closed = true
@@ -34,8 +48,12 @@ fn Backlog.next(edit self) -> Delivery? {
   }
 
   lost = replace(edit @lost_count, 0)
-  if lost > 0 { @add("the log fell behind, and lost {lost} of its messages") }
-  :lines(replace(edit @lines, ""))
+  if lost > 0 {
+    if @lines.last() != '\n' { @lines.push('\n') }  // A helper's line was cut short.
+    @lines.extend(own_line("the log fell behind, and lost {lost} of its messages"))
+  }
+
+  :lines(replace(edit @lines, []))
 }
 
 fn Backlog.has_ended(self) -> Bool { @is_closed }
@@ -58,6 +76,20 @@ fn write_until_closed() {
   stream = processes.open_standard_error()
   while changed.wait_for_item(() => Logbook.next()) is :ok(:lines(lines)) {
     // If the log is broken, there's nowhere left to say so.
-    if stream is some(log) { _ = Net.write(log, lines) } else { _ = Stderr.write(lines) }
+    if stream is some(log) { write_all(log, lines) } else { _ = Stderr.write(lines) }
+  }
+}
+
+// This tries again whenever more is logged. `Net.write` hears of room too seldom while helpers keep
+// the event loop busy, so a quick reader would lose messages.
+fn write_all(log: net.ConnId, bytes: [u8]) {
+  var done = 0
+  while not tasks.is_canceled() {
+    :sent(count) = Net.write_some(log, bytes[done..]) else return
+    done += count
+    if done == bytes.size { return }
+    if count == 0 {
+      _ = tasks.race(() => changed.wait(), () => Net.wait_for_any([], [log]))
+    }
   }
 }

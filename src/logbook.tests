@@ -4,6 +4,20 @@ test "a backlog stops growing, and says how many messages it lost" {
   backlog.close()
   kept = "samemoment: one\n".repeat(65_536)
   expect backlog.next()
-    == :lines(kept + "samemoment: the log fell behind, and lost 4464 of its messages\n")
+    == :lines((kept + "samemoment: the log fell behind, and lost 4464 of its messages\n").bytes)
   expect backlog.next() == :closed
+}
+
+test "a helper's bytes share that backlog unchanged, and its lost lines are counted" {
+  var backlog = Backlog.new()
+  unfinished = List.filled(1 << 20, u8(0xff))
+  backlog.note("one")
+  backlog.relay(unfinished)
+  backlog.relay("two\nthree\n")
+  backlog.relay("four")
+  backlog.note("five")
+  notice = "\nsamemoment: the log fell behind, and lost 4 of its messages\n"
+  expect backlog.next() == :lines(concat(["samemoment: one\n", unfinished, notice]))
+  backlog.relay("six")
+  expect backlog.next() == :lines("six".bytes)
 }

@@ -4,6 +4,7 @@ import exec
 import net
 import tasks
 import ./lines { Line, Splitter }
+import ./logbook { Logbook }
 import ./values { Problem }
 
 // How long a helper has to clean up, between SIGTERM and SIGKILL.
@@ -17,7 +18,7 @@ unique type Process { key: Key, output: Splitter }
 
 pub unique type Processes {
   children: Children<Key>,
-  // Each helper's process. Whatever an earlier one still prints is dropped.
+  // Each helper's process. Whatever an earlier one still answers is dropped.
   current: Map<Size, Process> = Map(),
   last_serial: Int = 0,
 }
@@ -32,7 +33,8 @@ pub fn Processes.start(edit self, helper: Size, command_line: Str) {
   options = exec.Start {
     input: :pipe,
     output: :pipe,
-    error: :inherit,
+    // A helper that shared the real log would block when that was full, and die when it closed.
+    error: :pipe,
     // All that the helper starts dies with it, even if the coordinator is killed.
     group: :tree(0s),
     input_permit: exec.any_input(),
@@ -60,6 +62,7 @@ pub fn Processes.stop(edit self, helper: Size) {
 // Moves bytes through the pipes until there may be news. Canceling it loses nothing.
 pub fn Processes.wait(edit self) { @children.wait() }
 
+// Also passes on to the logbook whatever the helpers have logged.
 pub fn Processes.take_news(edit self) -> List<News> {
   var news = List<News>()
   while @children.next() is some(event) {
@@ -72,7 +75,13 @@ pub fn Processes.take_news(edit self) -> List<News> {
       :exited(key, result) => if @current.get(key.helper)?.key == key {
         news.push(:ended(key.helper, :ended(describe(result.status))))
       }
-      :error(_, _) | :writable(_) => {}
+      :error(_, chunk) => {
+        Logbook.relay(chunk)
+
+        // Without a turn for its task, many helpers at once could overrun a log that's keeping up.
+        if not tasks.is_canceled() { _ = tasks.sleep(0s) }
+      }
+      :writable(_) => {}
     }
   }
 
@@ -94,17 +103,21 @@ fn describe(status: exec.ExitStatus) -> Text {
 // that's been canceled, it stops them at once.
 pub fn Processes.finish(take self) {
   for _, process in @current { @children.close(process.key) }
-  _ = tasks.within(grace, () => {
-    while not @children.is_empty() and not tasks.is_canceled() {
-      @children.wait()
-      while @children.next() is not none {}
-    }
-  })
+  _ = tasks.within(grace, () => @wait_for_exits())
 
-  @children.stop_all()
+  // `Children.stop_all` would drop what they log as they clean up.
+  for _, process in @current { @children.stop(process.key) }
+  tasks.uncanceled(forever, () => @wait_for_exits())
 }
 
-// The log that the helpers share, as a stream whose writes let other tasks run. Call this once.
+fn Processes.wait_for_exits(edit self) {
+  while not @children.is_empty() and not tasks.is_canceled() {
+    @wait()
+    _ = @take_news()
+  }
+}
+
+// The program's log, as a stream whose writes let other tasks run. Call this once.
 pub fn open_standard_error() -> net.ConnId? {
   if Exec.standard_stream(:error) is :ok(stream) { stream } else { none }
 }

@@ -1,6 +1,6 @@
 import exec { FakeExec, FakeStreams, Script, Scripts }
 
-with Exec, Scripts = FakeExec.new(), Net = FakeStreams.new()
+with Exec, Scripts = FakeExec.new(), Net = FakeStreams.new(), Logbook = logbook.Backlog.new()
 
 fn Processes.news_within(edit self, time: Duration) -> List<News> {
   var news = List<News>()

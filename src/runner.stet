@@ -56,14 +56,14 @@ fn coordinate(plan: Plan) {
   }
 
   runner.run_to_end() catch e {
-    Logbook.close()
     (take runner.processes).finish()
+    Logbook.close()
     fail e
   }
 
   Display.close()
-  Logbook.close()
   (take runner.processes).finish()
+  Logbook.close()
 }
 
 fn Runner.run_to_end(edit self) {

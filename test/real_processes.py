@@ -285,6 +285,13 @@ def a_log_that_keeps_up_gets_every_byte_to_the_very_end():
         assert open("log", "rb").read() == words * count, os.path.getsize("log")
 
 
+def a_file_keeps_up_with_many_helpers_at_once():
+    crowd = [echo(f"x{at}", "a", "head -c 1000000 /dev/zero >&2") for at in range(30)]
+    with open("log", "w") as log:
+        race(crowd + [echo("z", "b")], 1, log)
+    assert os.path.getsize("log") == 30_000_000, os.path.getsize("log")
+
+
 def a_million_readings_through_a_chain_of_fifty():
     names = ["a"] + [f"h{at}" for at in range(50)]
     with open("plan.json", "w") as plan:
@@ -315,6 +322,7 @@ for test in [
     a_helpers_last_words_are_logged,
     no_noise_on_any_kind_of_log_costs_a_value,
     a_log_that_keeps_up_gets_every_byte_to_the_very_end,
+    a_file_keeps_up_with_many_helpers_at_once,
     a_million_readings_through_a_chain_of_fifty,
 ]:
     started = time.monotonic()
