@@ -275,6 +275,18 @@ test "a failing helper doesn't blank a sensor in the row that waits for a paced 
   })
 }
 
+test "a reason is shown up to 200 characters, and its helper keeps running" {
+  (length, ending) = each((200, ""), (201, "..."), (400_000, "..."))
+  on_board(() => {
+    install_helpers()
+    install("./tide", answers([("1 90", "1 error {"é".repeat(length)}")]))
+    program = start_command("plan")
+    feed(program, "heading=90 wind=10", 5s)
+    expect rows(program.stdout()) == ["1: 90, 10, 100, 7.5, tide: {"é".repeat(200)}{ending}"]
+    expect Exec.calls.size == 3
+  })
+}
+
 test "damaged and unfinished lines are skipped, and logged" {
   on_board(() => {
     install_helpers()
