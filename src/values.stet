@@ -47,19 +47,23 @@ pub fn Value.as_of(self, now: MonotonicTime) -> Value {
 // The sensor or helper where the trouble began, and what's wrong with it.
 pub data Cause { origin: Text, problem: Problem }
 
+// A row repeats a reason in every value that it explains, so a long one has to be cut short.
+const max_reason_chars = 200
+pub type Reason = Text where it.char_count() <= max_reason_chars + "...".size
+
 pub type Problem =
   // A sensor's problems.
   | no_reading
   | not_a_number
   | stale
   // A helper's answer is no use.
-  | refused(Text)
+  | refused(Reason)
   | bad_answer(expected_count: Int)
   // A helper didn't answer.
   | late
   | hung
   | out_of_step
-  | ended(how: Text)
+  | ended(how: Reason)
 
 pub Problem is Shown {
   fn text(self) -> Text {
