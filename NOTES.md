@@ -41,6 +41,8 @@ None.
 - There's no row before the first readings.
 - An answer with the right ticket but the wrong count of numbers, or with `nan`, makes all of that
   helper's outputs unavailable for those inputs. The helper keeps running.
+- A reason of over 200 code points is shown as its first 200 and `...`. They're counted after its
+  words are joined by single spaces, and bytes that aren't UTF-8 are replaced.
 - A helper that exits loses its last answer, even if its inputs haven't changed.
 - A late answer is still shown if the inputs are the same when it comes.
 - Restarts happen between sets, and not after the readings have ended. A helper that keeps failing

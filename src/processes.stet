@@ -73,7 +73,7 @@ pub fn Processes.take_news(edit self) -> List<News> {
         for line in process.output.split(chunk) { news.push(:printed(key.helper, line)) }
       }
       :exited(key, result) => if @current.get(key.helper)?.key == key {
-        news.push(:ended(key.helper, :ended(describe(result.status))))
+        news.push(:ended(key.helper, :ended(values.shortened(describe(result.status)))))
       }
       :error(_, chunk) => {
         Logbook.relay(chunk)

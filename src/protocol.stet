@@ -28,7 +28,8 @@ pub fn parse_answer(line: [u8], ticket: Int, output_count: Int) -> Answer? {
   if (try words.first()) != "{ticket}".bytes { return none }
 
   if words.get(1) is some(word) and word == "error".bytes {
-    return :problem(:refused(words[2..].map(part => part.utf8_lossy()).join(" ")))
+    reason = words[2..].map(part => part.utf8_lossy()).join(" ")
+    return :problem(:refused(values.shortened(reason)))
   }
 
   outputs = words[1..].filter_map(word => Number.parse(word))

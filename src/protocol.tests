@@ -17,3 +17,10 @@ test "an answer is no use unless it has a number for each output" {
 test "a line with any other ticket isn't the answer" {
   expect parse_answer(each("", "6 1 2", "77 1 2", "7.5 1 2", "debug 7 1", "error"), 7, 2) is none
 }
+
+test "a reason is cut by code points, however many bytes each takes" {
+  character = each("e", "é", "\u{301}", "€", "\u{1F30A}")
+  most = character.repeat(200)
+  expect parse_answer("7 error {most}", 7, 1) == :problem(:refused(most))
+  expect parse_answer("7 error {most}{character}", 7, 1) == :problem(:refused("{most}..."))
+}

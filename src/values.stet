@@ -51,6 +51,14 @@ pub data Cause { origin: Text, problem: Problem }
 const max_reason_chars = 200
 pub type Reason = Text where it.char_count() <= max_reason_chars + "...".size
 
+pub fn shortened(text: Str) -> Reason {
+  if text.char_count() <= max_reason_chars {
+    text
+  } else {
+    "{text.first_chars(max_reason_chars)}..."
+  }
+}
+
 pub type Problem =
   // A sensor's problems.
   | no_reading
