@@ -299,6 +299,15 @@ test "damaged and unfinished lines are skipped, and logged" {
   })
 }
 
+test "a byte-order mark at the start doesn't lose the first reading" {
+  on_board(() => {
+    write_file("plan", `{"sensors": [{"name": "a"}, {"name": "b"}], "helpers": []}`)
+    row = json.parse(run_command("plan", input: "\u{FEFF}a=1 b=2\n").stdout)
+    expect row.at("set").int() == 1
+    expect ["a", "b"].map(name => row.at("values").at(name).at("value").opt_int()) == [1, 2]
+  })
+}
+
 test "a line of readings that's too long is skipped whole, and logged" {
   on_board(() => {
     install_helpers()
