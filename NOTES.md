@@ -38,6 +38,7 @@ None.
   names a sensor twice, the last one counts.
 - A line of readings is skipped whole, and logged, if it has a word with no `=`, is over 1 MiB, or
   is the last and has no newline. A helper's line has the same limit.
+- One byte-order mark at the very start of the readings is ignored.
 - There's no row before the first readings.
 - An answer with the right ticket but the wrong count of numbers, or with `nan`, makes all of that
   helper's outputs unavailable for those inputs. The helper keeps running.
