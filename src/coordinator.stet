@@ -116,6 +116,11 @@ pub fn Coordinator.give_up_on(edit self, at: Size, problem: Problem, now: Monoto
 
 // For this long, no question could be sent and no answer heard. That's no helper's fault.
 pub fn Coordinator.allow_for_pause(edit self, length: Duration) {
+  // Every helper's time limits are put off by just that long.
+  claim every at, helper in old @helpers {
+    @helpers[at].state == helper.state and @helpers[at].extra_time == helper.extra_time + length
+  }
+
   for edit helper in @helpers { helper.allow_extra(length) }
   @time_paused += length
 }

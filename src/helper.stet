@@ -154,7 +154,11 @@ pub fn Helper.restart_if_due(edit self, now: MonotonicTime) -> Bool {
 }
 
 // Puts off the time limits of the open question, if there is one.
-pub fn Helper.allow_extra(edit self, time: Duration) { @extra_time += time }
+pub fn Helper.allow_extra(edit self, time: Duration) {
+  claim @extra_time == old @extra_time + time
+
+  @extra_time += time
+}
 
 // Stops rows from waiting for an answer that's overdue.
 pub fn Helper.note_if_late(edit self, now: MonotonicTime) {
@@ -165,6 +169,10 @@ pub fn Helper.note_if_late(edit self, now: MonotonicTime) {
 }
 
 pub fn Helper.is_hung(self, now: MonotonicTime) -> Bool {
+  claim result
+    == (@state is :asked(question)
+      and now >= question.asked_at + @calculation.timeout + @extra_time + @calculation.hung_after)
+
   @state is :asked(question) and now >= @hung_at(question)
 }
 

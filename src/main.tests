@@ -198,6 +198,41 @@ test "a helper that answers in time is never blamed, however long any start take
   expect_tide_in_every_row(slow_start, 1ms * start_ms, 1ms * gap_ms)
 }
 
+test "restarts put off a silent helper's timeout by just the time that they took" {
+  delay = each(0ms, 7ms, 40ms)
+  on_board(() => {
+    var helpers =
+      `{"name": "x", "run": "./x", "inputs": ["a"], "outputs": ["x"], "timeout_ms": 300}`
+    for n in 0..10 {
+      helpers.add(
+        `, {"name": "cN", "run": "./crash", "inputs": ["a"], "outputs": ["cN"]}`.replace("N", "{n}")
+      )
+    }
+
+    write_file("plan", `{"sensors": [{"name": "a"}, {"name": "b"}], "helpers": [` + helpers + "]}")
+    Exec.register("/bin/sh", Script {}, ["./crash"])
+
+    // The ten are due back while x works on set 2, so they're restarted just as it's asked set 3.
+    install("./x", answers([("1 1", "1 1"), ("2 2", "2 2")]))
+    slow_starts = List.filled_by(10, n => "slow(Exec.spawn, {n + 12}, {delay.ms()}ms)")
+    program = simulate(replay: slow_starts.join(", "), () => {
+      running = start_command("plan")
+      feed(running, "a=1 b=1", 980ms)
+      feed(running, "a=2 b=2", 50ms)
+      feed(running, "a=3 b=3", 900ms)
+      running
+    })
+
+    shown = program.stdout().lines().map(line => json.parse(line))
+    expect shown.map(row => row.at("set").int()) == [1, 2, 3] and Exec.calls.size == 21
+    expect shown[2].at("values").at("x").at("unavailable").text() == "x: didn't answer in time"
+
+    // Set 3 was asked as row 2 was written, and its line came 50 ms after that row's.
+    wait = 50ms + 1ms * (shown[2].at("age_ms").int() - shown[1].at("age_ms").int())
+    expect wait == 300ms + (2ms + delay) * 10  // A simulated start takes 2 ms by itself.
+  })
+}
+
 test "a helper that hangs is stopped before another takes its place" {
   on_board(() => {
     install_helpers()

@@ -90,6 +90,13 @@ fn Runner.take_actions(edit self) {
 
 // A start takes a millisecond or more, during which nothing moves through any helper's pipes.
 fn Runner.start(edit self, helper: Size) {
+  // The pause that's reported is just the time between two readings of the clock.
+  claim Coordinator.allow_for_pause.calls.size == 1
+  claim before Coordinator.allow_for_pause(_, length) {
+    last Clock.monotonic returned end
+      and any Clock.monotonic() returned began { length == end - began }
+  }
+
   began_at = Clock.monotonic()
   @processes.start(helper, @coordinator.plan.steps[helper].calculation.run)
   @coordinator.allow_for_pause(Clock.monotonic() - began_at)
