@@ -1,7 +1,13 @@
 # Notes
 
 ## Open questions about the spec
-None.
+- **May rows wait for a log file's disk?** Rule 7 holds for a pipe, a socket, a terminal and a full
+  disk. But a write to a regular file is made on the program's one thread, so a disk that stalls
+  holds up the rows, unless the log goes through a pipe. A second thread would avoid that, but a
+  burst of over 1 MiB could then lose lines on its way to a healthy file.
+- **Must rule 3 hold for a limit that's tighter than README.md advises?** The set that follows a
+  failure may be nearly a whole gap between readings old when it's begun. So with a limit below that
+  gap plus a healthy row's time, it can be too old, as if the healthy helpers had been slow.
 
 ## Rules that must always hold
 1. Every number in a row comes from that row's own readings. A new heading never meets an old wind.
@@ -46,8 +52,8 @@ None.
   words are joined by single spaces, and bytes that aren't UTF-8 are replaced.
 - A helper that exits loses its last answer, even if its inputs haven't changed.
 - A late answer is still shown if the inputs are the same when it comes.
-- Restarts happen between sets, and not after the readings have ended. A helper that keeps failing
-  in the same way is logged once.
+- Restarts wait for the row in hand, and don't happen after the readings have ended. A helper that
+  keeps failing in the same way is logged once.
 - The time that the coordinator spends starting processes counts toward no helper's timeout.
 - If standard error isn't being read, 1 MiB of messages wait, and the rest are dropped and counted.
   Once the helpers have gone, they get one more second. What helpers log takes the same way, byte for

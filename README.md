@@ -46,7 +46,8 @@ A sensor that the line leaves out keeps its last reading. With the plan above in
 - A row's `age_ms` is the time since its line of readings arrived. A value's is the time since the
   oldest reading behind it did. Both are as of `time`, when the row was written. A line
   arrives when it's read, so any time that it spent in the pipe before that isn't counted.
-- A missing value names where the trouble began: `{"unavailable":"double: exited with code 1"}`.
+- A missing value names where the trouble began: `{"unavailable":"double: exited with code 1"}`. A
+  reason of over 200 characters is cut there, and ends in `...`.
 - A gap in `set` means that sets were skipped. A set is given again if a reading goes stale, or a
   helper fails or recovers.
 - Rows that are already in a pipe can't be taken back, and nor can one whose write is waiting. So
@@ -57,14 +58,19 @@ It exits with 0 after the last readings' row, 1 if its input or output fails, an
 
 ## Writing a helper
 A helper keeps running, and answers each line with one line, which it has to flush. Its answer
-should depend only on its inputs. It may log to standard error. demo/helpers.py has three.
+should depend only on its inputs. demo/helpers.py has three.
 
     12 27.3 17.4 7      the question: a ticket, and the inputs in the plan's order
     12 45 12            the answer: that ticket, and the outputs in the plan's order
     12 error no wind    or no answer for these inputs, and why
 
 A helper that exits, hangs or prints any other line is restarted after a second. From a failure or a
-timeout until it next answers in time, rows go out without waiting for it.
+timeout until it next answers in time, rows go out without waiting for it. If a reading goes stale
+over its trouble, the newest set is done in place of that one, and without that helper.
+
+A helper may log to standard error, which never blocks or kills it. Its bytes go to the program's
+own standard error unchanged. If that falls 1 MiB behind, further lines are dropped and counted. On
+a disk that may stall, log through a pipe, as in `2> >(cat > log)`, since rows wait for a file.
 
 ## What's proved, and what's tested
 The proofs cover the code that decides, from a line of readings to the row that's handed to the
@@ -73,16 +79,18 @@ src/evidence.stet defines when a row is true, and `Coordinator.advance` has the 
 
 | Proved | Only tested |
 |-|-|
-| **Sets.** A line gives each sensor that it names its last reading on that line, dated then, and leaves the others alone. A damaged line changes nothing. A frozen set has each sensor's latest reading, date and expiry, or the reason that it has none. Nothing changes a set while it's worked on. | Splitting the input into lines, reading a number's text, and passing in the right time |
+| **Sets.** A line gives each sensor that it names its last reading on that line, dated then, and leaves the others alone. A damaged line changes nothing. A frozen set has each sensor's latest reading, date and expiry, or the reason that it has none. Nothing changes a set while it's worked on. | Splitting the input into lines, ignoring a byte-order mark, reading a number's text, and passing in the right time |
 | **One moment.** Each number in a row is that set's reading, or its helper's recorded answer to numbers of which the same is true. An answer is recorded only from a line with the open question's ticket, against that question's inputs. | That a line is credited to the process that printed it |
 | **Questions.** Each carries its helper's own inputs, in order and all from one set, and is queued once, for that helper. The event loop sends a helper only questions that were queued for it. A helper isn't given the same inputs twice in a row between restarts. | Their text, that each is sent just once, and that a restart starts a new process |
-| **Failures.** No number depends on a helper that's down when the row is made. A missing value names a sensor or a helper that it depends on, and which has that problem. One helper's line or failure changes nothing that's recorded of another. | Noticing an exit, killing and restarting, asking a helper again after its trouble, and that the time lost to a failure or a restart blanks no other value |
-| **Keeping up.** A row is held up only while a healthy helper has an open question, and a helper stops being healthy when its answer is overdue. Otherwise the last row is for the newest set, whichever helpers are down. Only the newest set is ever begun, and rows never go back. The display's task is offered every row that's made, and no other. | That the event loop wakes on time, so that rows do keep coming, that a stalled log holds up none, and what the display's task writes, with or without `--pace` |
+| **Failures.** No number depends on a helper that's down when the row is made. A missing value names a sensor or a helper that it depends on, and which has that problem, or has had it since the last row. One helper's line or failure changes nothing that's recorded of another. If a helper has timed out, failed or recovered, a set with a stale reading that the newest renews gets no row, unless that helper was already set aside. | Noticing an exit, killing and restarting, asking a helper again after its trouble, telling that a reading is renewed, and that in the end no order of failures, restarts and recoveries blanks another value |
+| **Keeping up.** A row is held up only while a healthy helper has an open question, and a helper stops being healthy when its answer is overdue. Otherwise the last row is for the newest set, whichever helpers are down. Only the newest set is ever begun, and rows never go back. A set that's been begun is skipped only after a pause for restarts or by setting one more helper aside, which is asked nothing until that work has a row. A start puts off time limits by just the time between two readings of the clock. The display's task is offered every row that's made, and no other. | That the event loop wakes on time, so that rows do keep coming, that no timeout is waited out twice between two rows, that those readings of the clock span just the start, and what the display's task writes, with or without `--pace` |
 | **Ages.** No number is dated later than any reading behind it, and ages round up. A number becomes unavailable when a reading behind it reaches its limit, and no sooner. That's applied to each value as the row is turned into JSON. | That a date is exactly the oldest reading's, the JSON's text, and that the clock is read as the row is written |
 | **Plans.** Each input and each value in a row comes from a sensor or an output of that name. Each helper reads only sensors and earlier helpers. | Refusing a bad plan, and that no helper or value is left out |
 | | **Processes,** pipes and signals, including that no helper outlives the coordinator |
+| **The log.** Bytes that are handed to the backlog are added unchanged if it holds under 1 MiB, and are otherwise counted as lost. | That they're read and written, and that a log which is flooded, stalled or gone costs no value or row |
 
 src/voyage.tests runs random plans, limits and failures against a plain model. At every step it
 checks the rows' JSON, and that nothing is held up or overdue. src/main.tests runs the whole program
 on a simulated machine with faults, and test/ uses real processes. Indexes and arithmetic that the
-compiler can't show to be safe are checked at run time, and would end the program.
+compiler can't show to be safe are checked at run time, and would end the program. So is the
+length of each reason, once it's been cut.

@@ -218,7 +218,7 @@ pub fn Coordinator.advance(edit self, now: MonotonicTime) -> Row? {
   // The prover is far quicker if it takes the questions one stage at a time.
   prove @has_queued_its_questions(old self)
 
-  // Restarts come between sets, so that helpers that keep crashing can't keep one from finishing.
+  // Restarts come between rows, so that helpers that keep crashing can't keep one from coming.
   if not @have_readings_ended { @restart_helpers(now) }
   prove @has_queued_its_questions(old self)  // As above.
 
