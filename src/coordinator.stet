@@ -284,9 +284,17 @@ fn Coordinator.finish(edit self, set: ReadingSet, newest: ReadingSet, now: Monot
   }
 
   row = try @work_on(set, now)
+  prove @helpers.any(helper => helper.is_suspect())
+    == (old @helpers).any(helper => helper.is_suspect())
   if not @is_spoiled(set, newest, now) { return row }
 
   for edit helper in @helpers { helper.set_aside_if_suspect() }
+
+  // Without this step, the proof needs a long search.
+  prove every at, helper in old @helpers {
+    @helpers[at].is_set_aside == (helper.setback is not none)
+  }
+
   @in_progress = newest
   @time_paused = 0s
   @work_on(newest, now)
