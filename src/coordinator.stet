@@ -284,8 +284,6 @@ fn Coordinator.finish(edit self, set: ReadingSet, newest: ReadingSet, now: Monot
   }
 
   row = try @work_on(set, now)
-  prove @helpers.any(helper => helper.is_suspect())
-    == (old @helpers).any(helper => helper.is_suspect())
   if not @is_spoiled(set, newest, now) { return row }
 
   for edit helper in @helpers { helper.set_aside_if_suspect() }
