@@ -1,24 +1,24 @@
 # Notes
 
 ## Open questions about the spec
-- **May rows wait for a log file's disk?** Rule 7 holds for a pipe, a socket, a terminal and a full
-  disk. But a write to a regular file is made on the program's one thread, so a disk that stalls
-  holds up the rows, unless the log goes through a pipe. A second thread would avoid that, but a
-  burst of over 1 MiB could then lose lines on its way to a healthy file.
-- **Must rule 3 hold for a limit that's tighter than README.md advises?** The set that follows a
-  failure may be nearly a whole gap between readings old when it's begun. So with a limit below that
-  gap plus a healthy row's time, it can be too old, as if the healthy helpers had been slow.
+None.
 
 ## Rules that must always hold
-1. Every number in a row comes from that row's own readings. A new heading never meets an old wind.
+1. Every number in a row comes from the readings as they stood at that row's own set.
 2. A running helper isn't asked the question that it was just asked.
 3. When helpers fail, in any order, the values that depend on them say so, and no other value is
-   lost. Rows keep coming: between two rows, no helper's timeout is waited out twice.
+   lost, a group's included. But a limit that's tighter than README.md advises may blank values just
+   after a failure. Rows keep coming: between two rows, no helper's timeout is waited out twice.
 4. Helpers that fall behind skip to the newest readings, and the display never goes back in time.
 5. No number is dated later than a reading behind it was read, or is in a row whose write begins
-   once that reading is past its limit.
+   once that reading is past its limit. Every reading that a group uses is behind all of its values.
 6. No helper is left running after the coordinator has gone.
-7. Nothing that happens to the log costs a value or a row.
+7. Nothing that happens to the log costs a value or a row. But rows may wait for a log file's disk.
+8. All of a group's values in a row are for one instant, and are available together or not at all.
+   Each lies between real readings of its sensor on either side of it. Nothing is guessed forward.
+9. No accepted plan lets a helper mix a group's instant with another group's, or with its sensors'
+   live values, directly or through other helpers.
+10. Memory doesn't grow while an instrument is silent.
 
 ## Other rules that a user would notice
 - A restarted helper is asked afresh. One that answers `error` isn't restarted, or asked again until
@@ -31,12 +31,13 @@
   the coordinator.
 - One set is worked on at a time, with independent helpers in parallel. So a slow but healthy helper
   sets the pace of every row, and a shorter `timeout_ms` trades its values for quicker rows.
-- A row is skipped for the newest set's if one of its readings has gone stale, that sensor has a fresh
-  one, and a helper has failed, recovered or answered late since the last row. Such helpers are set
-  aside: they aren't asked until the next row, which shows their last trouble. Another skip takes
-  another such helper. A row that went stale because of the time spent on restarts is skipped too.
-- A row that goes stale while it waits for the display is passed over if that sensor has a fresh
-  reading, since a failing helper may be holding up the next. That next one is always written.
+- A row is skipped for the newest set's if a sensor's or a group's value in it has gone stale, the
+  newest has it fresh, and a helper has failed, recovered or answered late since the last row. Such
+  helpers are set aside: they aren't asked until the next row, which shows their last trouble.
+  Another skip takes another such helper. A row that went stale because of the time spent on restarts
+  is skipped too.
+- A row that goes stale while it waits for the display is passed over if that sensor or group has a
+  fresh value, since a failing helper may be holding up the next. That next one is always written.
 - An `error` answer that comes in time is a healthy helper's, however slow it is.
 - Numbers are 64-bit floats in their shortest spelling, so `045.0` is 45 and isn't a change from it.
 - A reading that isn't a number, such as `wind=nan`, makes that sensor unavailable.
@@ -61,3 +62,16 @@
 - At the end of the readings, open questions are waited for. Then the helpers' input is closed, and
   any that remain get SIGTERM after a second and SIGKILL after another. SIGINT, SIGTERM and SIGHUP
   go straight to the SIGTERM.
+- For a group, a reading was measured when it was read, less its `delay_ms`. The group's instant is
+  the earliest time at which one of its sensors' latest readings was measured.
+- Of a sensor's readings with the same time, the last counts. Lines that are read together have the
+  same time. Otherwise every line counts for a group, even if its set was skipped.
+- A sensor measured at just the instant gives that reading. Any other gives the point on the straight
+  line between its nearest readings on either side, and equal readings give exactly that number.
+- Angles go the short way round, and upward for exactly half a turn, as from 76.1 to 256.1. A group's
+  angle is put in its range even when it's a single reading. The sensor's own value is left as it is.
+- A group's values have the reason of its first sensor that's unavailable when the set is frozen.
+  Otherwise the reason begins with the group's name, even if a reading goes stale while a row waits.
+- A plan is refused if a group has under two sensors, an unknown or repeated one, a bad `angle` or
+  `delay_ms`, the name of a sensor, a helper or another group, or a value whose name is taken. It may
+  have the name of a helper's output.
