@@ -54,7 +54,9 @@ pub type Coordinator {
   }
   // Each new question is queued once, for the helper that it's recorded against, and no other is.
   claim every method except [take_actions] { @has_queued_its_questions(old self) }
-  claim if @in_progress is some(set) { set.number > 0 and set.values.size == @plan.sensors.size }
+  claim if @in_progress is some(set) {
+    set.number > 0 and set.values.size == @plan.frozen_names.size
+  }
   claim if @last_row is some(row) { row.set <= @readings.line_count }
   claim if @in_progress is some(set) {
     set.number <= @readings.line_count and if @last_row is some(row) { row.set <= set.number }
@@ -331,7 +333,7 @@ fn Coordinator.enforce_time_limits(edit self, now: MonotonicTime) {
 
 // Asks each helper whose inputs are ready and new. Returns the set's row, if it's complete.
 fn Coordinator.work_on(edit self, set: ReadingSet, now: MonotonicTime) -> Row? {
-  proved require set.values.size == @plan.sensors.size
+  proved require set.values.size == @plan.frozen_names.size
   claim if result is none {
     any helper in @helpers { helper.is_awaited() }
   }

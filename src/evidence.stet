@@ -37,7 +37,7 @@ spec fn Evidence.leads_to(self, number: Number, source: Source) -> Bool {
   decreases depth(source)
 
   match source {
-    :sensor(at) => @set.values.get(at) is some(:known(reading, _)) and reading == number
+    :frozen(at) => @set.values.get(at) is some(:known(reading, _)) and reading == number
     :output(at, position) => @before.get(at) is some(helper)
       and helper.state is :answered(asked, :numbers(answer))
       and answer.get(position) == number
@@ -53,7 +53,7 @@ spec fn Evidence.is_honest(self, dating: Dating, source: Source) -> Bool {
   decreases depth(source)
 
   match source {
-    :sensor(at) => @set.values.get(at) is some(:known(_, own)) and dating.is_no_fresher_than(own)
+    :frozen(at) => @set.values.get(at) is some(:known(_, own)) and dating.is_no_fresher_than(own)
     :output(at, _) => every input in @sources(at) {
       depth(input) <= at and @is_honest(dating, input)
     }
@@ -65,7 +65,7 @@ spec fn Evidence.expires_at(self, expiry: Expiry, source: Source) -> Bool {
   decreases depth(source)
 
   match source {
-    :sensor(at) => @set.values.get(at) is some(:known(_, own)) and own.expiry == expiry
+    :frozen(at) => @set.values.get(at) is some(:known(_, own)) and own.expiry == expiry
     :output(at, _) => any input in @sources(at) {
       depth(input) <= at and @expires_at(expiry, input)
     }
@@ -77,7 +77,7 @@ spec fn Evidence.is_to_blame(self, cause: Cause, source: Source) -> Bool {
   decreases depth(source)
 
   match source {
-    :sensor(at) => @set.values.get(at) is some(:unavailable(own)) and own == cause
+    :frozen(at) => @set.values.get(at) is some(:unavailable(own)) and own == cause
     :output(at, _) => @has_failed(at, cause)
       or any input in @sources(at) { depth(input) <= at and @is_to_blame(cause, input) }
   }
@@ -108,7 +108,7 @@ spec fn Evidence.sources(self, at: Size) -> [Source] {
 // A step's inputs are all less deep than its outputs, which is why the rules above come to an end.
 spec fn depth(source: Source) -> Int {
   match source {
-    :sensor(_) => 0
+    :frozen(_) => 0
     :output(at, _) => at + 1
   }
 }

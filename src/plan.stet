@@ -39,8 +39,8 @@ pub Calculation is Json {
 
 pub Draft is Json
 
-// Where a value comes from.
-pub type Source = sensor(Size) | output(step: Size, position: Size)
+// Where a value comes from: a frozen set of readings, or a helper.
+pub type Source = frozen(Size) | output(step: Size, position: Size)
 
 // A calculation, and the source of each of its inputs.
 pub data Step { calculation: Calculation, sources: List<Source> }
@@ -50,15 +50,19 @@ pub data Column { name: Text, source: Source }
 // A plan whose steps are in dependency order.
 pub type Plan {
   pub readonly sensors: List<Sensor>,
+  // The name of each value in a frozen set.
+  pub readonly frozen_names: List<Text>,
   pub readonly steps: List<Step>,
   // Every value, in the order that a row lists them.
   pub readonly columns: List<Column>,
 }
-  claim is_in_order(@sensors.size, @steps)
+  claim is_in_order(@frozen_names.size, @steps)
   claim have_distinct_names(@sensors)
+  claim @frozen_names.size == @sensors.size
+    and every at, sensor in @sensors { @frozen_names[at] == sensor.name }
   // Each input and each column is the value that has its name.
-  claim every step in @steps { is_wired_by_name(step, @sensors, @steps) }
-  claim every column in @columns { is_named(column.source, column.name, @sensors, @steps) }
+  claim every step in @steps { is_wired_by_name(step, @frozen_names, @steps) }
+  claim every column in @columns { is_named(column.source, column.name, @frozen_names, @steps) }
 
 pub spec fn have_distinct_names(sensors: [Sensor]) -> Bool {
   every at, sensor in sensors {
@@ -66,32 +70,32 @@ pub spec fn have_distinct_names(sensors: [Sensor]) -> Bool {
   }
 }
 
-pub spec fn is_wired_by_name(step: Step, sensors: [Sensor], steps: [Step]) -> Bool {
+pub spec fn is_wired_by_name(step: Step, frozen_names: [Text], steps: [Step]) -> Bool {
   step.sources.size == step.calculation.inputs.size and every at, source in step.sources {
-    is_named(source, step.calculation.inputs[at], sensors, steps)
+    is_named(source, step.calculation.inputs[at], frozen_names, steps)
   }
 }
 
-pub spec fn is_named(source: Source, name: Str, sensors: [Sensor], steps: [Step]) -> Bool {
+pub spec fn is_named(source: Source, name: Str, frozen_names: [Text], steps: [Step]) -> Bool {
   match source {
-    :sensor(at) => at < sensors.size and sensors[at].name == name
+    :frozen(at) => frozen_names.get(at) == name
     :output(at, position) => at < steps.size
       and position < steps[at].calculation.outputs.size
       and steps[at].calculation.outputs[position] == name
   }
 }
 
-// Each step reads only sensors and the outputs of earlier steps.
-pub spec fn is_in_order(sensor_count: Int, steps: [Step]) -> Bool {
+// Each step reads only frozen values and the outputs of earlier steps.
+pub spec fn is_in_order(frozen_count: Int, steps: [Step]) -> Bool {
   every at, step in steps {
-    every source in step.sources { is_known(source, sensor_count, steps, at) }
+    every source in step.sources { is_known(source, frozen_count, steps, at) }
   }
 }
 
-// Whether the source is a sensor, or an output of one of the first `done` steps.
-pub spec fn is_known(source: Source, sensor_count: Int, steps: [Step], done: Int) -> Bool {
+// Whether the source is a frozen value, or an output of one of the first `done` steps.
+pub spec fn is_known(source: Source, frozen_count: Int, steps: [Step], done: Int) -> Bool {
   match source {
-    :sensor(at) => at < sensor_count
+    :frozen(at) => at < frozen_count
     :output(at, position) =>
       at < done and at < steps.size and position < steps[at].calculation.outputs.size
   }
@@ -125,11 +129,12 @@ pub fn Plan.new(draft: Draft) -> Plan {
   if draft.sensors.is_empty() { fail Mistake.no_sensors }
   check_names(draft)
 
+  frozen_names = draft.sensors.map(sensor => Text(sensor.name))
   var sources = Map<Text, Source>(), steps = List<Step>()
-  for at, sensor in draft.sensors { sources[sensor.name] = :sensor(at) }
+  for at, name in frozen_names { sources[name] = :frozen(at) }
 
   for index in dependency_order(draft.helpers) {
-    invariant every name, source in sources { is_named(source, name, draft.sensors, steps) }
+    invariant every name, source in sources { is_named(source, name, frozen_names, steps) }
 
     calculation = draft.helpers[index]
     step = Step { calculation, sources: find_sources(calculation, sources) }
@@ -138,7 +143,7 @@ pub fn Plan.new(draft: Draft) -> Plan {
   }
 
   columns = sources.map((name, source) => Column { name, source })
-  Plan { sensors: draft.sensors, steps, columns }
+  Plan { sensors: draft.sensors, frozen_names, steps, columns }
 }
 
 fn check_names(draft: Draft) {

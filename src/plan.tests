@@ -3,7 +3,7 @@ import ./examples { calculation, draft }
 test "helpers are put in dependency order, and their inputs are traced" {
   plan = Plan.new(draft("a b", [calculation("last", "y b", "z"), calculation("first", "a", "x y")]))
   expect plan.outline() == "sensors: a b\nfirst: a -> x y\nlast: y b -> z\n"
-  expect plan.steps[1].sources == [:output(0, 1), :sensor(1)]
+  expect plan.steps[1].sources == [:output(0, 1), :frozen(1)]
 }
 
 fn mistake_in(sensors: Str, helpers: [Calculation]) -> Text {
@@ -43,10 +43,10 @@ test "each input is traced to the value of that name" (inputs: [List<Letter>; 3]
   expect plan.steps.size == 3
   for step in plan.steps {
     traced = step.sources.map(source => match source {
-      :sensor(at) => plan.sensors[at].name
+      :frozen(at) => plan.frozen_names[at]
       :output(at, position) => plan.steps[at].calculation.outputs[position]
     })
 
-    expect traced == step.calculation.inputs
+    expect traced == step.calculation.inputs.map(name => name[..])
   }
 }

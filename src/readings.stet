@@ -110,7 +110,7 @@ fn Instrument.expiry(self) -> MonotonicTime? {
 fn Instrument.value(self, now: MonotonicTime) -> Value {
   reading = @latest else return @unavailable(:no_reading)
   number = reading.number else return @unavailable(:not_a_number)
-  expiry = @expiry().map(time => Expiry { time, sensor: @sensor.name })
+  expiry = @expiry().map(time => Expiry { time, origin: @sensor.name })
   Value.known(number, Dating { read_at: reading.arrived_at, expiry }).as_of(now)
 }
 
@@ -186,7 +186,7 @@ spec fn Instrument.is_shown_by(self, value: Value, now: MonotonicTime) -> Bool {
     and if @sensor.stale_after is some(limit) {
       dating.expiry is some(expiry)
         and expiry.time == reading.arrived_at + limit
-        and expiry.sensor == @sensor.name
+        and expiry.origin == @sensor.name
     } else {
       dating.expiry is none
     }

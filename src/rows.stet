@@ -35,9 +35,9 @@ pub fn Row.of(plan: Plan, set: ReadingSet, outcomes: [Outcome]) -> Row? {
   Row { set: set.number, arrived_at: set.arrived_at, cells }
 }
 
-// The sensors' values, which come first.
-pub fn Row.readings(self, sensor_count: Size) -> List<Value> {
-  @cells[..sensor_count].map(cell => cell.value)
+// The frozen set's values, which come first.
+pub fn Row.readings(self, frozen_count: Size) -> List<Value> {
+  @cells[..frozen_count].map(cell => cell.value)
 }
 
 // One line of JSON. The ages are as of `now`, and `time` is that same moment on the wall clock, so

@@ -24,7 +24,7 @@ test "a row has each value with its age, rounded up, or the reason that it's mis
 }
 
 test "a value is blanked from the moment that a reading behind it is as old as its limit" {
-  dating = Dating { read_at: at(1s), expiry: Expiry { time: at(3s), sensor: "a" } }
+  dating = Dating { read_at: at(1s), expiry: Expiry { time: at(3s), origin: "a" } }
   row = row_with(:numbers(numbers("30"), dating)) else panic("nothing is pending")
   expect row.line(at(3s - 1us), Moment.epoch()).contains(`"z":{"value":30,"age_ms":2000}`)
   expect row.line(at(each(3s, 1000h)), Moment.epoch())

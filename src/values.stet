@@ -13,7 +13,7 @@ pub type Value = known(number: Number, dating: Dating) | unavailable(Cause)
 
 // When the oldest reading behind a number arrived, and when the first of them goes stale.
 pub data Dating { read_at: MonotonicTime, expiry: Expiry? = none }
-pub data Expiry { time: MonotonicTime, sensor: Text }
+pub data Expiry { time: MonotonicTime, origin: Text }
 
 // Takes account of one more input.
 pub fn Dating.include(edit self, input: Dating) {
@@ -32,13 +32,13 @@ pub spec fn Dating.is_no_fresher_than(self, other: Dating) -> Bool {
 // The value as it may be shown at `now`.
 pub fn Value.as_of(self, now: MonotonicTime) -> Value {
   claim if self is :known(_, dating) and dating.expiry is some(expiry) and expiry.time <= now {
-    result is :unavailable(cause) and cause.origin == expiry.sensor and cause.problem == :stale
+    result is :unavailable(cause) and cause.origin == expiry.origin and cause.problem == :stale
   } else {
     result == self
   }
 
   if self is :known(_, dating) and dating.expiry is some(expiry) and now >= expiry.time {
-    return :unavailable(Cause { origin: expiry.sensor, problem: :stale })
+    return :unavailable(Cause { origin: expiry.origin, problem: :stale })
   }
 
   self

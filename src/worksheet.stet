@@ -59,7 +59,7 @@ pub fn gather(sources: [Source], set: ReadingSet, outcomes: [Outcome]) -> Outcom
 // Returns none if the value is still pending.
 pub fn value_of(source: Source, set: ReadingSet, outcomes: [Outcome]) -> Value? {
   match source {
-    :sensor(at) => set.values[at]
+    :frozen(at) => set.values[at]
     :output(at, position) => match outcomes[at] {
       :numbers(numbers, dating) => :known(numbers[position], dating)
       :unavailable(cause) => :unavailable(cause)
@@ -151,7 +151,7 @@ spec fn is_dated_by(
 // What the worksheet holds for a source. This is kept apart from `value_of`, which it checks.
 pub spec fn entry(source: Source, set: ReadingSet, outcomes: [Outcome]) -> Value? {
   match source {
-    :sensor(at) => set.values.get(at)
+    :frozen(at) => set.values.get(at)
     :output(at, position) => match outcomes.get(at) {
       some(:numbers(numbers, dating)) => :known(try numbers.get(position), dating)
       some(:unavailable(cause)) => :unavailable(cause)

@@ -129,7 +129,7 @@ pub proof fn pending_has_a_cause(
   helpers: [Helper],
   outcomes: [Outcome],
 ) {
-  require is_worked_out(plan, set, helpers, outcomes), set.values.size == plan.sensors.size
+  require is_worked_out(plan, set, helpers, outcomes), set.values.size == plan.frozen_names.size
   claim every column in plan.columns {
     if entry(column.source, set, outcomes) is none {
       any at in 0..plan.steps.size { is_ready(at, plan, set, outcomes) }
@@ -146,8 +146,8 @@ proof fn trace_pending(
   outcomes: [Outcome],
   source: Source,
 ) {
-  require is_worked_out(plan, set, helpers, outcomes), set.values.size == plan.sensors.size
-  require is_known(source, plan.sensors.size, plan.steps, plan.steps.size)
+  require is_worked_out(plan, set, helpers, outcomes), set.values.size == plan.frozen_names.size
+  require is_known(source, plan.frozen_names.size, plan.steps, plan.steps.size)
   decreases depth(source)
   claim if entry(source, set, outcomes) is none {
     any at in 0..plan.steps.size { is_ready(at, plan, set, outcomes) }
