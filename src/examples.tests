@@ -1,4 +1,6 @@
 // Short ways to write the values that several modules' tests need.
+import json
+import ./groups { GroupDraft, MemberDraft }
 import ./plan { Calculation, Draft, Name, Plan, Sensor }
 import ./values { Dating, Number, Value }
 
@@ -10,6 +12,19 @@ pub fn calculation(name: Str, inputs: Str, outputs: Str) -> Calculation {
 
 pub fn draft(sensors: Str, helpers: [Calculation]) -> Draft {
   Draft { sensors: names(sensors).map(name => Sensor { name }), helpers }
+}
+
+// `sensors` is the JSON between the list's brackets.
+pub fn group(name: Str, sensors: Str) -> GroupDraft {
+  members = json.decode_strict<List<MemberDraft>>("[{sensors}]") catch e { panic("{e}") }
+  GroupDraft { name, sensors: members }
+}
+
+pub const h_and_w = `{"name": "h", "angle": "compass"}, {"name": "w"}`
+
+// The sensors h, w and sail, with the first two in group g.
+pub fn grouped(helpers: [Calculation]) -> Draft {
+  Draft { ..draft("h w sail", helpers), groups: [group("g", h_and_w)] }
 }
 
 // The time when a test has run for this long.

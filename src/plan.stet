@@ -1,7 +1,8 @@
-// The analysts' plan: which sensors there are, and what each helper reads and works out.
+// The analysts' plan: which sensors and groups there are, and what each helper reads and works out.
 import graph { Graph }
 import json { Json }
 import time
+import ./groups { Group, GroupDraft, groups_from }
 
 // A name is one word of a line of readings, so it can't have a space or an equals sign.
 pub type Name = Text where is_name(it), "must be letters, digits, _, - or ."
@@ -28,7 +29,7 @@ pub data Calculation {
 }
 
 // The plan as it's written, with its helpers in any order.
-pub data Draft { sensors: List<Sensor>, helpers: List<Calculation> }
+pub data Draft { sensors: List<Sensor>, groups: List<GroupDraft> = [], helpers: List<Calculation> }
 
 pub Sensor is Json { stale_after as "stale_after_ms" }
 
@@ -50,6 +51,7 @@ pub data Column { name: Text, source: Source }
 // A plan whose steps are in dependency order.
 pub type Plan {
   pub readonly sensors: List<Sensor>,
+  pub readonly groups: List<Group>,
   // The name of each value in a frozen set.
   pub readonly frozen_names: List<Text>,
   pub readonly steps: List<Step>,
@@ -105,6 +107,7 @@ pub type Mistake =
   | no_sensors
   | repeated_value(Text)
   | repeated_helper(Text)
+  | bad_group(name: Text, fault: Text)
   | unknown_input(helper: Text, input: Text)
   | cycle(List<Text>)
 
@@ -114,6 +117,7 @@ pub Mistake is Shown {
       :no_sensors => "there are no sensors"
       :repeated_value(name) => "two values are named {name}"
       :repeated_helper(name) => "two helpers are named {name}"
+      :bad_group(name, fault) => "group {name} {fault}"
       :unknown_input(helper, input) => "{helper} needs {input}, which nothing provides"
       :cycle(names) => "helpers need each other's answers: {names.join(" needs ")}"
     }
@@ -127,7 +131,8 @@ pub fn Plan.new(draft: Draft) -> Plan {
   }
 
   if draft.sensors.is_empty() { fail Mistake.no_sensors }
-  check_names(draft)
+  groups = groups_from(draft.groups, draft.sensors)
+  check_names(draft, groups)
 
   frozen_names = draft.sensors.map(sensor => Text(sensor.name))
   var sources = Map<Text, Source>(), steps = List<Step>()
@@ -143,10 +148,10 @@ pub fn Plan.new(draft: Draft) -> Plan {
   }
 
   columns = sources.map((name, source) => Column { name, source })
-  Plan { sensors: draft.sensors, frozen_names, steps, columns }
+  Plan { sensors: draft.sensors, groups, frozen_names, steps, columns }
 }
 
-fn check_names(draft: Draft) {
+fn check_names(draft: Draft, groups: [Group]) {
   claim if succeeds { have_distinct_names(draft.sensors) }
 
   var values = Set<Text>(), helpers = Set<Text>()
@@ -158,6 +163,21 @@ fn check_names(draft: Draft) {
     if not helpers.add(helper.name) { fail Mistake.repeated_helper(helper.name) }
     for name in helper.outputs {
       if not values.add(name) { fail Mistake.repeated_value(name) }
+    }
+  }
+
+  // A reason begins with the name of a sensor, a helper or a group, and has to say which.
+  var origins = helpers
+  for sensor in draft.sensors { origins.add(sensor.name) }
+  for group in groups {
+    if not origins.add(group.name) {
+      fail Mistake.bad_group(group.name, "is named like a sensor, a helper or another group")
+    }
+
+    for name in group.value_names() {
+      if not values.add(name) {
+        fail Mistake.bad_group(group.name, "gives {name}, but another value has that name")
+      }
     }
   }
 }
@@ -192,9 +212,14 @@ fn find_sources(calculation: Calculation, known: Map<Text, Source>) -> List<Sour
   sources
 }
 
-// Lists the calculations in the order that they're worked out.
+// Lists the groups, and then the calculations in the order that they're worked out.
 pub fn Plan.outline(self) -> Text {
   var text = "sensors: {@sensors.map(sensor => sensor.name).join(" ")}\n"
+  for group in @groups {
+    sensors = group.members.map(member => member.name)
+    text.add("{group.name}: {sensors.join(" ")} -> {group.value_names().join(" ")}\n")
+  }
+
   for step in @steps {
     Calculation { name, inputs, outputs, .. } = step.calculation
     text.add("{name}: {inputs.join(" ")} -> {outputs.join(" ")}\n")

@@ -1,4 +1,4 @@
-import ./examples { calculation, draft }
+import ./examples { calculation, draft, group, grouped, h_and_w }
 
 test "helpers are put in dependency order, and their inputs are traced" {
   plan = Plan.new(draft("a b", [calculation("last", "y b", "z"), calculation("first", "a", "x y")]))
@@ -6,8 +6,10 @@ test "helpers are put in dependency order, and their inputs are traced" {
   expect plan.steps[1].sources == [:output(0, 1), :frozen(1)]
 }
 
-fn mistake_in(sensors: Str, helpers: [Calculation]) -> Text {
-  _ = Plan.new(draft(sensors, helpers)) catch mistake { return "{mistake}" }
+fn mistake_in(sensors: Str, helpers: [Calculation]) -> Text { refusal(draft(sensors, helpers)) }
+
+fn refusal(written: Draft) -> Text {
+  _ = Plan.new(written) catch mistake { return "{mistake}" }
   "none"
 }
 
@@ -49,4 +51,56 @@ test "each input is traced to the value of that name" (inputs: [List<Letter>; 3]
 
     expect traced == step.calculation.inputs.map(name => name[..])
   }
+}
+
+test "groups are listed after the sensors, and a sensor may be in several" {
+  var written = grouped([calculation("x", "sail", "x")])
+  written.groups.push(group("k", `{"name": "sail", "delay_ms": 10000}, {"name": "h"}`))
+  expect Plan.new(written).outline()
+    == "sensors: h w sail\ng: h w -> g.h g.w\nk: sail h -> k.sail k.h\nx: sail -> x\n"
+}
+
+fn mistake_in_group(name: Str, sensors: Str) -> Text {
+  var written = grouped([calculation("x", "h", "y z.w")])
+  written.groups.push(group(name, sensors))
+  refusal(written)
+}
+
+test "a group needs two or more different sensors" {
+  expect mistake_in_group("k", each("", `{"name": "h"}`)) == "group k needs at least two sensors"
+  expect mistake_in_group("k", `{"name": "h"}, {"name": "h"}`) == "group k has h twice"
+  name = each("depth", "y", "g.h", "a b")
+  expect mistake_in_group("k", `{"name": "h"}, {"name": "N"}`.replace("N", name))
+    == "group k has {name}, which isn't a sensor"
+}
+
+fn mistake_in_field(field: Str, value: Str) -> Text {
+  mistake_in_group(
+    "k",
+    `{"name": "h"}, {"name": "w", "F": V}`.replace("F", field).replace("V", value),
+  )
+}
+
+test "a bad angle or delay is refused in the group's name" {
+  for angle in [`"radians"`, `"Compass"`, "1", "null"] {
+    expect mistake_in_field("angle", angle)
+      == "group k has an angle for w that isn't compass or signed"
+  }
+
+  for delay in ["-1", "10001", "1.5", "300.0001", "1e99", `"300"`, "null"] {
+    expect mistake_in_field("delay_ms", delay)
+      == "group k has a delay_ms for w that isn't a whole number from 0 to 10000"
+  }
+
+  expect mistake_in_field("delay_ms", each("0", "10000", "300.0")) == "none"
+}
+
+test "a group's name and its values' names have to be free" {
+  name = each("sail", "x", "g")
+  expect mistake_in_group(name, h_and_w)
+    == "group {name} is named like a sensor, a helper or another group"
+  expect mistake_in_group("z", h_and_w) == "group z gives z.w, but another value has that name"
+  expect refusal(Draft { ..draft("h w g.h", []), groups: [group("g", h_and_w)] })
+    == "group g gives g.h, but another value has that name"
+  expect mistake_in_group("y", h_and_w) == "none"
 }
