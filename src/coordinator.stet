@@ -26,7 +26,7 @@ pub type Coordinator {
   actions: List<Action>,
   have_readings_ended: Bool = false,
 }
-  claim @readings.are_for(@plan.sensors)
+  claim @readings.are_for(@plan.sensors, @plan.groups)
   claim @helpers.size == @plan.steps.size
     and every at, helper in @helpers { helper.calculation == @plan.steps[at].calculation }
   claim every method { @plan == old @plan }
@@ -65,7 +65,7 @@ pub type Coordinator {
 pub fn Coordinator.new(plan: Plan) -> Coordinator {
   Coordinator {
     plan,
-    readings: Readings.new(plan.sensors),
+    readings: Readings.new(plan.sensors, plan.groups),
     helpers: plan.steps.map(step => Helper.new(step.calculation)),
     actions: List.filled_by(plan.steps.size, at => Action.start(at)),
   }

@@ -27,8 +27,8 @@ pub fn grouped(helpers: [Calculation]) -> Draft {
   Draft { ..draft("h w sail", helpers), groups: [group("g", h_and_w)] }
 }
 
-// The time when a test has run for this long.
-pub fn at(elapsed: Duration) -> MonotonicTime { MonotonicTime.distant_past() + elapsed }
+// The time when a test has run for this long. A delayed reading is measured before the start.
+pub fn at(elapsed: Duration) -> MonotonicTime { MonotonicTime.distant_past() + 1h + elapsed }
 
 // The dating of a reading that arrived then, and never goes stale.
 pub fn dated(elapsed: Duration) -> Dating { Dating { read_at: at(elapsed) } }

@@ -52,7 +52,7 @@ pub data Column { name: Text, source: Source }
 pub type Plan {
   pub readonly sensors: List<Sensor>,
   pub readonly groups: List<Group>,
-  // The name of each value in a frozen set.
+  // The name of each value in a frozen set: the sensors', and then the groups'.
   pub readonly frozen_names: List<Text>,
   pub readonly steps: List<Step>,
   // Every value, in the order that a row lists them.
@@ -60,7 +60,7 @@ pub type Plan {
 }
   claim is_in_order(@frozen_names.size, @steps)
   claim have_distinct_names(@sensors)
-  claim @frozen_names.size == @sensors.size
+  claim @frozen_names.size == @sensors.size + @groups.sum(group => group.members.size)
     and every at, sensor in @sensors { @frozen_names[at] == sensor.name }
   // Each input and each column is the value that has its name.
   claim every step in @steps { is_wired_by_name(step, @frozen_names, @steps) }
@@ -134,7 +134,9 @@ pub fn Plan.new(draft: Draft) -> Plan {
   groups = groups_from(draft.groups, draft.sensors)
   check_names(draft, groups)
 
-  frozen_names = draft.sensors.map(sensor => Text(sensor.name))
+  var frozen_names = draft.sensors.map(sensor => Text(sensor.name))
+  for group in groups { frozen_names.append(group.value_names()) }
+
   var sources = Map<Text, Source>(), steps = List<Step>()
   for at, name in frozen_names { sources[name] = :frozen(at) }
 

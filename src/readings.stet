@@ -1,12 +1,14 @@
 // The sensors' latest readings, and the numbered sets that are frozen from them.
+import ./groups { Group }
+import ./history { History }
 import ./plan { Sensor, have_distinct_names }
 import ./values { Cause, Dating, Expiry, Number, Problem, Value }
 
 // The readings as they stood after the `number`th line of them, which came at `arrived_at`. There's
-// a value for each of the plan's sensors.
+// a value for each of the plan's sensors, and then for each member of each group.
 pub data ReadingSet { number: Int, arrived_at: MonotonicTime, values: List<Value> }
 
-// Whether it has a fresh number for a sensor whose earlier reading went stale after `since`.
+// Whether it has a fresh number in place of an earlier one that went stale after `since`.
 pub fn ReadingSet.renews(self, earlier: [Value], since: MonotonicTime, now: MonotonicTime) -> Bool {
   any at, value in earlier {
     value.as_of(since) is :known(_, _)
@@ -19,12 +21,13 @@ pub fn ReadingSet.renews(self, earlier: [Value], since: MonotonicTime, now: Mono
 pub data DamagedLine {}
 
 // `number` is none if the sensor sent something else, such as "nan".
-data Reading { number: Number?, arrived_at: MonotonicTime }
-data Instrument { sensor: Sensor, latest: Reading? = none }
+pub data Reading { number: Number?, arrived_at: MonotonicTime }
+pub data Instrument { sensor: Sensor, latest: Reading? = none }
 
 pub type Readings {
   instruments: List<Instrument>,
   positions: Map<List<u8>, Size>,
+  histories: List<History>,
   pub readonly line_count: Int = 0,
   last_line_at: MonotonicTime? = none,
 }
@@ -35,14 +38,15 @@ pub type Readings {
   }
   claim every at, instrument in @instruments { @positions.get(instrument.sensor.name.bytes) == at }
 
-pub fn Readings.new(sensors: [Sensor]) -> Readings {
+pub fn Readings.new(sensors: [Sensor], groups: [Group]) -> Readings {
   proved require have_distinct_names(sensors)
-  claim result.are_for(sensors) and result.line_count == 0 and result.last_line_at is none
+  claim result.are_for(sensors, groups) and result.line_count == 0 and result.last_line_at is none
   claim every instrument in result.instruments { instrument.latest is none }
 
   var positions = Map<List<u8>, Size>()
   for at, sensor in sensors { positions[sensor.name.bytes] = at }
-  Readings { instruments: sensors.map(sensor => Instrument { sensor }), positions }
+  instruments = sensors.map(sensor => Instrument { sensor })
+  Readings { instruments, positions, histories: groups.map(group => History.new(group)) }
 }
 
 // Takes in a line such as "heading=181.5 speed=7.2". A line is one moment, so it's taken whole or
@@ -66,6 +70,10 @@ pub fn Readings.record(edit self, line: [u8], now: MonotonicTime) {
   }
 
   if updates.is_empty() { return }
+  if @last_line_at != now {
+    for edit history in @histories { history.keep(@instruments) }
+  }
+
   spec before = @instruments
   for done, (at, number) in updates {
     invariant every position, instrument in @instruments {
@@ -85,11 +93,12 @@ pub fn Readings.freeze(self, now: MonotonicTime) -> ReadingSet? {
   claim if result is some(set) { @are_frozen_in(set, now) }
 
   arrived_at = try @last_line_at
-  values = @instruments.map(instrument => instrument.value(now))
+  var values = @instruments.map(instrument => instrument.value(now))
+  for history in @histories { values.append(history.values(@instruments, now)) }
   ReadingSet { number: @line_count, arrived_at, values }
 }
 
-// The next time that a reading will go stale, if no newer one comes.
+// The next time that a sensor's or a group's value will go stale, if no newer reading comes.
 pub fn Readings.next_expiry(self, now: MonotonicTime) -> MonotonicTime? {
   claim if result is some(time) { time > now }
   claim every instrument in @instruments {
@@ -100,14 +109,16 @@ pub fn Readings.next_expiry(self, now: MonotonicTime) -> MonotonicTime? {
     }
   }
 
-  @instruments.filter_map(instrument => instrument.expiry()).filter(time => time > now).min()
+  var expiries = @instruments.filter_map(instrument => instrument.expiry())
+  expiries.append(@histories.filter_map(history => history.expiry(@instruments, now)))
+  expiries.filter(time => time > now).min()
 }
 
 fn Instrument.expiry(self) -> MonotonicTime? {
   (try @latest).arrived_at + (try @sensor.stale_after)
 }
 
-fn Instrument.value(self, now: MonotonicTime) -> Value {
+pub fn Instrument.value(self, now: MonotonicTime) -> Value {
   reading = @latest else return @unavailable(:no_reading)
   number = reading.number else return @unavailable(:not_a_number)
   expiry = @expiry().map(time => Expiry { time, origin: @sensor.name })
@@ -118,9 +129,11 @@ fn Instrument.unavailable(self, problem: Problem) -> Value {
   :unavailable(Cause { origin: @sensor.name, problem })
 }
 
-pub spec fn Readings.are_for(self, sensors: [Sensor]) -> Bool {
+pub spec fn Readings.are_for(self, sensors: [Sensor], groups: [Group]) -> Bool {
   @instruments.size == sensors.size
-    and every at, instrument in @instruments { instrument.sensor == sensors[at] }
+    and (every at, instrument in @instruments { instrument.sensor == sensors[at] })
+    and @histories.size == groups.size
+    and every at, history in @histories { history.group == groups[at] }
 }
 
 // Each sensor that the line names has that reading, dated `now`, and the others keep theirs, with
@@ -169,7 +182,7 @@ spec fn last_update(updates: [(Size, Number?)], position: Int) -> Said? {
 pub spec fn Readings.are_frozen_in(self, set: ReadingSet, now: MonotonicTime) -> Bool {
   set.number == @line_count
     and @last_line_at == set.arrived_at
-    and set.values.size == @instruments.size
+    and set.values.size == @instruments.size + @histories.sum(history => history.group.members.size)
     and every at, instrument in @instruments { instrument.is_shown_by(set.values[at], now) }
 }
 

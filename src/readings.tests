@@ -1,7 +1,7 @@
 import ./examples { at, describe }
 
 fn instruments() -> Readings {
-  Readings.new([Sensor { name: "heading" }, Sensor { name: "wind", stale_after: 2s }])
+  Readings.new([Sensor { name: "heading" }, Sensor { name: "wind", stale_after: 2s }], [])
 }
 
 fn Readings.shown(self, now: Duration) -> Text {

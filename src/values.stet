@@ -4,10 +4,15 @@
 // the text is always a JSON number.
 pub type Number { pub readonly text: Text }
 
-pub fn Number.parse(word: [u8]) -> Number? {
-  float = try (try word.utf8()).to_float()
+pub fn Number.parse(word: [u8]) -> Number? { Number.of(try (try word.utf8()).to_float()) }
+
+pub fn Number.of(float: F64) -> Number {
+  require float.is_finite()
+
   Number { text: "{float + 0.0}" }  // Adding 0 turns -0 into 0.
 }
+
+pub fn Number.float(self) -> F64 { @text.to_float() else panic("it's a float's spelling") }
 
 pub type Value = known(number: Number, dating: Dating) | unavailable(Cause)
 
@@ -44,7 +49,7 @@ pub fn Value.as_of(self, now: MonotonicTime) -> Value {
   self
 }
 
-// The sensor or helper where the trouble began, and what's wrong with it.
+// The sensor, group or helper where the trouble began, and what's wrong with it.
 pub data Cause { origin: Text, problem: Problem }
 
 // A row repeats a reason in every value that it explains, so a long one has to be cut short.
@@ -60,8 +65,9 @@ pub fn shortened(text: Str) -> Reason {
 }
 
 pub type Problem =
-  // A sensor's problems.
+  // The problems of a sensor, or of a reading that a group needs.
   | no_reading
+  | no_earlier_reading
   | not_a_number
   | stale
   // A helper's answer is no use.
@@ -77,6 +83,7 @@ pub Problem is Shown {
   fn text(self) -> Text {
     match self {
       :no_reading => "no reading yet"
+      :no_earlier_reading => "no reading yet from before its instant"
       :not_a_number => "the reading isn't a number"
       :stale => "the reading is too old"
       :refused(reason) => if reason.is_empty() { "gave no answer" } else { reason }
