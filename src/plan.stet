@@ -3,6 +3,7 @@ import graph { Graph }
 import json { Json }
 import time
 import ./groups { Group, GroupDraft, groups_from }
+import ./mixing
 
 // A name is one word of a line of readings, so it can't have a space or an equals sign.
 pub type Name = Text where is_name(it), "must be letters, digits, _, - or ."
@@ -110,6 +111,7 @@ pub type Mistake =
   | bad_group(name: Text, fault: Text)
   | unknown_input(helper: Text, input: Text)
   | cycle(List<Text>)
+  | mixed_moments(helper: Text, value: Text, other: Text)
 
 pub Mistake is Shown {
   fn text(self) -> Text {
@@ -120,6 +122,8 @@ pub Mistake is Shown {
       :bad_group(name, fault) => "group {name} {fault}"
       :unknown_input(helper, input) => "{helper} needs {input}, which nothing provides"
       :cycle(names) => "helpers need each other's answers: {names.join(" needs ")}"
+      :mixed_moments(helper, value, other) =>
+        "{helper} depends on both {value} and {other}, which are for different moments"
     }
   }
 }
@@ -150,7 +154,9 @@ pub fn Plan.new(draft: Draft) -> Plan {
   }
 
   columns = sources.map((name, source) => Column { name, source })
-  Plan { sensors: draft.sensors, groups, frozen_names, steps, columns }
+  plan = Plan { sensors: draft.sensors, groups, frozen_names, steps, columns }
+  mixing.check(plan)
+  plan
 }
 
 fn check_names(draft: Draft, groups: [Group]) {

@@ -104,3 +104,46 @@ test "a group's name and its values' names have to be free" {
     == "group g gives g.h, but another value has that name"
   expect mistake_in_group("y", h_and_w) == "none"
 }
+
+fn with_y_reading(inputs: Str) -> Draft {
+  grouped([calculation("x", "g.h y", "x"), calculation("y", inputs, "y")])
+}
+
+test "no helper may mix a group's instant with its live sensors, or with another group's" {
+  other = each("w", "k.sail")
+  var written = with_y_reading(other)
+  written.groups.push(group("k", `{"name": "w"}, {"name": "sail"}`))
+  expect refusal(written) == "x depends on both g.h and {other}, which are for different moments"
+}
+
+test "a helper may read a group beside a sensor that isn't in it" {
+  expect Plan.new(with_y_reading("sail g.w")).outline().lines()
+    == ["sensors: h w sail", "g: h w -> g.h g.w", "y: sail g.w -> y", "x: g.h y -> x"]
+}
+
+const readable = ["h", "w", "sail", "g.h", "g.w", "k.w", "k.sail", "p", "q", "r"]
+type Picks = List<u8> where it.size <= 2
+
+test "a plan is refused just when a helper mixes moments, however indirectly" (picks: [Picks; 4]) {
+  var behind = Map.of(readable, name => (Text(name), Set.of([Text(name)])))
+  var helpers = List<Calculation>(), mixers = List<Text>()
+  for at, name in ["p", "q", "r", "s"] {
+    inputs = picks[at].map(pick => readable[6 + at - pick % (7 + at)])
+    var all = Set<Text>()
+    for input in inputs { all.add_all(behind[input]) }
+    behind[name] = all
+    helpers.insert(0, calculation(name, inputs.join(" "), name))
+
+    reads_g = all.has("g.h") or all.has("g.w")
+    reads_k = all.has("k.w") or all.has("k.sail")
+    if (reads_g and (reads_k or all.has("h") or all.has("w")))
+        or (reads_k and (all.has("w") or all.has("sail"))) {
+      mixers.push(name)
+    }
+  }
+
+  var written = grouped(helpers)
+  written.groups.push(group("k", `{"name": "w"}, {"name": "sail"}`))
+  mistake = refusal(written)
+  expect if mixers.is_empty() { mistake == "none" } else { mixers.has(mistake.cut(' ').0) }
+}
