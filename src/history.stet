@@ -14,12 +14,20 @@ pub fn History.new(group: Group) -> History {
   History { group, tracks: group.members.map(_ => Track.new()) }
 }
 
-// Keeps the latest readings, before a line with a later time replaces any. Until then, another with
-// the same time may still take their place.
-pub fn History.keep(edit self, instruments: [Instrument]) {
+// Keeps the latest readings, before a line that's read at a later time replaces any. Until then,
+// another with the same time may still take their place. Forgets those that no instant can need.
+pub fn History.keep(edit self, instruments: [Instrument], now: MonotonicTime) {
+  // A later instant is the time of one of these readings, or else of one that has yet to be read.
+  var instants = List<MonotonicTime>(), horizon = now
   for at, member in @group.members {
-    if latest_of(member, instruments) is some(sample) { @tracks[at].add(sample) }
+    horizon = min(horizon, now - member.delay)
+    sample = latest_of(member, instruments) else continue
+    instants.push(sample.measured_at)
+    @tracks[at].add(sample)
   }
+
+  instants.sort()
+  for edit track in @tracks { track.forget(instants, horizon) }
 }
 
 // Each member's value at the group's instant, or else the same reason for them all.

@@ -71,7 +71,7 @@ pub fn Readings.record(edit self, line: [u8], now: MonotonicTime) {
 
   if updates.is_empty() { return }
   if @last_line_at != now {
-    for edit history in @histories { history.keep(@instruments) }
+    for edit history in @histories { history.keep(@instruments, now) }
   }
 
   spec before = @instruments

@@ -18,6 +18,18 @@ pub fn Track.add(edit self, sample: Sample) {
   @samples.push_back(sample)
 }
 
+// Keeps only the samples that may be nearest to one of these sorted instants, or to any from the
+// horizon on. That's at most two for each of the instants, and one more up to the horizon.
+pub fn Track.forget(edit self, instants: [MonotonicTime], horizon: MonotonicTime) {
+  var at = 0
+  while at + 1 < @samples.size and @samples[at + 1].measured_at <= horizon {
+    // A sample is needed for the instants between its two neighbors.
+    count = instants.partition_point(instant => instant < @samples[at + 1].measured_at)
+    is_needed = count > 0 and (at == 0 or instants[count - 1] > @samples[at - 1].measured_at)
+    if is_needed { at += 1 } else { @samples.remove(at) }
+  }
+}
+
 // `latest` is the sensor's latest reading, which may not have been added yet, and which is no
 // earlier than the instant. Returns none if every reading is later.
 pub fn Track.span_at(self, instant: MonotonicTime, latest: Sample) -> Span? {

@@ -1,0 +1,45 @@
+// A plain model of a group named g, which keeps every reading. Times are since the test began.
+import ./examples { group }
+import ./groups { GroupDraft }
+
+// `number` is none for "nan".
+pub data Report { read_at: Duration, number: Int? }
+pub data Diary { sensor: Text, delay: Duration, limit: Duration?, reports: List<Report> = [] }
+
+pub type Expected = numbers(List<F64>, oldest: Duration, expiry: Duration?) | blamed(origin: Text)
+
+pub fn group_of(diaries: [Diary]) -> GroupDraft {
+  members =
+    diaries.map(diary => "\{\"name\": \"{diary.sensor}\", \"delay_ms\": {diary.delay.ms()}}")
+  group("g", members.join(", "))
+}
+
+// The group's values in a set that's frozen at this time.
+pub fn expected_at(diaries: [Diary], now: Duration) -> Expected {
+  var instant = now
+  for diary in diaries {
+    latest = diary.reports.last() else return :blamed(diary.sensor)
+    is_stale = now - latest.read_at >= (diary.limit else forever)
+    if latest.number is none or is_stale { return :blamed(diary.sensor) }
+    instant = min(instant, latest.read_at - diary.delay)
+  }
+
+  var numbers = List<F64>(), oldest = now, expiries = List<Duration>()
+  for diary in diaries {
+    // When a reading that was measured at the instant would have been read.
+    due = instant + diary.delay
+    before = diary.reports.last_where(report => report.read_at <= due) else return :blamed("g")
+    next = diary.reports.first_where(report => report.read_at >= due) else panic("the latest is")
+    after = diary.reports.last_where(report => report.read_at == next.read_at) else panic("next is")
+    (some(from), some(to)) = (before.number, after.number) else return :blamed("g")
+    slope = F64(to - from) / F64(max((after.read_at - before.read_at).ms(), 1))
+    numbers.push(F64(from) + slope * F64((due - before.read_at).ms()))
+    for used in [before, after] {
+      oldest = min(oldest, used.read_at)
+      if diary.limit is some(limit) { expiries.push(used.read_at + limit) }
+    }
+  }
+
+  if expiries.any(expiry => expiry <= now) { return :blamed("g") }
+  :numbers(numbers, oldest, expiries.min())
+}
