@@ -4,6 +4,7 @@
 import json
 import ./coordinator { Coordinator }
 import ./examples { at, calculation, draft }
+import ./group_model { Diary, Expected, Report, expected_at, group_of }
 import ./plan { Calculation, Draft, Plan, TimeLimit }
 import ./rows { Row }
 
@@ -52,13 +53,31 @@ fn helper_with(formula: Formula, name: Str, inputs: Str, outputs: Str) -> Calcul
 }
 
 // A helper of a random plan. Each input picks one of the values so far, counting from the newest.
-data Design { formula: Formula, inputs: Picks, has_two_outputs: Bool, is_impatient: Bool }
+// Those are either the live values and what comes of them, or the group's.
+data Design {
+  formula: Formula,
+  inputs: Picks,
+  has_two_outputs: Bool,
+  is_impatient: Bool,
+  reads_group: Bool,
+}
+
 type Picks = List<u8> where it.size <= 3
-data Boat { limits: [Pause?; 2], helpers: [Design; 4], is_listed_backward: Bool }
+
+// With `delays`, both sensors are in group g.
+data Boat {
+  limits: [Pause?; 2],
+  delays: [DelayTicks; 2]?,
+  helpers: [Design; 4],
+  is_listed_backward: Bool,
+}
+
+type DelayTicks = Int where 0 <= it <= 10
 
 fn Boat.draft(self) -> Draft {
-  var names: List<Text> = ["a", "b"], helpers = List<Calculation>()
+  var families: List<List<Text>> = [["a", "b"], ["g.a", "g.b"]], helpers = List<Calculation>()
   for number, design in @helpers {
+    edit names = families[Int(design.reads_group and @delays is not none)]
     inputs = design.inputs.map(pick => names[names.size - 1 - pick % names.size]).join(" ")
     outputs = if design.has_two_outputs { "x{number} y{number}" } else { "x{number}" }
     var helper = helper_with(design.formula, "h{number}", inputs, outputs)
@@ -75,8 +94,18 @@ fn Boat.draft(self) -> Draft {
     }
   }
 
+  if @delays is some([a, b]) {
+    written.groups.push(group_of([
+      Diary { sensor: "a", delay: tick_length * a, limit: none },
+      Diary { sensor: "b", delay: tick_length * b, limit: none },
+    ]))
+  }
+
   written
 }
+
+// The helpers and the checks go by the whole part of a group's values. history.tests has the rest.
+fn whole_part(number: F64) -> Int { (number + 1e-6).floor().to_int() else panic("it's small") }
 
 // A value as the display sees it. A missing one names where the trouble began.
 type Shown = number(Int, read_at: Duration) | missing(origin: Text)
@@ -99,7 +128,9 @@ fn sheet_from(line: Str, names: [Text], now: Duration) -> Sheet {
     values[name] = if cell.at("unavailable").opt_text() is some(cause) {
       :missing(cause.cut(':').0)
     } else {
-      :number(cell.at("value").int(), now - cell.at("age_ms").int() * 1ms)
+      value = cell.at("value")
+      number = if name.starts_with("g.") { whole_part(value.float()) } else { value.int() }
+      :number(number, now - cell.at("age_ms").int() * 1ms)
     }
   }
 
@@ -117,7 +148,7 @@ data Process {
   // It has answered while sick since the last row, so the next may still blame it.
   was_sick: Bool = false,
   open: Asked? = none,
-  last_inputs: List<Int>? = none,
+  last_inputs: List<Text>? = none,
   last_answer: Text? = none,
 }
 
@@ -140,6 +171,11 @@ type Voyage {
   now: Duration = 0s,
   // The readings before the first line, and after each.
   sets: List<Sheet>,
+  // The readings of each of the group's sensors, if there's a group.
+  diaries: List<Diary>,
+  // For each set, the group's values if it's frozen at once, or when one of its readings goes
+  // stale.
+  freezes: List<List<(Duration, Expected)>> = [[]],
   last_row: Sheet? = none,
   // Every row so far, and when it came.
   rows: List<(Duration, Sheet)> = [],
@@ -152,7 +188,14 @@ fn Voyage.new(written: Draft) -> Voyage {
   expect plan.steps.size == written.helpers.size
 
   values = Map.of(written.sensors, sensor => (Text(sensor.name), Shown.missing(sensor.name)))
+  diaries = plan.groups.flat_map(group => group.members.map(member => Diary {
+    sensor: member.name,
+    delay: member.delay,
+    limit: written.sensors.first_where(sensor => sensor.name == member.name)?.stale_after,
+  }))
+
   var voyage = Voyage {
+    diaries,
     processes: plan.steps.map(step => Process { helper: step.calculation }),
     coordinator: Coordinator.new(plan),
     sets: [Sheet { set: 0, arrived_at: 0s, values }],
@@ -218,10 +261,18 @@ fn Voyage.sense(edit self, readings: [(Text, Text?)]) {
     text = reading else continue
     line.add(" {name}={text}")
     values[name] = if text.to_int() is some(n) { :number(n, @now) } else { :missing(name) }
+    for edit diary in @diaries {
+      if diary.sensor == name {
+        diary.reports.push(Report { read_at: @now, number: text.to_int() })
+      }
+    }
   }
 
   if not line.is_empty() {
     @sets.push(Sheet { set: @sets.size, arrived_at: @now, values })
+    expiries = @diaries.filter_map(diary => (try diary.reports.last()).read_at + (try diary.limit))
+    times = [@now] + expiries.filter(time => time > @now)
+    @freezes.push(times.map(time => (time, expected_at(@diaries, time))))
   }
 
   @coordinator.record(line, at(@now))
@@ -264,11 +315,12 @@ fn Voyage.advance(edit self) {
         @processes[helper].end(@now)
       }
       :ask(helper, question) => {
-        inputs = question.inputs.map(input => input.text.to_int() else panic("it's an integer"))
+        texts = question.inputs.map(input => input.text)
+        inputs = question.inputs.map(input => whole_part(input.float()))
         edit process = @processes[helper]
-        expect process.is_running and process.open is none and process.last_inputs != inputs
+        expect process.is_running and process.open is none and process.last_inputs != texts
         process.open = Asked { ticket: question.ticket, inputs, time: @now }
-        process.last_inputs = inputs
+        process.last_inputs = texts
       }
       :report(_) => {}
     }
@@ -285,7 +337,9 @@ fn Voyage.check_nothing_is_due(self) {
 
   expect @processes.all(process => process.is_running or @now < process.ended_at + 1s)
   expect (@last_row?.set else 0) == @sets.size - 1
-  if @last_row is some(row) { @check(row, @now) }
+  row = @last_row else return
+  @check(row, @now)
+  expect @shows_group(row, expected_at(@diaries, @now), @now)
 }
 
 // The row is right, if it's written at this time.
@@ -299,7 +353,22 @@ fn Voyage.check(self, row: Sheet, time: Duration) {
     expect row.values[sensor.name] == if is_stale { :missing(sensor.name) } else { reading }
   }
 
+  expect @freezes[row.set].any(((frozen_at, group)) => {
+    frozen_at <= @now and @shows_group(row, group, time)
+  })
+
   for process in @processes { process.check(row) }
+}
+
+// Whether a row that's written at this time has these values for the group.
+fn Voyage.shows_group(self, row: Sheet, group: Expected, time: Duration) -> Bool {
+  every member, diary in @diaries {
+    row.values["g.{diary.sensor}"] == match group {
+      :blamed(origin) => :missing(origin)
+      :numbers(_, _, some(expiry)) if expiry <= time => :missing("g")
+      :numbers(numbers, oldest, _) => :number(whole_part(numbers[member]), oldest)
+    }
+  }
 }
 
 // The helper's outputs are right for the row's own inputs, or are missing for a good reason.
@@ -534,6 +603,27 @@ test "in whatever order helpers fail and recover, rows keep coming with every ot
   boat: Boat,
   habits: [Habit; 4],
 ) {
+  _ = race_by_habit(Boat { ..boat, delays: none }, habits, 0s)
+}
+
+type WithinGap = Int where 1 <= it <= 5
+
+test "nor is a group's value lost, though it goes stale before its sensors' own" (
+  boat: Boat,
+  habits: [Habit; 4],
+  delay: WithinGap,
+) {
+  // The group's instant falls between the last two lines, or on the one before.
+  voyage = race_by_habit(Boat { ..boat, delays: [0, delay] }, habits, line_gap)
+  for (_, row) in voyage.rows {
+    if row.set > 1 {
+      expect row.values["g.b"] == :number(row.set, row.arrived_at - line_gap)
+    }
+  }
+}
+
+// Expects both sensors in every row. Their limit has `slack` beyond what their own values need.
+fn race_by_habit(boat: Boat, habits: [Habit; 4], slack: Duration) -> Voyage {
   var written = Boat { ..boat, is_listed_backward: false }.draft()
   var ready_after = Map<Text, Duration>(), usual_time = 0s, longest_wait = line_gap
   for number, helper in written.helpers {
@@ -545,7 +635,7 @@ test "in whatever order helpers fail and recover, rows keep coming with every ot
   }
 
   // Healthy helpers only just meet this limit, so any time that's lost to the others shows.
-  limit = TimeLimit(line_gap + usual_time + tick_length)
+  limit = TimeLimit(line_gap + usual_time + tick_length + slack)
   for edit sensor in written.sensors { sensor.stale_after = limit }
 
   voyage = race(written, 100, (name, question) => {
@@ -556,4 +646,5 @@ test "in whatever order helpers fail and recover, rows keep coming with every ot
   // Each helper may cost its timeout and one fresh start.
   voyage.expect_steady(["a", "b"], longest_wait + usual_time * 5)
   expect Set.of(voyage.timeouts).size == voyage.timeouts.size
+  voyage
 }
