@@ -13,12 +13,25 @@ pub data Member { name: Text, sensor: Size, angle: Angle?, delay: Duration }
 pub data Group { name: Text, members: List<Member> }
 
 pub fn groups_from(drafts: [GroupDraft], sensors: [Sensor]) -> List<Group> {
+  claim if succeeds {
+    every group in result { group.is_among(sensors) }
+  }
+
   var positions = Map<Text, Size>()
-  for at, sensor in sensors { positions[sensor.name] = at }
+  for at, sensor in sensors {
+    invariant every name, position in positions { position < at and sensors[position].name == name }
+
+    positions[sensor.name] = at
+  }
+
   drafts.map(draft => draft.group(positions))
 }
 
 fn GroupDraft.group(self, positions: Map<Text, Size>) -> Group {
+  claim if succeeds {
+    every member in result.members { positions.get(member.name) == member.sensor }
+  }
+
   if @sensors.size < 2 { fail @mistake("needs at least two sensors") }
 
   var members = List<Member>(), seen = Set<Text>()
@@ -51,3 +64,10 @@ fn GroupDraft.mistake(self, fault: Str) -> Mistake { :bad_group(@name, fault) }
 
 // The name of each sensor's value at the group's instant, such as wind.heading.
 pub fn Group.value_names(self) -> List<Text> { @members.map(member => "{@name}.{member.name}") }
+
+// Each member is the sensor that has its name.
+pub spec fn Group.is_among(self, sensors: [Sensor]) -> Bool {
+  every member in @members {
+    member.sensor < sensors.size and sensors[member.sensor].name == member.name
+  }
+}

@@ -8,6 +8,10 @@ pub Angle is Json
 
 // The number that's `share` of the way from one finite reading to another.
 pub fn interpolate(from: F64, to: F64, share: F64, angle: Angle?) -> F64 {
+  claim if angle is none and from.is_finite() and to.is_finite() and 0.0 <= share <= 1.0 {
+    min(from, to) <= result <= max(from, to)
+  }
+
   kind = angle else return point_between(from, to, share)
   start = kind.wrap(from)
   end = kind.wrap(to)

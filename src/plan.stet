@@ -61,6 +61,7 @@ pub type Plan {
 }
   claim is_in_order(@frozen_names.size, @steps)
   claim have_distinct_names(@sensors)
+  claim every group in @groups { group.is_among(@sensors) }
   claim @frozen_names.size == @sensors.size + @groups.sum(group => group.members.size)
     and every at, sensor in @sensors { @frozen_names[at] == sensor.name }
   // Each input and each column is the value that has its name.
@@ -134,12 +135,19 @@ pub fn Plan.new(draft: Draft) -> Plan {
     every step in result.steps { draft.helpers.has(step.calculation) }
   }
 
+  claim if succeeds {
+    result.frozen_names[result.sensors.size..]
+      == result.groups.flat_map(group => group.value_names())
+  }
+
+  claim if succeeds { mixing.keeps_moments_apart(result) }
+
   if draft.sensors.is_empty() { fail Mistake.no_sensors }
   groups = groups_from(draft.groups, draft.sensors)
   check_names(draft, groups)
 
   var frozen_names = draft.sensors.map(sensor => Text(sensor.name))
-  for group in groups { frozen_names.append(group.value_names()) }
+  frozen_names.append(groups.flat_map(group => group.value_names()))
 
   var sources = Map<Text, Source>(), steps = List<Step>()
   for at, name in frozen_names { sources[name] = :frozen(at) }

@@ -37,9 +37,12 @@ pub type Readings {
     at < @instruments.size and @instruments[at].sensor.name.bytes == name
   }
   claim every at, instrument in @instruments { @positions.get(instrument.sensor.name.bytes) == at }
+  claim every history in @histories {
+    every member in history.group.members { member.sensor < @instruments.size }
+  }
 
 pub fn Readings.new(sensors: [Sensor], groups: [Group]) -> Readings {
-  proved require have_distinct_names(sensors)
+  proved require have_distinct_names(sensors), every group in groups { group.is_among(sensors) }
   claim result.are_for(sensors, groups) and result.line_count == 0 and result.last_line_at is none
   claim every instrument in result.instruments { instrument.latest is none }
 
@@ -54,6 +57,7 @@ pub fn Readings.new(sensors: [Sensor], groups: [Group]) -> Readings {
 pub fn Readings.record(edit self, line: [u8], now: MonotonicTime) {
   claim fails == any word in line.word_list() { not word.has('=') }
   claim if fails { identical(self, old self) } else { @have_taken_in(line, now, old self) }
+  claim every at, history in old @histories { @histories[at].has_kept(old @instruments, history) }
 
   var updates = List<(Size, Number?)>()
   spec words = line.word_list()
@@ -92,9 +96,15 @@ pub fn Readings.freeze(self, now: MonotonicTime) -> ReadingSet? {
   claim (result is none) == (@last_line_at is none)
   claim if result is some(set) { @are_frozen_in(set, now) }
 
+  // Each group's values follow the sensors' and those of the groups before it.
+  claim if result is some(set) {
+    set.values[@instruments.size..]
+      == @histories.flat_map(history => history.values(@instruments, now))
+  }
+
   arrived_at = try @last_line_at
   var values = @instruments.map(instrument => instrument.value(now))
-  for history in @histories { values.append(history.values(@instruments, now)) }
+  values.append(@histories.flat_map(history => history.values(@instruments, now)))
   ReadingSet { number: @line_count, arrived_at, values }
 }
 
@@ -109,8 +119,17 @@ pub fn Readings.next_expiry(self, now: MonotonicTime) -> MonotonicTime? {
     }
   }
 
+  claim every history in @histories {
+    if history.expiry(@instruments, now) is some(expiry) and expiry > now {
+      result is some(time) and time <= expiry
+    }
+  }
+
   var expiries = @instruments.filter_map(instrument => instrument.expiry())
-  expiries.append(@histories.filter_map(history => history.expiry(@instruments, now)))
+  for history in @histories {
+    if history.expiry(@instruments, now) is some(time) { expiries.push(time) }
+  }
+
   expiries.filter(time => time > now).min()
 }
 
