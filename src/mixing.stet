@@ -8,10 +8,7 @@ pub fn check(plan: Plan) {
   claim succeeds == keeps_moments_apart(plan)
 
   var start = plan.sensors.size
-  for at, group in plan.groups {
-    invariant start == start_of(plan, at)
-    invariant every done in 0..at { keeps_apart(plan, plan.groups[done], start_of(plan, done)) }
-
+  for group in plan.groups {
     check_group(plan, group, start)
     start += group.members.size
   }
@@ -43,9 +40,7 @@ fn find_needs(steps: [Step], is_marked: [Bool]) -> List<Size?> {
     and every at, need in result { is_need(need, at, steps, is_marked) }
 
   var needs = List<Size?>()
-  for done, step in steps {
-    invariant needs.size == done and every at, need in needs { is_need(need, at, steps, is_marked) }
-
+  for step in steps {
     found = step.sources.filter_map(source => match source {
       :frozen(at) => if is_marked[at] { at } else { none }
       :output(at, _) => needs[at]

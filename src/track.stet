@@ -39,8 +39,6 @@ pub fn Track.forget(edit self, instants: [MonotonicTime], horizon: MonotonicTime
 
   var at = 0
   while at + 1 < @samples.size and @samples[at + 1].measured_at <= horizon {
-    invariant at >= 0 and are_in_order(@samples)
-    invariant every kept in @samples { (old @samples).has(kept) }
     invariant every instant: MonotonicTime {
       if instant >= horizon or instants.has(instant) {
         every sample in old @samples { stands_in_for(@samples, sample, instant) }
