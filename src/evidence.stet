@@ -1,5 +1,5 @@
 // What it means for a row to be true, in terms of the frozen readings and the helpers' recorded
-// answers alone. The rules here follow a value all the way back to the sensors, where those in
+// answers alone. The rules here follow a value all the way back to the set, where those in
 // worksheet.stet go back one step. None of this runs.
 part proofs/evidence
 
@@ -72,7 +72,7 @@ spec fn Evidence.expires_at(self, expiry: Expiry, source: Source) -> Bool {
   }
 }
 
-// The cause names a sensor or a helper that the value depends on, and which has that problem.
+// The cause names a sensor, group or helper that the value depends on, and which has that problem.
 spec fn Evidence.is_to_blame(self, cause: Cause, source: Source) -> Bool {
   decreases depth(source)
 

@@ -205,13 +205,22 @@ spec fn History.are_spans_at(
   }
 }
 
+// The dating is no fresher than any of these readings, and goes stale only when one of them does.
 spec fn History.are_behind(self, spans: [Span], dating: Dating, instruments: [Instrument]) -> Bool {
-  every at, member in @group.members {
+  (every at, member in @group.members {
     spans.get(at) is some(span)
       and instruments.get(member.sensor) is some(instrument)
       and is_behind(span.before, dating, instrument)
       and is_behind(span.after, dating, instrument)
-  }
+  })
+    and if dating.expiry is some(expiry) {
+      any at, member in @group.members {
+        spans.get(at) is some(span)
+          and instruments.get(member.sensor)?.sensor.stale_after is some(limit)
+          and (expiry.time == span.before.read_at + limit
+            or expiry.time == span.after.read_at + limit)
+      }
+    }
 }
 
 // The value is no newer than this reading, and goes stale no later.
