@@ -7,8 +7,10 @@ they fall behind. It's for Linux.
     stet build                                       # writes tmp/main
     tmp/main --check demo/plan.json                  # prints the order of the calculations
     python3 demo/tack.py | tmp/main demo/plan.json   # five seconds of a yacht tacking
+    python3 demo/tack.py --slow-wind | tmp/main demo/grouped.json
 
-In the demo the heading swings by 90 degrees, and `wind_direction` stays at 225 in every row.
+In the demo the heading swings by 90 degrees, and `wind_direction` stays at 225 in every row. In the
+second, the wind comes only once a second, and a group keeps it within a degree of that from set 3.
 
 ## The plan
 ```json
@@ -24,8 +26,8 @@ In the demo the heading swings by 90 degrees, and `wind_direction` stays at 225 
   ]
 }
 ```
-Helpers may come in any order, and an input is a sensor or another helper's output. `run` is a line
-for /bin/sh, which starts in the working folder, so use only plans that you trust.
+Helpers may come in any order, and an input is a sensor, a group's value or another helper's output.
+`run` is a line for /bin/sh, which starts in the working folder, so use only plans that you trust.
 
 | Optional field | Default | Meaning |
 |-|-|-|
@@ -34,7 +36,44 @@ for /bin/sh, which starts in the working folder, so use only plans that you trus
 | a helper's `hung_after_ms` | 10000 | How much longer it may take before it's killed |
 
 The wait for helpers counts toward a reading's age. So set `stale_after_ms` above the time between
-readings plus the time that a row may take, or a working sensor will be shown as too old.
+readings plus the time that a row may take, or a working sensor will be shown as too old. A
+tighter limit may also blank values just after a helper fails.
+
+## Groups
+When instruments report on separate lines, a new heading meets an old wind. A group brings two or
+more sensors to one instant. Put it beside `sensors` and `helpers`:
+```json
+"groups": [{"name": "wind", "sensors": [
+  {"name": "heading", "angle": "compass"},
+  {"name": "apparent_angle", "angle": "signed", "delay_ms": 300},
+  {"name": "boat_speed"}]}]
+```
+It gives one new value per sensor, such as `wind.heading`. Rows list these between the sensors, which
+stay live, and the helpers' outputs. A sensor may be in several groups.
+
+| Optional field | Default | Meaning |
+|-|-|-|
+| `angle` | not an angle | Degrees that go the short way round. A `compass` value is at least 0 and under 360, and a `signed` one is over -180 and at most 180 |
+| `delay_ms` | 0 | How long before it's read that a reading was measured, as a whole number up to 10000 |
+
+- The instant is the earliest time at which one of the sensors' latest readings was measured. Each
+  value is that sensor's reading at that time, or is on the straight line between its nearest
+  readings on either side. Nothing is guessed forward, so a group lags as its slowest sensor does.
+- The values are available together or not at all. They have the reason of the group's first
+  unavailable sensor. If it's an earlier reading that's missing, isn't a number or is too old, the
+  reason begins with the group's name.
+- A plan is refused if a helper depends on a group's value and also on another group's, or on the
+  live value of one of that group's sensors, even through other helpers.
+
+**Choosing limits.** Every reading that a group uses is behind all of its values, and its age runs
+from when it was read. Those readings are older than the latest, so a sensor in a group needs a
+longer `stale_after_ms`. Set it above the sum of:
+1. the time between its own readings,
+2. the longest time between readings plus `delay_ms` of any sensor in the group, and
+3. the time that a row may take.
+
+With the group above, a compass at 10 Hz, a wind at 1 Hz and rows that take 250 ms, that's over
+100 + 1300 + 250 for `heading`, and over 1000 + 1300 + 250 for `apparent_angle`.
 
 ## Readings and rows
 Each line of standard input, such as `heading=181.5 speed=7`, is one moment and makes the next set.
@@ -80,17 +119,19 @@ src/evidence.stet defines when a row is true, and `Coordinator.advance` has the 
 | Proved | Only tested |
 |-|-|
 | **Sets.** A line gives each sensor that it names its last reading on that line, dated then, and leaves the others alone. A damaged line changes nothing. A frozen set has each sensor's latest reading, date and expiry, or the reason that it has none. Nothing changes a set while it's worked on. | Splitting the input into lines, ignoring a byte-order mark, reading a number's text, and passing in the right time |
-| **One moment.** Each number in a row is that set's reading, or its helper's recorded answer to numbers of which the same is true. An answer is recorded only from a line with the open question's ticket, against that question's inputs. | That a line is credited to the process that printed it |
+| **Groups.** A set's group values are all there, with one date and one expiry, or all have one reason: the first unavailable sensor's, or else one in the group's name. Each number is worked out for the group's one instant, from the nearest kept readings of its own sensor on either side. None is dated later than any of those, and they expire when the first of those reaches its limit. Only a sensor's own readings are kept for it. A number that isn't an angle lies between the two floats that it's worked out from. | Which point on the line it is, angles, and turning a number's text into a float and back. That the readings which are needed are kept, that memory stays small, and that a group has values whenever it can |
+| **One moment.** Each number in a row is one of that set's values, or its helper's recorded answer to numbers of which the same is true. An answer is recorded only from a line with the open question's ticket, against that question's inputs. | That a line is credited to the process that printed it |
 | **Questions.** Each carries its helper's own inputs, in order and all from one set, and is queued once, for that helper. The event loop sends a helper only questions that were queued for it. A helper isn't given the same inputs twice in a row between restarts. | Their text, that each is sent just once, and that a restart starts a new process |
-| **Failures.** No number depends on a helper that's down when the row is made. A missing value names a sensor or a helper that it depends on, and which has that problem, or has had it since the last row. One helper's line or failure changes nothing that's recorded of another. If a helper has timed out, failed or recovered, a set with a stale reading that the newest renews gets no row, unless that helper was already set aside. | Noticing an exit, killing and restarting, asking a helper again after its trouble, telling that a reading is renewed, and that in the end no order of failures, restarts and recoveries blanks another value |
+| **Failures.** No number depends on a helper that's down when the row is made. A missing value names a sensor, a group or a helper that it depends on, and which has that problem, or has had it since the last row. One helper's line or failure changes nothing that's recorded of another. If a helper has timed out, failed or recovered, a set with a stale value that the newest renews gets no row, unless that helper was already set aside. | Noticing an exit, killing and restarting, asking a helper again after its trouble, telling that a reading is renewed, and that in the end no order of failures, restarts and recoveries blanks another value |
 | **Keeping up.** A row is held up only while a healthy helper has an open question, and a helper stops being healthy when its answer is overdue. Otherwise the last row is for the newest set, whichever helpers are down. Only the newest set is ever begun, and rows never go back. A set that's been begun is skipped only after a pause for restarts or by setting one more helper aside, which is asked nothing until that work has a row. A start puts off time limits by just the time between two readings of the clock. The display's task is offered every row that's made, and no other. | That the event loop wakes on time, so that rows do keep coming, that no timeout is waited out twice between two rows, that those readings of the clock span just the start, and what the display's task writes, with or without `--pace` |
 | **Ages.** No number is dated later than any reading behind it, and ages round up. A number becomes unavailable when a reading behind it reaches its limit, and no sooner. That's applied to each value as the row is turned into JSON. | That a date is exactly the oldest reading's, the JSON's text, and that the clock is read as the row is written |
-| **Plans.** Each input and each value in a row comes from a sensor or an output of that name. Each helper reads only sensors and earlier helpers. | Refusing a bad plan, and that no helper or value is left out |
+| **Plans.** Each input and each value in a row comes from a sensor, a group's value or an output of that name. Each helper reads only sensors, groups and earlier helpers. No accepted plan has a helper that depends on a group's value and also on another group's, or on one of its sensors' live values, however indirectly. | Refusing other bad plans, reading a group's angles and delays, and that no helper, group or value is left out |
 | | **Processes,** pipes and signals, including that no helper outlives the coordinator |
 | **The log.** Bytes that are handed to the backlog are added unchanged if it holds under 1 MiB, and are otherwise counted as lost. | That they're read and written, and that a log which is flooded, stalled or gone costs no value or row |
 
 src/voyage.tests runs random plans, limits and failures against a plain model. At every step it
-checks the rows' JSON, and that nothing is held up or overdue. src/main.tests runs the whole program
-on a simulated machine with faults, and test/ uses real processes. Indexes and arithmetic that the
-compiler can't show to be safe are checked at run time, and would end the program. So is the
-length of each reason, once it's been cut.
+checks the rows' JSON, and that nothing is held up or overdue. src/history.tests checks groups
+against a model that keeps every reading. src/main.tests runs the whole program on a simulated
+machine with faults, and test/ uses real processes. Indexes and arithmetic that the compiler can't
+show to be safe are checked at run time, and would end the program. So is the length of each reason,
+once it's been cut, and that each of a group's numbers is finite.
