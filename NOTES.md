@@ -34,8 +34,8 @@ None.
 - A row is skipped for the newest set's if a sensor's or a group's value in it has gone stale, the
   newest has it fresh, and a helper has failed, recovered or answered late since the last row. Such
   helpers are set aside: they aren't asked until the next row, which shows their last trouble.
-  Another skip takes another such helper. A row that went stale because of the time spent on restarts
-  is skipped too.
+  Another skip takes another such helper. A row that went stale because of the time spent on
+  restarts is skipped too.
 - A row that goes stale while it waits for the display is passed over if that sensor or group has a
   fresh value, since a failing helper may be holding up the next. That next one is always written.
 - An `error` answer that comes in time is a healthy helper's, however slow it is.
@@ -65,13 +65,16 @@ None.
 - For a group, a reading was measured when it was read, less its `delay_ms`. The group's instant is
   the earliest time at which one of its sensors' latest readings was measured.
 - Of a sensor's readings with the same time, the last counts. Lines that are read together have the
-  same time. Otherwise every line counts for a group, even if its set was skipped.
-- A sensor measured at just the instant gives that reading. Any other gives the point on the straight
-  line between its nearest readings on either side, and equal readings give exactly that number.
-- Angles go the short way round, and upward for exactly half a turn, as from 76.1 to 256.1. A group's
-  angle is put in its range even when it's a single reading. The sensor's own value is left as it is.
+  same time. Otherwise every line counts for a group, even if its set was skipped. Nothing is read
+  while a process is being started, so to a group a slow start is a gap in the readings.
+- A sensor measured at just the instant gives that reading. Any other gives the point on the
+  straight line between its nearest readings on either side, and equal readings give exactly that
+  number.
+- Angles go the short way round, and upward for exactly half a turn, as from 76.1 to 256.1. A
+  group's angle is put in its range even when it's a single reading. The sensor's own value is left
+  as it is.
 - A group's values have the reason of its first sensor that's unavailable when the set is frozen.
   Otherwise the reason begins with the group's name, even if a reading goes stale while a row waits.
 - A plan is refused if a group has under two sensors, an unknown or repeated one, a bad `angle` or
-  `delay_ms`, the name of a sensor, a helper or another group, or a value whose name is taken. It may
-  have the name of a helper's output.
+  `delay_ms`, the name of a sensor, a helper or another group, or a value whose name is taken. It
+  may have the name of a helper's output.
