@@ -1,7 +1,9 @@
 # Notes
 
 ## Open questions about the spec
-None.
+- Should a backup stand in within a group? The ticket for backups doesn't mention groups. For now it
+  doesn't, since rule 8 asks for a sensor's own readings and only a sensor's value may have `from`.
+  So `wind.boat_speed` goes blank with the paddle wheel, even while `boat_speed` has its backup's.
 
 ## Rules that must always hold
 1. Every number in a row comes from the readings as they stood at that row's own set.
@@ -17,8 +19,12 @@ None.
 8. All of a group's values in a row are for one instant, and are available together or not at all.
    Each lies between real readings of its sensor on either side of it. Nothing is guessed forward.
 9. No accepted plan lets a helper mix a group's instant with another group's, or with its sensors'
-   live values, directly or through other helpers.
+   live values, directly or through other helpers. That includes a live value that may stand in for
+   another sensor, as its backup.
 10. Memory doesn't grow while an instrument is silent.
+11. A backup stands in only in a set where the sensor's own reading is unavailable, and the row
+    always says when it does.
+12. A backup's number is never shown past the backup's limit, or as newer than it is.
 
 ## Other rules that a user would notice
 - A restarted helper is asked afresh. One that answers `error` isn't restarted, or asked again until
@@ -37,7 +43,8 @@ None.
   Another skip takes another such helper. A row that went stale because of the time spent on
   restarts is skipped too.
 - A row that goes stale while it waits for the display is passed over if that sensor or group has a
-  fresh value, since a failing helper may be holding up the next. That next one is always written.
+  fresh value, even a backup's in the same set, since a failing helper may be holding up the next.
+  That next one is always written, and so is the last row of all.
 - An `error` answer that comes in time is a healthy helper's, however slow it is.
 - Numbers are 64-bit floats in their shortest spelling, so `045.0` is 45 and isn't a change from it.
 - A reading that isn't a number, such as `wind=nan`, makes that sensor unavailable.
@@ -73,8 +80,16 @@ None.
 - Angles go the short way round, and upward for exactly half a turn, as from 76.1 to 256.1. A
   group's angle is put in its range even when it's a single reading. The sensor's own value is left
   as it is.
-- A group's values have the reason of its first sensor that's unavailable when the set is frozen.
-  Otherwise the reason begins with the group's name, even if a reading goes stale while a row waits.
+- A group's values have the reason of its first sensor whose own reading is unavailable when the set
+  is frozen. Otherwise the reason begins with the group's name, even if a reading goes stale while a
+  row waits.
 - A plan is refused if a group has under two sensors, an unknown or repeated one, a bad `angle` or
   `delay_ms`, the name of a sensor, a helper or another group, or a value whose name is taken. It
   may have the name of a helper's output.
+- A sensor that's unavailable when a set is frozen, for any reason, has its backup's reading in that
+  set if that's available, with the backup's age and limit. Otherwise it has its own reason.
+- The instrument is chosen only when the set is frozen. If its reading goes stale while the row
+  waits, the value is unavailable in that instrument's name, and has no `from`.
+- A change of instrument gives a row, even if the number is the same.
+- A plan is refused if a backup isn't a sensor, is the sensor itself, or has a backup of its own. A
+  `backup` of null means none.
