@@ -54,3 +54,13 @@ pub fn diamond() -> Plan {
     panic("{mistake}")
   }
 }
+
+// Each pair is a sensor and its backup.
+pub fn with_backups(take written: Draft, pairs: [(Str, Str)]) -> Draft {
+  for (name, backup) in pairs {
+    edit sensor = written.sensors.first_where(each => each.name == name) else panic("it's a sensor")
+    sensor.backup = backup
+  }
+
+  written
+}

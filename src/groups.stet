@@ -1,7 +1,7 @@
 // The plan's groups: sensors whose readings are to be brought to one instant.
 import json { Json, RawJson }
 import ./interpolation { Angle }
-import ./plan { Mistake, Name, Sensor }
+import ./plan { Mistake, Name, Sensor, positions_of }
 
 // A group as it's written. Angles and delays are read later, so that a bad one can name its group.
 pub data GroupDraft is Json { name: Name, sensors: List<MemberDraft> = [] }
@@ -17,13 +17,7 @@ pub fn groups_from(drafts: [GroupDraft], sensors: [Sensor]) -> List<Group> {
     every group in result { group.is_among(sensors) }
   }
 
-  var positions = Map<Text, Size>()
-  for at, sensor in sensors {
-    invariant every name, position in positions { position < at and sensors[position].name == name }
-
-    positions[sensor.name] = at
-  }
-
+  positions = positions_of(sensors)
   drafts.map(draft => draft.group(positions))
 }
 

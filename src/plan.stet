@@ -2,6 +2,7 @@
 import graph { Graph }
 import json { Json }
 import time
+import ./backups { Backup, are_backups_of, backups_from }
 import ./groups { Group, GroupDraft, groups_from }
 import ./mixing
 
@@ -16,7 +17,21 @@ const name_characters =
 
 fn is_name(text: Str) -> Bool { text.size > 0 and text.skip(0, name_characters) == text.size }
 
-pub data Sensor { name: Name, stale_after: TimeLimit? = none }
+// `backup` may be any text, so that a bad one can be refused in its sensor's name.
+pub data Sensor { name: Name, stale_after: TimeLimit? = none, backup: Text? = none }
+
+pub fn positions_of(sensors: [Sensor]) -> Map<Text, Size> {
+  claim every name, at in result { at < sensors.size and sensors[at].name == name }
+
+  var positions = Map<Text, Size>()
+  for at, sensor in sensors {
+    invariant every name, position in positions { position < at and sensors[position].name == name }
+
+    positions[sensor.name] = at
+  }
+
+  positions
+}
 
 pub data Calculation {
   name: Name,
@@ -52,6 +67,8 @@ pub data Column { name: Text, source: Source }
 // A plan whose steps are in dependency order.
 pub type Plan {
   pub readonly sensors: List<Sensor>,
+  // Each sensor's backup, if it has one.
+  pub readonly backups: List<Backup?>,
   pub readonly groups: List<Group>,
   // The name of each value in a frozen set: the sensors', and then the groups'.
   pub readonly frozen_names: List<Text>,
@@ -61,6 +78,7 @@ pub type Plan {
 }
   claim is_in_order(@frozen_names.size, @steps)
   claim have_distinct_names(@sensors)
+  claim are_backups_of(@backups, @sensors)
   claim every group in @groups { group.is_among(@sensors) }
   claim @frozen_names.size == @sensors.size + @groups.sum(group => group.members.size)
     and every at, sensor in @sensors { @frozen_names[at] == sensor.name }
@@ -109,6 +127,7 @@ pub type Mistake =
   | no_sensors
   | repeated_value(Text)
   | repeated_helper(Text)
+  | bad_backup(sensor: Text, backup: Text, fault: Text)
   | bad_group(name: Text, fault: Text)
   | unknown_input(helper: Text, input: Text)
   | cycle(List<Text>)
@@ -120,6 +139,7 @@ pub Mistake is Shown {
       :no_sensors => "there are no sensors"
       :repeated_value(name) => "two values are named {name}"
       :repeated_helper(name) => "two helpers are named {name}"
+      :bad_backup(sensor, backup, fault) => "sensor {sensor} has the backup {backup}, which {fault}"
       :bad_group(name, fault) => "group {name} {fault}"
       :unknown_input(helper, input) => "{helper} needs {input}, which nothing provides"
       :cycle(names) => "helpers need each other's answers: {names.join(" needs ")}"
@@ -145,6 +165,7 @@ pub fn Plan.new(draft: Draft) -> Plan {
   if draft.sensors.is_empty() { fail Mistake.no_sensors }
   groups = groups_from(draft.groups, draft.sensors)
   check_names(draft, groups)
+  backups = backups_from(draft.sensors)
 
   var frozen_names = draft.sensors.map(sensor => Text(sensor.name))
   frozen_names.append(groups.flat_map(group => group.value_names()))
@@ -162,7 +183,7 @@ pub fn Plan.new(draft: Draft) -> Plan {
   }
 
   columns = sources.map((name, source) => Column { name, source })
-  plan = Plan { sensors: draft.sensors, groups, frozen_names, steps, columns }
+  plan = Plan { sensors: draft.sensors, backups, groups, frozen_names, steps, columns }
   mixing.check(plan)
   plan
 }
@@ -228,9 +249,13 @@ fn find_sources(calculation: Calculation, known: Map<Text, Source>) -> List<Sour
   sources
 }
 
-// Lists the groups, and then the calculations in the order that they're worked out.
+// Lists the backups and the groups, and then the calculations in the order that they're worked out.
 pub fn Plan.outline(self) -> Text {
   var text = "sensors: {@sensors.map(sensor => sensor.name).join(" ")}\n"
+  for sensor in @sensors {
+    if sensor.backup is some(backup) { text.add("{sensor.name}: backup {backup}\n") }
+  }
+
   for group in @groups {
     sensors = group.members.map(member => member.name)
     text.add("{group.name}: {sensors.join(" ")} -> {group.value_names().join(" ")}\n")

@@ -1,4 +1,4 @@
-import ./examples { calculation, draft, group, grouped, h_and_w }
+import ./examples { calculation, draft, group, grouped, h_and_w, with_backups }
 
 test "helpers are put in dependency order, and their inputs are traced" {
   plan = Plan.new(draft("a b", [calculation("last", "y b", "z"), calculation("first", "a", "x y")]))
@@ -146,4 +146,25 @@ test "a plan is refused just when a helper mixes moments, however indirectly" (p
   written.groups.push(group("k", `{"name": "w"}, {"name": "sail"}`))
   mistake = refusal(written)
   expect if mixers.is_empty() { mistake == "none" } else { mixers.has(mistake.cut(' ').0) }
+}
+
+test "backups are listed straight after the sensors, in the plan's order" {
+  written = with_backups(grouped([calculation("x", "h", "x")]), [("sail", "w"), ("h", "w")])
+  expect Plan.new(written).outline().lines()
+    == ["sensors: h w sail", "h: backup w", "sail: backup w", "g: h w -> g.h g.w", "x: h -> x"]
+}
+
+fn mistake_in_backups(pairs: [(Str, Str)]) -> Text {
+  refusal(with_backups(grouped([calculation("x", "h", "x")]), pairs))
+}
+
+test "a backup has to be another sensor, with no backup of its own" {
+  name = each("nothing", "x", "g", "g.h", "a b", "")
+  expect mistake_in_backups([("sail", name)])
+    == "sensor sail has the backup {name}, which isn't a sensor"
+  expect mistake_in_backups([("w", "w")]) == "sensor w has the backup w, which is the sensor itself"
+  expect mistake_in_backups([("sail", "h"), ("h", "w")])
+    == "sensor sail has the backup h, which has a backup of its own"
+  expect mistake_in_backups([("h", "w"), ("w", "h")])
+    == "sensor h has the backup w, which has a backup of its own"
 }

@@ -1,0 +1,39 @@
+// The plan's backups: sensors whose readings stand in for those of others.
+import ./plan { Mistake, Sensor, positions_of }
+
+// A sensor's backup, and the backup's position among the plan's sensors.
+pub data Backup { name: Text, sensor: Size }
+
+// Returns each sensor's backup, or none for a sensor that has none.
+pub fn backups_from(sensors: [Sensor]) -> List<Backup?> {
+  claim if succeeds { are_backups_of(result, sensors) }
+
+  positions = positions_of(sensors)
+  sensors.map(sensor => backup_of(sensor, sensors, positions))
+}
+
+fn backup_of(sensor: Sensor, sensors: [Sensor], positions: Map<Text, Size>) -> Backup? {
+  name = try sensor.backup
+  at = positions.get(name) else fail Mistake.bad_backup(sensor.name, name, "isn't a sensor")
+  if name == sensor.name {
+    fail Mistake.bad_backup(sensor.name, name, "is the sensor itself")
+  }
+
+  if sensors[at].backup is not none {
+    fail Mistake.bad_backup(sensor.name, name, "has a backup of its own")
+  }
+
+  Backup { name, sensor: at }
+}
+
+// Each is the sensor that was asked for, which has no backup of its own.
+pub spec fn are_backups_of(backups: [Backup?], sensors: [Sensor]) -> Bool {
+  backups.size == sensors.size and every at, sensor in sensors {
+    backups[at]?.name == sensor.backup
+      and if backups[at] is some(backup) {
+        backup.sensor < sensors.size
+          and sensors[backup.sensor].name == backup.name
+          and sensors[backup.sensor].backup is none
+      }
+  }
+}
