@@ -25,7 +25,7 @@ pub spec fn Evidence.supports(self, row: Row) -> Bool {
 
 spec fn Evidence.explains(self, value: Value, source: Source) -> Bool {
   match value {
-    :known(number, dating) => @leads_to(number, source)
+    :known(number, dating, _) => @leads_to(number, source)
       and @is_honest(dating, source)
       and if dating.expiry is some(expiry) { @expires_at(expiry, source) }
     :unavailable(cause) => @is_to_blame(cause, source)
@@ -37,7 +37,7 @@ spec fn Evidence.leads_to(self, number: Number, source: Source) -> Bool {
   decreases depth(source)
 
   match source {
-    :frozen(at) => @set.values.get(at) is some(:known(reading, _)) and reading == number
+    :frozen(at) => @set.values.get(at) is some(:known(reading, _, _)) and reading == number
     :output(at, position) => @before.get(at) is some(helper)
       and helper.state is :answered(asked, :numbers(answer))
       and answer.get(position) == number
@@ -53,7 +53,7 @@ spec fn Evidence.is_honest(self, dating: Dating, source: Source) -> Bool {
   decreases depth(source)
 
   match source {
-    :frozen(at) => @set.values.get(at) is some(:known(_, own)) and dating.is_no_fresher_than(own)
+    :frozen(at) => @set.values.get(at) is some(:known(_, own, _)) and dating.is_no_fresher_than(own)
     :output(at, _) => every input in @sources(at) {
       depth(input) <= at and @is_honest(dating, input)
     }
@@ -65,7 +65,7 @@ spec fn Evidence.expires_at(self, expiry: Expiry, source: Source) -> Bool {
   decreases depth(source)
 
   match source {
-    :frozen(at) => @set.values.get(at) is some(:known(_, own)) and own.expiry == expiry
+    :frozen(at) => @set.values.get(at) is some(:known(_, own, _)) and own.expiry == expiry
     :output(at, _) => any input in @sources(at) {
       depth(input) <= at and @expires_at(expiry, input)
     }

@@ -35,7 +35,7 @@ pub fn dated(elapsed: Duration) -> Dating { Dating { read_at: at(elapsed) } }
 
 pub fn describe(value: Value) -> Text {
   match value {
-    :known(number, _) => number.text
+    :known(number, _, _) => number.text
     :unavailable(cause) => "{cause}"
   }
 }

@@ -41,8 +41,8 @@ pub fn History.values(self, instruments: [Instrument], now: MonotonicTime) -> Li
 
   // They're all there, with one date and one expiry, or they all have one reason.
   claim every value in result {
-    if result[0] is :known(_, dating) {
-      value is :known(_, own) and own == dating
+    if result[0] is :known(_, dating, _) {
+      value is :known(_, own, _) and own == dating
     } else {
       value == result[0]
     }
@@ -52,14 +52,14 @@ pub fn History.values(self, instruments: [Instrument], now: MonotonicTime) -> Li
   claim every at, member in @group.members {
     if instruments[member.sensor].value(now) is :unavailable(cause)
         and every earlier in @group.members[..at] {
-          instruments[earlier.sensor].value(now) is :known(_, _)
+          instruments[earlier.sensor].value(now) is :known(_, _, _)
         } {
       result[0] == :unavailable(cause)
     }
   }
 
   claim if every member in @group.members {
-    instruments[member.sensor].value(now) is :known(_, _)
+    instruments[member.sensor].value(now) is :known(_, _, _)
   } {
     every value in result {
       if value is :unavailable(cause) { cause.origin == @group.name }
@@ -67,13 +67,13 @@ pub fn History.values(self, instruments: [Instrument], now: MonotonicTime) -> Li
   }
 
   // Each number is for the same instant, from its own sensor's readings on either side of that.
-  claim if result.first() is some(:known(_, dating)) {
+  claim if result.first() is some(:known(_, dating, _)) {
     any instant: MonotonicTime, spans: List<Span> {
       @is_instant(instant, instruments)
         and @are_spans_at(spans, instant, instruments)
         and @are_behind(spans, dating, instruments)
         and every at, member in @group.members {
-          result[at] is :known(number, _) and number == number_at(instant, spans[at], member)
+          result[at] is :known(number, _, _) and number == number_at(instant, spans[at], member)
         }
     }
   }
@@ -84,14 +84,14 @@ pub fn History.values(self, instruments: [Instrument], now: MonotonicTime) -> Li
 
   List.filled_by(@group.members.size, at => {
     number = number_at(alignment.instant, alignment.spans[at], @group.members[at])
-    Value.known(number, alignment.dating).as_of(now)
+    Value.known(number, alignment.dating, none).as_of(now)
   })
 }
 
 // When those values go stale, if there are any and no newer reading comes.
 pub fn History.expiry(self, instruments: [Instrument], now: MonotonicTime) -> MonotonicTime? {
   proved require every member in @group.members { member.sensor < instruments.size }
-  claim if @values(instruments, now).first() is some(:known(_, dating)) {
+  claim if @values(instruments, now).first() is some(:known(_, dating, _)) {
     result == dating.expiry?.time
   }
 

@@ -21,7 +21,7 @@ fn Readings.after(edit self, ms: Int, line: Str) -> Text {
   @record(line, now) catch _ { panic("the line is whole") }
   set = @freeze(now) else panic("there are readings")
   match (set.values[2], set.values[3]) {
-    (:known(h, dating), :known(w, other)) if dating == other =>
+    (:known(h, dating, _), :known(w, other, _)) if dating == other =>
       "{h.text} {w.text}, {(now - dating.read_at).ms()} ms old"
     else => {
       expect set.values[2] == set.values[3]
@@ -122,7 +122,7 @@ fn expect_as_modeled(readings: Readings, diaries: [Diary], now: Duration) {
     match expected {
       :blamed(origin) => expect value is :unavailable(cause) and cause.origin == origin
       :numbers(numbers, oldest, expiry) => {
-        expect value is :known(number, dating)
+        expect value is :known(number, dating, _)
           and number.float().is_near(numbers[member], 1e-9)
           and dating.read_at == at(oldest)
           and dating.expiry?.time == expiry.map(time => at(time))

@@ -11,9 +11,9 @@ pub data ReadingSet { number: Int, arrived_at: MonotonicTime, values: List<Value
 // Whether it has a fresh number in place of an earlier one that went stale after `since`.
 pub fn ReadingSet.renews(self, earlier: [Value], since: MonotonicTime, now: MonotonicTime) -> Bool {
   any at, value in earlier {
-    value.as_of(since) is :known(_, _)
+    value.as_of(since) is :known(_, _, _)
       and value.as_of(now) is :unavailable(_)
-      and @values.get(at)?.as_of(now) is some(:known(_, _))
+      and @values.get(at)?.as_of(now) is some(:known(_, _, _))
   }
 }
 
@@ -141,7 +141,7 @@ pub fn Instrument.value(self, now: MonotonicTime) -> Value {
   reading = @latest else return @unavailable(:no_reading)
   number = reading.number else return @unavailable(:not_a_number)
   expiry = @expiry().map(time => Expiry { time, origin: @sensor.name })
-  Value.known(number, Dating { read_at: reading.arrived_at, expiry }).as_of(now)
+  Value.known(number, Dating { read_at: reading.arrived_at, expiry }, none).as_of(now)
 }
 
 fn Instrument.unavailable(self, problem: Problem) -> Value {
@@ -212,7 +212,7 @@ spec fn Instrument.is_shown_by(self, value: Value, now: MonotonicTime) -> Bool {
     return @is_blamed_by(value, :stale)
   }
 
-  value is :known(number, dating)
+  value is :known(number, dating, _)
     and reading.number == number
     and dating.read_at == reading.arrived_at
     and if @sensor.stale_after is some(limit) {

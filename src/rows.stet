@@ -62,8 +62,10 @@ pub fn Row.line(self, now: MonotonicTime, time: Moment) -> Text {
 
 fn value_json(value: Value, now: MonotonicTime) -> json.Writer {
   match value {
-    :known(number, dating) =>
-      json.object().raw("value", number.text).int("age_ms", age_ms(dating.read_at, now))
+    :known(number, dating, backup) => {
+      cell = json.object().raw("value", number.text).int("age_ms", age_ms(dating.read_at, now))
+      if backup is some(name) { cell.text("from", name) } else { cell }
+    }
     :unavailable(cause) => json.object().text("unavailable", "{cause}")
   }
 }

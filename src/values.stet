@@ -14,7 +14,9 @@ pub fn Number.of(float: F64) -> Number {
 
 pub fn Number.float(self) -> F64 { @text.to_float() else panic("it's a float's spelling") }
 
-pub type Value = known(number: Number, dating: Dating) | unavailable(Cause)
+// `backup` names the sensor that a reading came from, if it stands in for another's. What's worked
+// out from such a reading has none.
+pub type Value = known(number: Number, dating: Dating, backup: Text?) | unavailable(Cause)
 
 // When the oldest reading behind a number arrived, and when the first of them goes stale.
 pub data Dating { read_at: MonotonicTime, expiry: Expiry? = none }
@@ -36,13 +38,13 @@ pub spec fn Dating.is_no_fresher_than(self, other: Dating) -> Bool {
 
 // The value as it may be shown at `now`.
 pub fn Value.as_of(self, now: MonotonicTime) -> Value {
-  claim if self is :known(_, dating) and dating.expiry is some(expiry) and expiry.time <= now {
+  claim if self is :known(_, dating, _) and dating.expiry is some(expiry) and expiry.time <= now {
     result is :unavailable(cause) and cause.origin == expiry.origin and cause.problem == :stale
   } else {
     result == self
   }
 
-  if self is :known(_, dating) and dating.expiry is some(expiry) and now >= expiry.time {
+  if self is :known(_, dating, _) and dating.expiry is some(expiry) and now >= expiry.time {
     return :unavailable(Cause { origin: expiry.origin, problem: :stale })
   }
 

@@ -45,7 +45,7 @@ pub fn gather(sources: [Source], set: ReadingSet, outcomes: [Outcome]) -> Outcom
   var numbers = List<Number>(), combined = Dating { read_at: set.arrived_at }
   for source in sources {
     match value_of(source, set, outcomes) else return :pending {
-      :known(number, dating) => {
+      :known(number, dating, _) => {
         numbers.push(number)
         combined.include(dating)
       }
@@ -61,7 +61,7 @@ pub fn value_of(source: Source, set: ReadingSet, outcomes: [Outcome]) -> Value? 
   match source {
     :frozen(at) => set.values[at]
     :output(at, position) => match outcomes[at] {
-      :numbers(numbers, dating) => :known(numbers[position], dating)
+      :numbers(numbers, dating) => :known(numbers[position], dating, none)
       :unavailable(cause) => :unavailable(cause)
       :pending => none
     }
@@ -118,7 +118,7 @@ pub spec fn is_justified(
       or (helper.trouble is none
         and not helper.is_set_aside
         and not has_answered
-        and every source in sources { entry(source, set, outcomes) is some(:known(_, _)) })
+        and every source in sources { entry(source, set, outcomes) is some(:known(_, _, _)) })
   }
 }
 
@@ -129,7 +129,7 @@ spec fn are_values_of(
   outcomes: [Outcome],
 ) -> Bool {
   numbers.size == sources.size and every at, source in sources {
-    entry(source, set, outcomes) is some(:known(number, _)) and number == numbers[at]
+    entry(source, set, outcomes) is some(:known(number, _, _)) and number == numbers[at]
   }
 }
 
@@ -141,10 +141,10 @@ spec fn is_dated_by(
 ) -> Bool {
   // It's no fresher than any input, and goes stale only when one of them does.
   (every source in sources {
-    entry(source, set, outcomes) is some(:known(_, input)) and dating.is_no_fresher_than(input)
+    entry(source, set, outcomes) is some(:known(_, input, _)) and dating.is_no_fresher_than(input)
   })
     and (dating.expiry is none or any source in sources {
-      entry(source, set, outcomes) is some(:known(_, input)) and input.expiry == dating.expiry
+      entry(source, set, outcomes) is some(:known(_, input, _)) and input.expiry == dating.expiry
     })
 }
 
@@ -153,7 +153,7 @@ pub spec fn entry(source: Source, set: ReadingSet, outcomes: [Outcome]) -> Value
   match source {
     :frozen(at) => set.values.get(at)
     :output(at, position) => match outcomes.get(at) {
-      some(:numbers(numbers, dating)) => :known(try numbers.get(position), dating)
+      some(:numbers(numbers, dating)) => :known(try numbers.get(position), dating, none)
       some(:unavailable(cause)) => :unavailable(cause)
       some(:pending) | none => none
     }

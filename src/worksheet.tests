@@ -18,7 +18,10 @@ fn settled_helpers() -> List<Helper> {
 
 // A set in which a arrived at 1s, and b at 2s.
 fn set_of(a: Str, b: Str) -> ReadingSet {
-  values: List<Value> = [:known(numbers(a)[0], dated(1s)), :known(numbers(b)[0], dated(2s))]
+  values: List<Value> = [
+    :known(numbers(a)[0], dated(1s), none),
+    :known(numbers(b)[0], dated(2s), none),
+  ]
   ReadingSet { number: 2, arrived_at: at(2s), values }
 }
 

@@ -30,7 +30,7 @@ pub proof fn worksheet_is_explained(
       trace_number(evidence, outcomes, helpers, source)
       trace_expiry(evidence, outcomes, helpers, source)
       trace_cause(evidence, outcomes, helpers, source)
-      if entry(source, set, outcomes) is some(:known(_, dating)) {
+      if entry(source, set, outcomes) is some(:known(_, dating, _)) {
         trace_dating(evidence, outcomes, helpers, source, dating)
       }
     }
@@ -40,13 +40,13 @@ pub proof fn worksheet_is_explained(
 proof fn trace_number(evidence: Evidence, outcomes: [Outcome], helpers: [Helper], source: Source) {
   require evidence.covers(outcomes, helpers)
   decreases depth(source)
-  claim if entry(source, evidence.set, outcomes) is some(:known(number, _)) {
+  claim if entry(source, evidence.set, outcomes) is some(:known(number, _, _)) {
     evidence.leads_to(number, source)
   }
 
   if source is :output(at, _) {
     prove every input in evidence.sources(at) {
-      if entry(input, evidence.set, outcomes) is some(:known(number, _)) {
+      if entry(input, evidence.set, outcomes) is some(:known(number, _, _)) {
         evidence.leads_to(number, input)
       }
     } by {
@@ -63,7 +63,7 @@ proof fn trace_dating(
   dating: Dating,
 ) {
   require evidence.covers(outcomes, helpers)
-  require entry(source, evidence.set, outcomes) is some(:known(_, own))
+  require entry(source, evidence.set, outcomes) is some(:known(_, own, _))
     and dating.is_no_fresher_than(own)
   decreases depth(source)
   claim evidence.is_honest(dating, source)
@@ -78,14 +78,14 @@ proof fn trace_dating(
 proof fn trace_expiry(evidence: Evidence, outcomes: [Outcome], helpers: [Helper], source: Source) {
   require evidence.covers(outcomes, helpers)
   decreases depth(source)
-  claim if entry(source, evidence.set, outcomes) is some(:known(_, dating))
+  claim if entry(source, evidence.set, outcomes) is some(:known(_, dating, _))
       and dating.expiry is some(expiry) {
     evidence.expires_at(expiry, source)
   }
 
   if source is :output(at, _) {
     prove every input in evidence.sources(at) {
-      if entry(input, evidence.set, outcomes) is some(:known(_, dating))
+      if entry(input, evidence.set, outcomes) is some(:known(_, dating, _))
           and dating.expiry is some(expiry) {
         evidence.expires_at(expiry, input)
       }
@@ -105,7 +105,7 @@ proof fn trace_cause(evidence: Evidence, outcomes: [Outcome], helpers: [Helper],
   if source is :output(at, _) {
     prove every input in evidence.sources(at) {
       match entry(input, evidence.set, outcomes) {
-        some(:known(number, _)) => evidence.leads_to(number, input)
+        some(:known(number, _, _)) => evidence.leads_to(number, input)
         some(:unavailable(cause)) => evidence.is_to_blame(cause, input)
         none => true
       }
@@ -120,7 +120,7 @@ proof fn trace_cause(evidence: Evidence, outcomes: [Outcome], helpers: [Helper],
 pub spec fn is_ready(at: Int, plan: Plan, set: ReadingSet, outcomes: [Outcome]) -> Bool {
   outcomes.get(at) is some(:pending)
     and plan.steps.get(at) is some(step)
-    and every input in step.sources { entry(input, set, outcomes) is some(:known(_, _)) }
+    and every input in step.sources { entry(input, set, outcomes) is some(:known(_, _, _)) }
 }
 
 pub proof fn pending_has_a_cause(
