@@ -3,7 +3,7 @@ import ./groups { Group }
 import ./plan { Mistake, Plan, Source, Step, is_in_order }
 
 // Fails if a helper depends on a group's value, and also on another group's or on the live value of
-// one of that group's sensors.
+// one of that group's sensors. A sensor whose backup is one of those may have its live value.
 pub fn check(plan: Plan) {
   claim succeeds == keeps_moments_apart(plan)
 
@@ -21,15 +21,28 @@ fn check_group(plan: Plan, group: Group, start: Int) {
 
   names = plan.frozen_names
   is_own = List.filled_by(names.size, at => start <= at < start + group.members.size)
-  var is_rival = List.filled_by(names.size, at => at >= plan.sensors.size and not is_own[at])
-  for member in group.members { is_rival[member.sensor] = true }
+  var is_member = List.filled(plan.sensors.size, false)
+  for member in group.members { is_member[member.sensor] = true }
+
+  is_rival = List.filled_by(names.size, at => if at < plan.sensors.size {
+    is_member[at] or (plan.backups[at] is some(backup) and is_member[backup.sensor])
+  } else {
+    not is_own[at]
+  })
+
   prove every at in 0..names.size { is_rival[at] == is_rival_of(plan, group, start, at) }
 
   own = find_needs(plan.steps, is_own)
   rivals = find_needs(plan.steps, is_rival)
   for at, step in plan.steps {
     (some(value), some(rival)) = (own[at], rivals[at]) else continue
-    fail Mistake.mixed_moments(step.calculation.name, names[value], names[rival])
+    other = if plan.backups.get(rival) is some(some(backup)) and not is_member[rival] {
+      "{names[rival]}'s backup {backup.name}"
+    } else {
+      names[rival]
+    }
+
+    fail Mistake.mixed_moments(step.calculation.name, names[value], other)
   }
 }
 
@@ -67,10 +80,12 @@ spec fn keeps_apart(plan: Plan, group: Group, start: Int) -> Bool {
   }
 }
 
-// It's the live value of one of the group's sensors, or another group's value.
+// It's one of the group's sensors, has one of them as its backup, or is another group's value.
 spec fn is_rival_of(plan: Plan, group: Group, start: Int, value: Int) -> Bool {
   if value < plan.sensors.size {
-    any member in group.members { member.sensor == value }
+    any member in group.members {
+      member.sensor == value or plan.sensors.get(value)?.backup == member.name
+    }
   } else {
     value < start or value >= start + group.members.size
   }

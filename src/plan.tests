@@ -121,11 +121,24 @@ test "a helper may read a group beside a sensor that isn't in it" {
     == ["sensors: h w sail", "g: h w -> g.h g.w", "y: sail g.w -> y", "x: g.h y -> x"]
 }
 
+test "nor may it read a group beside a sensor whose backup is in that group" {
+  expect refusal(with_backups(with_y_reading("sail"), [("sail", "w")]))
+    == "x depends on both g.h and sail's backup w, which are for different moments"
+  expect refusal(with_backups(with_y_reading("w"), [("w", each("h", "sail"))]))
+    == "x depends on both g.h and w, which are for different moments"
+
+  // A group never has a backup's readings, so it shares none with sail.
+  expect refusal(with_backups(with_y_reading("sail"), [("w", "sail")])) == "none"
+}
+
 const readable = ["h", "w", "sail", "g.h", "g.w", "k.w", "k.sail", "p", "q", "r"]
 type Picks = List<u8> where it.size <= 2
 
 test "a plan is refused just when a helper mixes moments, however indirectly" (picks: [Picks; 4]) {
+  pairs = each<List<(Str, Str)>>([], [("sail", "h")], [("h", "sail")], [("h", "w"), ("sail", "w")])
   var behind = Map.of(readable, name => (Text(name), Set.of([Text(name)])))
+  for (sensor, backup) in pairs { behind[sensor].add(backup) }
+
   var helpers = List<Calculation>(), mixers = List<Text>()
   for at, name in ["p", "q", "r", "s"] {
     inputs = picks[at].map(pick => readable[6 + at - pick % (7 + at)])
@@ -142,7 +155,7 @@ test "a plan is refused just when a helper mixes moments, however indirectly" (p
     }
   }
 
-  var written = grouped(helpers)
+  var written = with_backups(grouped(helpers), pairs)
   written.groups.push(group("k", `{"name": "w"}, {"name": "sail"}`))
   mistake = refusal(written)
   expect if mixers.is_empty() { mistake == "none" } else { mixers.has(mistake.cut(' ').0) }
