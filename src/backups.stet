@@ -1,5 +1,6 @@
 // The plan's backups: sensors whose readings stand in for those of others.
 import ./plan { Mistake, Sensor, positions_of }
+import ./values { Value }
 
 // A sensor's backup, and the backup's position among the plan's sensors.
 pub data Backup { name: Text, sensor: Size }
@@ -24,6 +25,18 @@ fn backup_of(sensor: Sensor, sensors: [Sensor], positions: Map<Text, Size>) -> B
   }
 
   Backup { name, sensor: at }
+}
+
+// Puts a backup's reading in place of each sensor's value that's unavailable at `now`, unless the
+// backup's is too. The values begin with the sensors'.
+pub fn fall_back(edit values: [Value], backups: [Backup?], now: MonotonicTime) {
+  for at, choice in backups {
+    backup = choice else continue
+    if values[at].as_of(now) is :unavailable(_)
+        and values[backup.sensor].as_of(now) is :known(number, dating, _) {
+      values[at] = :known(number, dating, backup.name)
+    }
+  }
 }
 
 // Each is the sensor that was asked for, which has no backup of its own.

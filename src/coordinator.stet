@@ -65,7 +65,7 @@ pub type Coordinator {
 pub fn Coordinator.new(plan: Plan) -> Coordinator {
   Coordinator {
     plan,
-    readings: Readings.new(plan.sensors, plan.groups),
+    readings: Readings.new(plan.sensors, plan.backups, plan.groups),
     helpers: plan.steps.map(step => Helper.new(step.calculation)),
     actions: List.filled_by(plan.steps.size, at => Action.start(at)),
   }

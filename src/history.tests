@@ -11,7 +11,7 @@ fn readings_for(members: Str) -> Readings {
 
 fn readings_of(written: Draft) -> Readings {
   plan = Plan.new(written) catch mistake { panic("{mistake}") }
-  Readings.new(plan.sensors, plan.groups)
+  Readings.new(plan.sensors, plan.backups, plan.groups)
 }
 
 // Takes in a line at that millisecond, and gives the group's values with their age, or their

@@ -1,4 +1,5 @@
 // The sensors' latest readings, and the numbered sets that are frozen from them.
+import ./backups { Backup, are_backups_of, fall_back }
 import ./groups { Group }
 import ./history { History }
 import ./plan { Sensor, have_distinct_names }
@@ -27,6 +28,7 @@ pub data Instrument { sensor: Sensor, latest: Reading? = none }
 pub type Readings {
   instruments: List<Instrument>,
   positions: Map<List<u8>, Size>,
+  backups: List<Backup?>,
   histories: List<History>,
   pub readonly line_count: Int = 0,
   last_line_at: MonotonicTime? = none,
@@ -37,19 +39,21 @@ pub type Readings {
     at < @instruments.size and @instruments[at].sensor.name.bytes == name
   }
   claim every at, instrument in @instruments { @positions.get(instrument.sensor.name.bytes) == at }
+  claim are_backups_of(@backups, @instruments.map(instrument => instrument.sensor))
   claim every history in @histories {
     every member in history.group.members { member.sensor < @instruments.size }
   }
 
-pub fn Readings.new(sensors: [Sensor], groups: [Group]) -> Readings {
+pub fn Readings.new(sensors: [Sensor], backups: [Backup?], groups: [Group]) -> Readings {
   proved require have_distinct_names(sensors), every group in groups { group.is_among(sensors) }
+  proved require are_backups_of(backups, sensors)
   claim result.are_for(sensors, groups) and result.line_count == 0 and result.last_line_at is none
   claim every instrument in result.instruments { instrument.latest is none }
 
   var positions = Map<List<u8>, Size>()
   for at, sensor in sensors { positions[sensor.name.bytes] = at }
   instruments = sensors.map(sensor => Instrument { sensor })
-  Readings { instruments, positions, histories: groups.map(group => History.new(group)) }
+  Readings { instruments, positions, backups, histories: groups.map(group => History.new(group)) }
 }
 
 // Takes in a line such as "heading=181.5 speed=7.2". A line is one moment, so it's taken whole or
@@ -104,6 +108,7 @@ pub fn Readings.freeze(self, now: MonotonicTime) -> ReadingSet? {
 
   arrived_at = try @last_line_at
   var values = @instruments.map(instrument => instrument.value(now))
+  fall_back(edit values, @backups, now)
   values.append(@histories.flat_map(history => history.values(@instruments, now)))
   ReadingSet { number: @line_count, arrived_at, values }
 }
@@ -137,6 +142,7 @@ fn Instrument.expiry(self) -> MonotonicTime? {
   (try @latest).arrived_at + (try @sensor.stale_after)
 }
 
+// The sensor's own reading, whether or not it has a backup.
 pub fn Instrument.value(self, now: MonotonicTime) -> Value {
   reading = @latest else return @unavailable(:no_reading)
   number = reading.number else return @unavailable(:not_a_number)
@@ -197,23 +203,45 @@ spec fn last_update(updates: [(Size, Number?)], position: Int) -> Said? {
   if at == position { Said { number } } else { last_update(updates[..updates.size - 1], position) }
 }
 
-// The set has the last line's number and time, and each sensor's latest reading.
+// The set has the last line's number and time, and each sensor's latest reading. Just where that's
+// unavailable and its backup's isn't, it has the backup's, under the backup's name.
 pub spec fn Readings.are_frozen_in(self, set: ReadingSet, now: MonotonicTime) -> Bool {
   set.number == @line_count
     and @last_line_at == set.arrived_at
     and set.values.size == @instruments.size + @histories.sum(history => history.group.members.size)
-    and every at, instrument in @instruments { instrument.is_shown_by(set.values[at], now) }
+    and every at, instrument in @instruments {
+      if not instrument.is_available(now)
+          and @backup_of(instrument) is some(backup)
+          and backup.is_available(now) {
+        backup.is_shown_by(set.values[at], instrument.sensor.backup, now)
+      } else {
+        instrument.is_shown_by(set.values[at], none, now)
+      }
+    }
 }
 
-spec fn Instrument.is_shown_by(self, value: Value, now: MonotonicTime) -> Bool {
+// This goes by the name in the plan, and not by the position that was found for it.
+spec fn Readings.backup_of(self, instrument: Instrument) -> Instrument? {
+  @instruments.get(try @positions.get((try instrument.sensor.backup).bytes))
+}
+
+spec fn Instrument.is_available(self, now: MonotonicTime) -> Bool {
+  @latest is some(reading)
+    and reading.number is not none
+    and if @sensor.stale_after is some(limit) { now < reading.arrived_at + limit }
+}
+
+// A number has to be marked as coming from `backup`.
+spec fn Instrument.is_shown_by(self, value: Value, backup: Text?, now: MonotonicTime) -> Bool {
   reading = @latest else return @is_blamed_by(value, :no_reading)
   if reading.number is none { return @is_blamed_by(value, :not_a_number) }
   if @sensor.stale_after is some(limit) and now >= reading.arrived_at + limit {
     return @is_blamed_by(value, :stale)
   }
 
-  value is :known(number, dating, _)
+  value is :known(number, dating, from)
     and reading.number == number
+    and from == backup
     and dating.read_at == reading.arrived_at
     and if @sensor.stale_after is some(limit) {
       dating.expiry is some(expiry)

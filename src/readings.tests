@@ -1,7 +1,11 @@
 import ./examples { at, describe }
 
 fn instruments() -> Readings {
-  Readings.new([Sensor { name: "heading" }, Sensor { name: "wind", stale_after: 2s }], [])
+  Readings.new(
+    [Sensor { name: "heading" }, Sensor { name: "wind", stale_after: 2s }],
+    [none, none],
+    [],
+  )
 }
 
 fn Readings.shown(self, now: Duration) -> Text {
