@@ -2,12 +2,14 @@
 // the readings nor the helpers. Only the newest row waits its turn.
 import io
 import tasks
+import ./backups { Backup, fall_back }
 import ./readings { ReadingSet }
 import ./rows { Row }
 
 pub shared port Display = Outbox { show, note_newest, close, next, passes_over, is_done }
 
 pub type Outbox {
+  backups: List<Backup?>,
   waiting: Row? = none,
   // When the latest row was made.
   made_at: MonotonicTime = MonotonicTime.distant_past(),
@@ -20,7 +22,7 @@ type Delivery = row(Row) | closed
 
 const changed = tasks.Notify.new()
 
-pub fn Outbox.new() -> Outbox { Outbox {} }
+pub fn Outbox.new(backups: [Backup?]) -> Outbox { Outbox { backups } }
 
 fn Outbox.show(edit self, take row: Row, now: MonotonicTime) {
   claim @waiting == row
@@ -48,18 +50,30 @@ fn Outbox.next(edit self) -> Delivery? {
 // Whether to leave out the row that `next` has just given, since it went stale while it waited and
 // a fresh one is on its way. That one may be held up by a helper that has yet to time out.
 fn Outbox.passes_over(edit self, row: Row, now: MonotonicTime) -> Bool {
-  // The last set's row is always written, and so is one of any two in a row.
+  // The last set's last row is always written, and so is one of any two in a row.
   claim if result {
-    not old @has_just_passed_over and @newest is some(set) and set.number > row.set
+    not old @has_just_passed_over
+      and @newest is some(set)
+      and (set.number > row.set or @may_change_instruments())
   }
 
   claim @has_just_passed_over == result
 
+  // A backup may have taken over since the last line was read.
+  if edit @newest is some(set) { fall_back(edit set.values, @backups, now) }
+
   @has_just_passed_over = not @has_just_passed_over
     and @newest is some(set)
-    and set.number > row.set
+    and (set.number > row.set or @may_change_instruments())
     and set.renews(row.readings(set.values.size), @made_at, now)
   @has_just_passed_over
+}
+
+// Whether the same set may yet be given again, with a backup's reading in place of a stale one.
+fn Outbox.may_change_instruments(self) -> Bool {
+  claim if result { not @is_closed }
+
+  not @is_closed and @backups.any(backup => backup is not none)
 }
 
 fn Outbox.is_done(self) -> Bool { @is_closed and @waiting is none }

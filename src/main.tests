@@ -726,3 +726,37 @@ test "a backup's reading that goes stale while a helper works isn't shown" {
       == ["300 ms, set 1: {stale}, {stale}, {stale}"]
   })
 }
+
+test "a helper that fails at the changeover doesn't blank the sensor, even on a paced display" {
+  on_board(() => {
+    // Set 2's first row is stale by its turn, and x never answers for the second.
+    install_doubler([6])
+    expect log_of(backed_up, [(0, "s=6"), (300, "b=7")], 3000, "--pace {each(500ms, 700ms)}") == [
+      "0 ms, set 1: 6@0, b: no reading yet, 12@0",
+      "1500 ms, set 2: 7@1200 from b, 7@1200, x: didn't answer in time",
+    ]
+  })
+}
+
+test "nor does a helper that fails just before it" {
+  on_board(() => {
+    install_doubler([6])
+    expect log_of(backed_up, [(0, "s=6 b=7"), (100, "s=5")], 3000) == [
+      "0 ms, set 1: 6@0, 7@0, 12@0",
+      "1100 ms, set 2: 7@1100 from b, 7@1100, x: didn't answer in time",
+    ]
+  })
+}
+
+test "the last row is written even if a backup could have renewed it" {
+  on_board(() => {
+    install_doubler([6])
+    write_file("plan", backed_up)
+    program = start_command("--pace 700ms plan")
+    feed(program, "s=6", 300ms)
+    feed(program, "b=7", 100ms)
+    program.close_input()
+    expect program.wait_for_exit(3s) == 0
+    expect program.stdout().lines().map(line => json.parse(line).at("set").int()) == [1, 2]
+  })
+}

@@ -26,7 +26,7 @@ pub fn run(plan: Plan, row_pause: Duration) {
   claim never uses Log except [logbook.write_messages]
   claim never uses Console except [io.write_stdout]
 
-  with Display = Outbox.new(), Logbook = Backlog.new() {
+  with Display = Outbox.new(plan.backups), Logbook = Backlog.new() {
     _ = tasks.all(
       () => coordinate(plan),
       () => display.write_rows(row_pause),
