@@ -3,9 +3,9 @@
 // it shares neither the plan's sources nor its columns with the code.
 import json
 import ./coordinator { Coordinator }
-import ./examples { at, calculation, draft }
+import ./examples { at, calculation, draft, with_backups }
 import ./group_model { Diary, Expected, Report, expected_at, group_of }
-import ./plan { Calculation, Draft, Plan, TimeLimit }
+import ./plan { Calculation, Draft, Plan, Sensor, TimeLimit }
 import ./rows { Row }
 
 type Level = Int where 0 <= it <= 3  // With few values, inputs often repeat.
@@ -67,9 +67,16 @@ type Picks = List<u8> where it.size <= 3
 // With `delays`, both sensors are in group g.
 data Boat {
   limits: [Pause?; 2],
+  fallback: Fallback?,
   delays: [DelayTicks; 2]?,
   helpers: [Design; 4],
   is_listed_backward: Bool,
+}
+
+// Which sensor has the other as its backup.
+table Fallback | sensor: Str | backup: Str {
+  a_to_b       | "a"         | "b"
+  b_to_a       | "b"         | "a"
 }
 
 type DelayTicks = Int where 0 <= it <= 10
@@ -94,6 +101,10 @@ fn Boat.draft(self) -> Draft {
     }
   }
 
+  if @fallback is some(pair) {
+    written = with_backups(written, [(pair.sensor, pair.backup)])
+  }
+
   if @delays is some([a, b]) {
     written.groups.push(group_of([
       Diary { sensor: "a", delay: tick_length * a, limit: none },
@@ -110,8 +121,14 @@ fn whole_part(number: F64) -> Int { (number + 1e-6).floor().to_int() else panic(
 // A value as the display sees it. A missing one names where the trouble began.
 type Shown = number(Int, read_at: Duration) | missing(origin: Text)
 
-// The sensors after a line of readings, or all the values in a row.
-data Sheet { set: Int, arrived_at: Duration, values: Map<Text, Shown> }
+// The sensors' own readings after a line of them, or all the values in a row.
+data Sheet {
+  set: Int,
+  arrived_at: Duration,
+  values: Map<Text, Shown>,
+  // The `from` of each value that has one.
+  backups: Map<Text, Text> = Map(),
+}
 
 // What a display reads from a row that's written at `now`.
 fn read_back(row: Row, now: Duration) -> Sheet {
@@ -122,9 +139,10 @@ fn read_back(row: Row, now: Duration) -> Sheet {
 
 fn sheet_from(line: Str, names: [Text], now: Duration) -> Sheet {
   row = json.parse(line)
-  var values = Map<Text, Shown>()
+  var values = Map<Text, Shown>(), backups = Map<Text, Text>()
   for name in names {
     cell = row.at("values").at(name)
+    if cell.at("from").opt_text() is some(backup) { backups[name] = backup }
     values[name] = if cell.at("unavailable").opt_text() is some(cause) {
       :missing(cause.cut(':').0)
     } else {
@@ -134,7 +152,8 @@ fn sheet_from(line: Str, names: [Text], now: Duration) -> Sheet {
     }
   }
 
-  Sheet { set: row.at("set").int(), arrived_at: now - row.at("age_ms").int() * 1ms, values }
+  arrived_at = now - row.at("age_ms").int() * 1ms
+  Sheet { set: row.at("set").int(), arrived_at, values, backups }
 }
 
 data Asked { ticket: Int, inputs: List<Int>, time: Duration }
@@ -339,25 +358,54 @@ fn Voyage.check_nothing_is_due(self) {
   expect (@last_row?.set else 0) == @sets.size - 1
   row = @last_row else return
   @check(row, @now)
-  expect @shows_group(row, expected_at(@diaries, @now), @now)
+  expect @shows_sensors(row, @now, @now) and @shows_group(row, expected_at(@diaries, @now), @now)
 }
 
 // The row is right, if it's written at this time.
 fn Voyage.check(self, row: Sheet, time: Duration) {
   readings = @sets[row.set]
   expect row.arrived_at == readings.arrived_at
-  for sensor in @coordinator.plan.sensors {
-    reading = readings.values[sensor.name]
-    is_stale =
-      reading is :number(_, read_at) and time - read_at >= (sensor.stale_after else forever)
-    expect row.values[sensor.name] == if is_stale { :missing(sensor.name) } else { reading }
-  }
+
+  // The set was frozen between its line and now, and only an expiry can have changed it.
+  expiries = @coordinator.plan.sensors.filter_map(sensor => readings.expiry(sensor))
+  times = [row.arrived_at] + expiries.filter(expiry => row.arrived_at < expiry <= @now)
+  expect times.any(frozen_at => @shows_sensors(row, frozen_at, time))
 
   expect @freezes[row.set].any(((frozen_at, group)) => {
     frozen_at <= @now and @shows_group(row, group, time)
   })
 
   for process in @processes { process.check(row) }
+}
+
+fn Sheet.expiry(self, sensor: Sensor) -> Duration? {
+  :number(_, read_at) = @values[sensor.name] else return none
+  read_at + try sensor.stale_after
+}
+
+fn Sheet.reading_at(self, sensor: Sensor, time: Duration) -> Shown {
+  is_stale = @expiry(sensor) is some(expiry) and time >= expiry
+  if is_stale { :missing(sensor.name) } else { @values[sensor.name] }
+}
+
+// Whether a row that's written at this time has the sensors' values, and no other `from`, for a set
+// that was frozen at `frozen_at`.
+fn Voyage.shows_sensors(self, row: Sheet, frozen_at: Duration, time: Duration) -> Bool {
+  (readings, sensors) = (@sets[row.set], @coordinator.plan.sensors)
+  var backups = Map<Text, Text>()
+  for sensor in sensors {
+    var shown = readings.reading_at(sensor, time)
+    if sensors.first_where(other => sensor.backup == other.name) is some(backup)
+        and readings.reading_at(sensor, frozen_at) is :missing(_)
+        and readings.reading_at(backup, frozen_at) is :number(_, _) {
+      shown = readings.reading_at(backup, time)
+      if shown is :number(_, _) { backups[sensor.name] = backup.name }
+    }
+
+    if row.values[sensor.name] != shown { return false }
+  }
+
+  row.backups == backups
 }
 
 // Whether a row that's written at this time has these values for the group.
@@ -468,9 +516,10 @@ fn Voyage.apply_without_losing_a_sensor(edit self, event: Event) {
   }
 }
 
-// Both sensors report, the helpers that have had no mishap answer at once, and 100 ms pass.
-fn Voyage.weather(edit self, tick: Int, mishaps: [Mishap?; 4]) {
-  var events: List<Event> = [:sense(tick % 4, tick / 3 % 4)], answers = List<Event>()
+// The sensors report, the helpers that have had no mishap answer at once, and 100 ms pass.
+fn Voyage.weather(edit self, tick: Int, mishaps: [Mishap?; 4], is_a_silent: Bool = false) {
+  a: Level? = if is_a_silent { none } else { tick % 4 }
+  var events: List<Event> = [:sense(a, tick / 3 % 4)], answers = List<Event>()
   for helper, fate in mishaps {
     if fate is some(mishap) and tick >= mishap.tick {
       if mishap.crashes_after == tick - mishap.tick { events.push(:crash(helper)) }
@@ -494,6 +543,18 @@ test "however helpers fail, no sensor that keeps reporting is lost" (boat: Boat,
     // An answer that came before its timeout would make this a slow helper, and not a failed one.
     while voyage.processes.any(process => process.is_awaited()) { voyage.weather(29, mishaps) }
     for tick in 0..15 { voyage.weather(tick, [none; 4]) }
+  }
+}
+
+test "nor is a sensor that falls silent, if its backup keeps reporting" (
+  boat: Boat,
+  mishaps: [Mishap?; 4],
+  silence: (Ticks, Ticks),
+) {
+  var voyage = Voyage.new(Boat { ..boat, limits: [:short, :short], fallback: :a_to_b }.draft())
+  (begins, length) = silence
+  for tick in 0..40 {
+    voyage.weather(tick, mishaps, begins <= tick <= begins + length * 2)
   }
 }
 
@@ -540,6 +601,7 @@ fn Voyage.expect_steady(self, names: [Str], longest_wait: Duration) {
   var previous = 0s
   for (time, row) in @rows {
     for name in names { expect row.values[name] == :number(row.set, row.arrived_at) }
+    expect row.backups.is_empty()
     expect time - previous <= longest_wait
     previous = time
   }
