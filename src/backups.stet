@@ -30,7 +30,17 @@ fn backup_of(sensor: Sensor, sensors: [Sensor], positions: Map<Text, Size>) -> B
 // Puts a backup's reading in place of each sensor's value that's unavailable at `now`, unless the
 // backup's is too. The values begin with the sensors'.
 pub fn fall_back(edit values: [Value], backups: [Backup?], now: MonotonicTime) {
+  require backups.size <= values.size
+  proved require are_one_deep(backups)
+  claim every at in backups.size..values.size { values[at] == (old values)[at] }
+  claim every at, choice in backups { has_fallen_back(values[at], at, choice, old values, now) }
+
   for at, choice in backups {
+    invariant every later in at..values.size { values[later] == (old values)[later] }
+    invariant every done in 0..at {
+      has_fallen_back(values[done], done, backups[done], old values, now)
+    }
+
     backup = choice else continue
     if values[at].as_of(now) is :unavailable(_)
         and values[backup.sensor].as_of(now) is :known(number, dating, _) {
@@ -48,5 +58,30 @@ pub spec fn are_backups_of(backups: [Backup?], sensors: [Sensor]) -> Bool {
           and sensors[backup.sensor].name == backup.name
           and sensors[backup.sensor].backup is none
       }
+  }
+}
+
+// No backup has a backup of its own.
+pub spec fn are_one_deep(backups: [Backup?]) -> Bool {
+  every choice in backups {
+    if choice is some(backup) {
+      backup.sensor < backups.size and backups[backup.sensor] is none
+    }
+  }
+}
+
+spec fn has_fallen_back(
+  value: Value,
+  at: Int,
+  choice: Backup?,
+  before: [Value],
+  now: MonotonicTime,
+) -> Bool {
+  if choice is some(backup)
+      and before.get(at)?.as_of(now) is some(:unavailable(_))
+      and before.get(backup.sensor)?.as_of(now) is some(:known(number, dating, _)) {
+    value == :known(number, dating, backup.name)
+  } else {
+    before.get(at) == value
   }
 }

@@ -169,7 +169,7 @@ pub fn Coordinator.advance(edit self, now: MonotonicTime) -> Row? {
       and @readings.freeze(now) is some(newest)
       and newest.renews(set.values, set.arrived_at, now)
       and result is some(row) {
-    row.set == newest.number or every helper in old @helpers {
+    @evidence(newest, old @helpers).supports(row) or every helper in old @helpers {
       helper.is_set_aside
         or (helper.setback is none and not (helper.is_awaited() and helper.is_overdue(now)))
     }

@@ -2,7 +2,7 @@
 // the readings nor the helpers. Only the newest row waits its turn.
 import io
 import tasks
-import ./backups { Backup, fall_back }
+import ./backups { Backup, are_one_deep, fall_back }
 import ./readings { ReadingSet }
 import ./rows { Row }
 
@@ -17,12 +17,17 @@ pub type Outbox {
   has_just_passed_over: Bool = false,
   is_closed: Bool = false,
 }
+  claim are_one_deep(@backups)
 
 type Delivery = row(Row) | closed
 
 const changed = tasks.Notify.new()
 
-pub fn Outbox.new(backups: [Backup?]) -> Outbox { Outbox { backups } }
+pub fn Outbox.new(backups: [Backup?]) -> Outbox {
+  proved require are_one_deep(backups)
+
+  Outbox { backups }
+}
 
 fn Outbox.show(edit self, take row: Row, now: MonotonicTime) {
   claim @waiting == row

@@ -25,7 +25,8 @@ pub spec fn Evidence.supports(self, row: Row) -> Bool {
 
 spec fn Evidence.explains(self, value: Value, source: Source) -> Bool {
   match value {
-    :known(number, dating, _) => @leads_to(number, source)
+    :known(number, dating, backup) => @leads_to(number, source)
+      and backup == @backup_of(source)
       and @is_honest(dating, source)
       and if dating.expiry is some(expiry) { @expires_at(expiry, source) }
     :unavailable(cause) => @is_to_blame(cause, source)
@@ -45,6 +46,15 @@ spec fn Evidence.leads_to(self, number: Number, source: Source) -> Bool {
       and every index, input in @sources(at) {
         depth(input) <= at and @leads_to(asked[index], input)
       }
+  }
+}
+
+// The backup that stands in for this value in the set. None does for a helper's output.
+spec fn Evidence.backup_of(self, source: Source) -> Text? {
+  if source is :frozen(at) and @set.values.get(at) is some(:known(_, _, backup)) {
+    backup
+  } else {
+    none
   }
 }
 

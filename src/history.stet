@@ -39,10 +39,10 @@ pub fn History.values(self, instruments: [Instrument], now: MonotonicTime) -> Li
   proved require every member in @group.members { member.sensor < instruments.size }
   claim result.size == @group.members.size
 
-  // They're all there, with one date and one expiry, or they all have one reason.
+  // They're all there, with one date, one expiry and no backup, or they all have one reason.
   claim every value in result {
     if result[0] is :known(_, dating, _) {
-      value is :known(_, own, _) and own == dating
+      value is :known(_, own, none) and own == dating
     } else {
       value == result[0]
     }

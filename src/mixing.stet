@@ -23,6 +23,9 @@ fn check_group(plan: Plan, group: Group, start: Int) {
   is_own = List.filled_by(names.size, at => start <= at < start + group.members.size)
   var is_member = List.filled(plan.sensors.size, false)
   for member in group.members { is_member[member.sensor] = true }
+  prove every at in 0..plan.sensors.size {
+    is_member[at] == any member in group.members { member.sensor == at }
+  }
 
   is_rival = List.filled_by(names.size, at => if at < plan.sensors.size {
     is_member[at] or (plan.backups[at] is some(backup) and is_member[backup.sensor])

@@ -107,10 +107,28 @@ pub fn Readings.freeze(self, now: MonotonicTime) -> ReadingSet? {
   }
 
   arrived_at = try @last_line_at
-  var values = @instruments.map(instrument => instrument.value(now))
-  fall_back(edit values, @backups, now)
+  var values = @sensor_values(now)
   values.append(@histories.flat_map(history => history.values(@instruments, now)))
   ReadingSet { number: @line_count, arrived_at, values }
+}
+
+fn Readings.sensor_values(self, now: MonotonicTime) -> List<Value> {
+  claim result.size == @instruments.size
+  claim every at, instrument in @instruments { @shows(result[at], instrument, now) }
+
+  // What's marked as a backup's hides no good reading, and is no fresher than that backup's own.
+  claim every at, instrument in @instruments {
+    if result[at] is :known(number, dating, some(name)) {
+      not instrument.is_available(now)
+        and @backup_of(instrument) is some(backup)
+        and backup.sensor.name == name
+        and backup.vouches_for(number, dating)
+    }
+  }
+
+  var values = @instruments.map(instrument => instrument.value(now))
+  fall_back(edit values, @backups, now)
+  values
 }
 
 // The next time that a sensor's or a group's value will go stale, if no newer reading comes.
@@ -203,21 +221,24 @@ spec fn last_update(updates: [(Size, Number?)], position: Int) -> Said? {
   if at == position { Said { number } } else { last_update(updates[..updates.size - 1], position) }
 }
 
-// The set has the last line's number and time, and each sensor's latest reading. Just where that's
-// unavailable and its backup's isn't, it has the backup's, under the backup's name.
+// The set has the last line's number and time, and each sensor's value.
 pub spec fn Readings.are_frozen_in(self, set: ReadingSet, now: MonotonicTime) -> Bool {
   set.number == @line_count
     and @last_line_at == set.arrived_at
     and set.values.size == @instruments.size + @histories.sum(history => history.group.members.size)
-    and every at, instrument in @instruments {
-      if not instrument.is_available(now)
-          and @backup_of(instrument) is some(backup)
-          and backup.is_available(now) {
-        backup.is_shown_by(set.values[at], instrument.sensor.backup, now)
-      } else {
-        instrument.is_shown_by(set.values[at], none, now)
-      }
-    }
+    and every at, instrument in @instruments { @shows(set.values[at], instrument, now) }
+}
+
+// It's the sensor's latest reading. But just where that's unavailable and its backup's isn't, it's
+// the backup's, under the backup's name.
+spec fn Readings.shows(self, value: Value, instrument: Instrument, now: MonotonicTime) -> Bool {
+  if not instrument.is_available(now)
+      and @backup_of(instrument) is some(backup)
+      and backup.is_available(now) {
+    backup.is_shown_by(value, instrument.sensor.backup, now)
+  } else {
+    instrument.is_shown_by(value, none, now)
+  }
 }
 
 // This goes by the name in the plan, and not by the position that was found for it.
@@ -229,6 +250,16 @@ spec fn Instrument.is_available(self, now: MonotonicTime) -> Bool {
   @latest is some(reading)
     and reading.number is not none
     and if @sensor.stale_after is some(limit) { now < reading.arrived_at + limit }
+}
+
+// It's this instrument's latest number, is dated no later, and goes stale by this one's limit.
+spec fn Instrument.vouches_for(self, number: Number, dating: Dating) -> Bool {
+  @latest is some(reading)
+    and reading.number == number
+    and dating.read_at <= reading.arrived_at
+    and if @sensor.stale_after is some(limit) {
+      dating.expiry is some(expiry) and expiry.time <= reading.arrived_at + limit
+    }
 }
 
 // A number has to be marked as coming from `backup`.
