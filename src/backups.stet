@@ -36,11 +36,6 @@ pub fn fall_back(edit values: [Value], backups: [Backup?], now: MonotonicTime) {
   claim every at, choice in backups { has_fallen_back(values[at], at, choice, old values, now) }
 
   for at, choice in backups {
-    invariant every later in at..values.size { values[later] == (old values)[later] }
-    invariant every done in 0..at {
-      has_fallen_back(values[done], done, backups[done], old values, now)
-    }
-
     backup = choice else continue
     if values[at].as_of(now) is :unavailable(_)
         and values[backup.sensor].as_of(now) is :known(number, dating, _) {

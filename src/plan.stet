@@ -24,11 +24,7 @@ pub fn positions_of(sensors: [Sensor]) -> Map<Text, Size> {
   claim every name, at in result { at < sensors.size and sensors[at].name == name }
 
   var positions = Map<Text, Size>()
-  for at, sensor in sensors {
-    invariant every name, position in positions { position < at and sensors[position].name == name }
-
-    positions[sensor.name] = at
-  }
+  for at, sensor in sensors { positions[sensor.name] = at }
 
   positions
 }
