@@ -139,26 +139,38 @@ a disk that may stall, log through a pipe, as in `2> >(cat > log)`, since rows w
 
 ## What's proved, and what's tested
 The proofs cover the code that decides, from a line of readings to the row that's handed to the
-display. They take the clock and the helpers' lines as given, and are about calls that return.
-src/evidence.stet defines when a row is true, and `Coordinator.advance` has the main claims.
+display. src/evidence.stet defines when a row is true, and `Coordinator.advance` has the main claims.
 
-| Proved | Only tested |
-|-|-|
-| **Sets.** A line gives each sensor that it names its last reading on that line, dated then, and leaves the others alone. A damaged line changes nothing. A frozen set has each sensor's latest reading, date and expiry, or the reason that it has none, unless a backup stands in. Nothing changes a set while it's worked on. | Splitting the input into lines, ignoring a byte-order mark, reading a number's text, and passing in the right time |
-| **Backups.** A set has a backup's reading in a sensor's place just when the sensor's own is unavailable and the backup's isn't. It has the backup's number, date and expiry. That value is marked with the backup's name in the set and in its row, and no other value is. In an accepted plan, each backup is a sensor with no backup of its own. | Writing the mark as `from`, that a change of instrument is written as a row, that no failing helper blanks a sensor at the changeover, accepting good backups, and the words of a refusal and of `--check` |
-| **Groups.** A set's group values are all there, with one date and one expiry, or all have one reason: the first unavailable sensor's, or else one in the group's name. Each number is worked out for the group's one instant, from the nearest kept readings of its own sensor on either side. None is dated later than any of those, and they expire when the first of those reaches its limit. Only a sensor's own readings are kept for it. A number that isn't an angle lies between the two floats that it's worked out from. | Which point on the line it is, angles, and turning a number's text into a float and back. That the readings which are needed are kept, that memory stays small, and that a group has values whenever it can |
-| **One moment.** Each number in a row is one of that set's values, or its helper's recorded answer to numbers of which the same is true. An answer is recorded only from a line with the open question's ticket, against that question's inputs. | That a line is credited to the process that printed it |
-| **Questions.** Each carries its helper's own inputs, in order and all from one set, and is queued once, for that helper. The event loop sends a helper only questions that were queued for it. A helper isn't given the same inputs twice in a row between restarts. | Their text, that each is sent just once, and that a restart starts a new process |
-| **Failures.** No number depends on a helper that's down when the row is made. A missing value names a sensor, a group or a helper that it depends on, and which has that problem, or has had it since the last row. One helper's line or failure changes nothing that's recorded of another. If a helper has timed out, failed or recovered, a set with a stale value that the newest renews gets no row, unless that helper was already set aside. | Noticing an exit, killing and restarting, asking a helper again after its trouble, telling that a reading is renewed, and that in the end no order of failures, restarts and recoveries blanks another value |
-| **Keeping up.** A row is held up only while a healthy helper has an open question, and a helper stops being healthy when its answer is overdue. Otherwise the last row is for the newest set, whichever helpers are down. Only the newest set is ever begun, and rows never go back. A set that's been begun is skipped only after a pause for restarts or by setting one more helper aside, which is asked nothing until that work has a row. A start puts off time limits by just the time between two readings of the clock. The display's task is offered every row that's made, and no other. | That the event loop wakes on time, so that rows do keep coming, that no timeout is waited out twice between two rows, that those readings of the clock span just the start, and what the display's task writes, with or without `--pace` |
-| **Ages.** No number is dated later than any reading behind it, and ages round up. A number becomes unavailable when a reading behind it reaches its limit, and no sooner. That's applied to each value as the row is turned into JSON. | That a date is exactly the oldest reading's, the JSON's text, and that the clock is read as the row is written |
-| **Plans.** Each input and each value in a row comes from a sensor, a group's value or an output of that name. Each helper reads only sensors, groups and earlier helpers. No accepted plan has a helper that depends on a group's value and also on another group's, on one of its sensors' live values, or on a sensor that has one of those as its backup, however indirectly. | Refusing other bad plans, reading a group's angles and delays, and that no helper, group or value is left out |
-| | **Processes,** pipes and signals, including that no helper outlives the coordinator |
-| **The log.** Bytes that are handed to the backlog are added unchanged if it holds under 1 MiB, and are otherwise counted as lost. | That they're read and written, and that a log which is flooded, stalled or gone costs no value or row |
+For every rule below, the work around that code is only tested:
+- reading the plan's JSON, splitting the input into lines, and reading and spelling numbers
+- reading the clock at the right time, and waking on time, so that rows do keep coming
+- the text of questions, rows and messages, and which rows are written, with or without `--pace`
+- processes, pipes and signals: crediting a line to the helper that printed it, noticing an exit,
+  killing and restarting, and that no helper outlives the coordinator
+
+A value's *date* is the time that its age runs from. A helper is *healthy* unless it has failed or
+timed out since it last answered in time.
+
+| Rule | Proved | Only tested |
+|-|-|-|
+| **Sets** | A line updates and dates just the sensors that it names, and a damaged line changes nothing. A set has each sensor's latest reading, date and limit, or the reason that it has none, unless a backup stands in. Nothing changes a set while it's worked on. | |
+| **One moment** | Each number in a row comes from that row's set, directly or through helpers' answers. An answer counts only for the question whose ticket it has. | |
+| **Questions** | A helper is sent only its own inputs, in order and all from one set. It isn't asked about the same inputs twice in a row, unless it's restarted. | That each question is sent just once |
+| **Failures** | No number depends on a helper that's down when the row is made. A missing value names a sensor, group or helper that it depends on, and which has that problem or has had it since the last row. One helper's failure changes no other's answer or health. | That a helper is asked again after its trouble. That the time lost to failures blanks no other value, even as a backup takes over. REVIEWS.md has cases where it does |
+| **Keeping up** | A row waits only while a healthy helper owes an answer, and only until that helper's timeout. With nothing to wait for, the latest row is for the newest set. Only the newest set is ever begun, and rows never go back. Every row that's made is handed to the display. | That no timeout is waited out twice between two rows |
+| **Skipping** | Work starts over on a newer set only if a value has gone stale and the newer set has it fresh. Each such skip either follows a restart or sets one more helper aside, which means that it isn't asked until the next row. A set like that is always skipped if a helper has newly failed or recovered since the last row, unless that helper is already set aside. | Telling that the newest set has a stale value fresh |
+| **Restarts** | The time that's measured for starting a process is added to every helper's time limits, and nothing else is. | That just the start is measured |
+| **Ages** | No number is dated later than any reading behind it. It's unavailable in a row that's written once one of those has reached its limit, and it goes stale no sooner. Ages round up. | That the age in a row is exactly the oldest reading's |
+| **Backups** | A backup stands in just when, as the set is frozen, the sensor's own reading is unavailable and the backup's isn't. The value has the backup's number, date and limit. It's marked with the backup's name, and no other value is. In an accepted plan, each backup is a sensor with no backup of its own. | Writing the mark as `from`, and that a change of instrument is written as a row |
+| **Groups** | A group's values are all there, with one date, or all have one reason: the first unavailable sensor's, or else one in the group's name. Each is worked out for the group's one instant, from the nearest readings on either side that the group has kept of its sensor. The rule for ages holds for those kept readings. | That the group keeps the readings that it needs, with their true numbers and dates, and so has values whenever it can. That each value lies between its two readings, at the right point, and has the right sensor's name. Angles, and that memory stays small |
+| **Plans** | Each input and each value in a row is the one with that name, and each helper comes after those whose outputs it reads. No accepted plan lets a helper mix a group's value with another group's, or with the live value of one of its sensors, even through other helpers or as a backup. | Accepting good plans, refusing other bad ones, and that no helper, group or value is left out |
+| **The log** | Messages are queued unchanged while under 1 MiB is waiting, and are otherwise counted as lost. | That they're read and written, and that a log which is flooded, stalled or gone costs no value or row |
+
+The proofs don't rule out a crash. Indexes and arithmetic that the compiler can't show to be safe are
+checked at run time, as are the length of each reason and that each number is finite. A failed check
+would end the program.
 
 src/voyage.tests runs random plans, limits, backups and failures against a plain model. At every step
 it checks the rows' JSON, and that nothing is held up or overdue. src/history.tests checks groups
 against a model that keeps every reading. src/main.tests runs the whole program on a simulated
-machine with faults, and test/ uses real processes. Indexes and arithmetic that the compiler can't
-show to be safe are checked at run time, and would end the program. So is the length of each reason,
-once it's been cut, and that each of a group's numbers is finite.
+machine with faults, and test/ uses real processes.
