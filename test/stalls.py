@@ -3,6 +3,7 @@
 import fcntl
 import json
 import os
+import random
 import signal
 import subprocess
 import termios
@@ -11,9 +12,9 @@ import time
 signal.alarm(240)  # A row that never comes fails the test instead of hanging it.
 
 
-def under_strace(command, file, write_number, length_ms):
-    """Holds up one write to the file, as a disk would."""
-    delay = f"inject=write:delay_enter={length_ms}ms:when={write_number}"
+def under_strace(command, file, which, length_ms):
+    """Holds up a write to the file, as a disk would. "2+3" is the second, and every third after."""
+    delay = f"inject=write:delay_enter={length_ms}ms:when={which}"
     watch = ["-f", "--seccomp-bpf", "-e", "trace=write", "-P", os.path.abspath(file)]
     return ["strace", "-o", "trace", *watch, "-e", delay, *command]
 
@@ -68,25 +69,44 @@ def a_stalled_write_mixes_no_moments():
         assert rows[-1][0] == 21
 
 
-def doubler(source, seconds):
-    run = f"while read t n; do sleep {seconds}; echo $t $((n * 2)); done"
+def doubler(source, work):
+    run = f"while read t n; do {work}; echo $t $((n * 2)); done"
     return dict(name="z", run=run, inputs=[source], outputs=["z"])
 
 
 def a_stalled_write_blanks_no_helper():
     lines = [f"a={n}" for n in range(1, 36)]
     lines[9] += "\njunk"
-    for seconds, stall in [(0.05, ("log", 1, 2050)), (0.15, ("rows", 4, 2050))]:
-        plan = {"sensors": [{"name": "a", "stale_after_ms": 1000}], "helpers": [doubler("a", seconds)]}
+    for work, stall in [("sleep 0.05", ("log", 1, 2050)), ("sleep 0.15", ("rows", 4, 2050))]:
+        plan = {"sensors": [{"name": "a", "stale_after_ms": 1000}], "helpers": [doubler("a", work)]}
         rows = play(plan, lines, stall)
         for number, values in rows:
             assert numbers(values, "a", "z") == [number, number * 2], (stall, values)
         assert rows[-1][0] == 35
 
 
+def whatever_stalls_every_row_is_as_it_would_have_been():
+    """w is only on every fifth line, so it meets the right h only if each line has its own time."""
+    draw = random.Random(1)
+    lines = [f"h={n}" + (f" w={n}" if n % 5 == 0 else "") + "\njunk" for n in range(21)]
+    for file in ["log", "rows"]:
+        for logged_bytes in [0, 100, 3_000_000]:  # The last is more than the log may fall behind.
+            which = f"{draw.randint(1, 4)}{draw.choice(['', '+3'])}"
+            stall = (file, which, draw.randint(600, 1100))
+            work = f"sleep {draw.choice([0.02, 0.05, 0.12])}; head -c {logged_bytes} /dev/zero >&2"
+            rows = play(GROUPED | {"helpers": [doubler("h", work) | dict(timeout_ms=550)]}, lines, stall)
+            for number, values in rows:
+                h = number - 1
+                expected = [h, h * 2, h // 5 * 5, h // 5 * 5]
+                assert numbers(values, "h", "z", "g.h", "g.w") == expected, (stall, work, values)
+                assert values["w"]["age_ms"] >= h % 5 * 100 - 50, (stall, work, values)
+            assert rows[-1][0] == 21
+
+
 for test in [
     a_stalled_write_mixes_no_moments,
     a_stalled_write_blanks_no_helper,
+    whatever_stalls_every_row_is_as_it_would_have_been,
 ]:
     started = time.monotonic()
     test()
