@@ -15,7 +15,9 @@
 5. No number is dated later than a reading behind it was read, or is in a row whose write begins
    once that reading is past its limit. Every reading that a group uses is behind all of its values.
 6. No helper is left running after the coordinator has gone.
-7. Nothing that happens to the log costs a value or a row. But rows may wait for a log file's disk.
+7. Nothing that happens to the log costs a value or a row. A stalled write, to the log or the rows,
+   never changes a number, makes it look newer, counts against a helper or costs a value. But rows
+   may pause for either file.
 8. All of a group's values in a row are for one instant, and are available together or not at all.
    Each lies between real readings of its sensor on either side of it. Nothing is guessed forward.
 9. No accepted plan lets a helper mix a group's instant with another group's, or with its sensors'
@@ -66,6 +68,8 @@
 - If standard error isn't being read, 1 MiB of messages wait, and the rest are dropped and counted.
   Once the helpers have gone, they get one more second. What helpers log takes the same way, byte for
   byte, and each of their lines counts as a message. So a helper's standard error is always a pipe.
+- When 1 MiB is waiting, the log gets up to 50 ms to take it, so that a burst loses nothing. The first
+  time that isn't enough, the wait counts toward no helper's timeout, and the log isn't waited for again.
 - At the end of the readings, open questions are waited for. Then the helpers' input is closed, and
   any that remain get SIGTERM after a second and SIGKILL after another. SIGINT, SIGTERM and SIGHUP
   go straight to the SIGTERM.

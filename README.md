@@ -118,6 +118,8 @@ A sensor that the line leaves out keeps its last reading. With the plan above in
 - Rows that are already in a pipe can't be taken back, and nor can one whose write is waiting. So
   give a slow display `--pace 200ms`, which writes only the newest row each time, and have one that
   may stall compare `time` with its clock.
+- The rows and the log may go to files on a disk that stalls. Rows may pause, but lines are still
+  read and dated, and no helper is blamed.
 
 It exits with 0 after the last readings' row, 1 if its input or output fails, and 2 for a bad plan.
 
@@ -134,8 +136,7 @@ timeout until it next answers in time, rows go out without waiting for it. If a 
 over its trouble, the newest set is done in place of that one, and without that helper.
 
 A helper may log to standard error, which never blocks or kills it. Its bytes go to the program's
-own standard error unchanged. If that falls 1 MiB behind, further lines are dropped and counted. On
-a disk that may stall, log through a pipe, as in `2> >(cat > log)`, since rows wait for a file.
+own standard error unchanged. If that falls 1 MiB behind, further lines are dropped and counted.
 
 ## What's proved, and what's tested
 The proofs cover the code that decides, from a line of readings to the row that's handed to the

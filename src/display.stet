@@ -1,25 +1,27 @@
-// Writes rows to standard output from a task of its own, so that a slow display holds up neither
-// the readings nor the helpers. Only the newest row waits its turn.
+// Writes rows to standard output from a thread of its own, so that a slow display or disk holds up
+// neither the readings nor the helpers. Only the newest row waits its turn.
 import io
 import tasks
 import ./backups { Backup, are_one_deep, fall_back }
 import ./readings { ReadingSet }
 import ./rows { Row }
 
-pub shared port Display = Outbox { show, note_newest, close, next, passes_over, is_done }
+pub locked port Display = Outbox { show, note_newest, close, next, is_done }
 
 pub type Outbox {
   backups: List<Backup?>,
   waiting: Row? = none,
   // When the latest row was made.
   made_at: MonotonicTime = MonotonicTime.distant_past(),
+  // The waiting row has been passed over. It's kept in case it turns out to be the last of all.
+  is_held_back: Bool = false,
   newest: ReadingSet? = none,
   has_just_passed_over: Bool = false,
   is_closed: Bool = false,
 }
   claim are_one_deep(@backups)
 
-type Delivery = row(Row) | closed
+type Delivery = row(Row, now: MonotonicTime) | closed
 
 const changed = tasks.Notify.new()
 
@@ -30,10 +32,11 @@ pub fn Outbox.new(backups: [Backup?]) -> Outbox {
 }
 
 fn Outbox.show(edit self, take row: Row, now: MonotonicTime) {
-  claim @waiting == row
+  claim @waiting == row and not @is_held_back
 
   @waiting = row
   @made_at = now
+  @is_held_back = false
   changed.wake_all()
 }
 
@@ -44,15 +47,34 @@ fn Outbox.close(edit self) {
   changed.wake_all()
 }
 
-fn Outbox.next(edit self) -> Delivery? {
-  // A row is handed over once, and before the news that the display is closed.
-  claim @waiting is none
-  claim if old @waiting is some(row) { result == :row(row) } else { result is none | some(:closed) }
+// The clock is read under the lock, so that it's never behind the row's own dates.
+fn Outbox.next(edit self) -> Delivery? { @next_at(Clock.monotonic()) }
 
-  if @waiting.take() is some(row) { :row(row) } else if @is_closed { :closed } else { none }
+fn Outbox.next_at(edit self, now: MonotonicTime) -> Delivery? {
+  // A row is handed over once, and the last of all always is, before the news that it was the last.
+  claim if old @waiting is some(row) {
+    (result == :row(row, now) and @waiting is none)
+      or (result is none and @waiting == row and not @is_closed)
+  } else {
+    @waiting is none and (result == :closed or (result is none and not @is_closed))
+  }
+
+  // Any other is held back only if it's passed over.
+  claim if old @waiting is not none and result is none and not old @is_held_back {
+    Outbox.passes_over returned true
+  }
+
+  row = @waiting else return if @is_closed { :closed } else { none }
+  if not @is_closed and (@is_held_back or @passes_over(row, now)) {
+    @is_held_back = true
+    return none
+  }
+
+  @waiting = none
+  :row(row, now)
 }
 
-// Whether to leave out the row that `next` has just given, since it went stale while it waited and
+// Whether to leave out the waiting row, since it went stale while it waited and
 // a fresh one is on its way. That one may be held up by a helper that has yet to time out.
 fn Outbox.passes_over(edit self, row: Row, now: MonotonicTime) -> Bool {
   // The last set's last row is always written, and so is one of any two in a row.
@@ -88,10 +110,8 @@ fn Outbox.is_done(self) -> Bool { @is_closed and @waiting is none }
 // A pipe takes hundreds of rows before a write has to wait, so `pause` is what keeps a display
 // that's always slow from falling behind.
 pub fn write_rows(pause: Duration) {
-  while changed.wait_for_item(() => Display.next()) is :ok(:row(row)) {
-    // The ages are taken only now, so they include the wait for the row before.
-    now = Clock.monotonic()
-    if Display.passes_over(row, now) { continue }
+  // The ages are taken only as a row is handed over, so they include the wait for the row before.
+  while changed.wait_for_item(() => Display.next()) is :ok(:row(row, now)) {
     io.write_stdout(row.line(now, Clock.now()))
     if pause > 0s { _ = changed.wait_until(pause, () => Display.is_done()) }
   }

@@ -1,18 +1,33 @@
-// Writes the program's messages and the helpers' to standard error, from a task of its own.
-// `Log.line` would stop every task, and so every row, for as long as the log's reader stalled.
+// Writes the program's messages and the helpers' to standard error, from a thread of its own.
+// `Log.line` would stop its caller, and so every row, for as long as the log's reader stalled.
 import net
 import tasks
 import ./processes
 
-pub shared port Logbook = Backlog { note, relay, close, next, has_ended }
+pub locked port Logbook = Backlog {
+  note,
+  relay,
+  is_worth_a_wait,
+  note_stall,
+  close,
+  next,
+  has_ended,
+}
 
-pub type Backlog { lines: List<u8> = [], lost_count: Int = 0, is_closed: Bool = false }
+pub type Backlog {
+  lines: List<u8> = [],
+  lost_count: Int = 0,
+  has_stalled: Bool = false,
+  is_closed: Bool = false,
+}
 
 type Delivery = lines(List<u8>) | closed
 
 const max_backlog_bytes = 1 << 20
 const last_chance = 1s
+const patience = 50ms
 const changed = tasks.Notify.new()
+const emptied = tasks.Notify.new()
 
 pub fn Backlog.new() -> Backlog { Backlog {} }
 
@@ -37,6 +52,26 @@ fn Backlog.relay(edit self, bytes: [u8]) {
   changed.wake_all()
 }
 
+fn Backlog.is_worth_a_wait(self) -> Bool { @lines.size >= max_backlog_bytes and not @has_stalled }
+
+fn Backlog.note_stall(edit self) { @has_stalled = true }
+
+// Call this after adding a message. A burst can fill the backlog before the log's thread has had a
+// turn, so this gives it a moment. A log that needs more has stalled, and is never waited for
+// again. Returns the time that was lost in finding that out.
+pub fn wait_for_room() -> Duration {
+  if not Logbook.is_worth_a_wait() { return 0s }
+
+  began_at = Clock.monotonic()
+  has_room = tasks.uncanceled(forever, () => {
+    emptied.wait_until(patience, () => not Logbook.is_worth_a_wait())
+  })
+
+  if has_room { return 0s }
+  Logbook.note_stall()
+  Clock.monotonic() - began_at
+}
+
 fn Backlog.close(edit self) {
   @is_closed = true
   changed.wake_all()
@@ -53,6 +88,7 @@ fn Backlog.next(edit self) -> Delivery? {
     @lines.extend(own_line("the log fell behind, and lost {lost} of its messages"))
   }
 
+  emptied.wake_all()
   :lines(replace(edit @lines, []))
 }
 
@@ -80,16 +116,13 @@ fn write_until_closed() {
   }
 }
 
-// This tries again whenever more is logged. `Net.write` hears of room too seldom while helpers keep
-// the event loop busy, so a quick reader would lose messages.
+// `Net.write` would give up for good on a TCP connection that stalled for long.
 fn write_all(log: net.ConnId, bytes: [u8]) {
   var done = 0
   while not tasks.is_canceled() {
     :sent(count) = Net.write_some(log, bytes[done..]) else return
     done += count
     if done == bytes.size { return }
-    if count == 0 {
-      _ = tasks.race(() => changed.wait(), () => Net.wait_for_any([], [log]))
-    }
+    if count == 0 { _ = Net.wait_for_any([], [log]) }
   }
 }

@@ -1,3 +1,5 @@
+import sim
+
 test "a backlog stops growing, and says how many messages it lost" {
   var backlog = Backlog.new()
   for _ in 0..70_000 { backlog.note("one") }  // Each takes 16 bytes, so 65,536 fit.
@@ -20,4 +22,22 @@ test "a helper's bytes share that backlog unchanged, and its lost lines are coun
   expect backlog.next() == :lines(concat(["samemoment: one\n", unfinished, notice]))
   backlog.relay("six")
   expect backlog.next() == :lines("six".bytes)
+}
+
+test "a full backlog is waited for until the log first stalls" with Logbook = Backlog.new() {
+  sim.set_max_delay(0ms)
+  burst = List.filled(1 << 20, u8('x'))
+  began_at = Clock.monotonic()
+  Logbook.relay(burst)
+  (time_lost, _) = tasks.all(wait_for_room, () => {
+    _ = tasks.sleep(10ms)
+    _ = Logbook.next()
+  })
+
+  expect time_lost == 0s and Clock.monotonic() - began_at == 10ms
+  Logbook.relay(burst)
+  expect wait_for_room() == 50ms and wait_for_room() == 0s
+  _ = Logbook.next()
+  Logbook.relay(burst)
+  expect wait_for_room() == 0s and Clock.monotonic() - began_at == 60ms
 }

@@ -10,7 +10,7 @@ import ./values { Problem }
 // How long a helper has to clean up, between SIGTERM and SIGKILL.
 pub const grace = 1s
 
-pub type News = printed(helper: Size, Line) | ended(helper: Size, Problem)
+pub type News = printed(helper: Size, Line) | ended(helper: Size, Problem) | paused(Duration)
 
 // A process that's being stopped may overlap with its replacement, so each has its own serial.
 data Key { helper: Size, serial: Int }
@@ -77,9 +77,8 @@ pub fn Processes.take_news(edit self) -> List<News> {
       }
       :error(_, chunk) => {
         Logbook.relay(chunk)
-
-        // Without a turn for its task, many helpers at once could overrun a log that's keeping up.
-        if not tasks.is_canceled() { _ = tasks.sleep(0s) }
+        time_lost = logbook.wait_for_room()
+        if time_lost > 0s { news.push(:paused(time_lost)) }
       }
       :writable(_) => {}
     }

@@ -1,5 +1,6 @@
 // The event loop. It waits for readings, helpers and deadlines at once, tells the coordinator what
 // happened, and does what it says.
+import cores
 import io
 import system
 import tasks
@@ -26,12 +27,13 @@ pub fn run(plan: Plan, row_pause: Duration) {
   claim never uses Log except [logbook.write_messages]
   claim never uses Console except [io.write_stdout]
 
+  // A write to a file stops its thread for as long as the disk stalls, so each has its own.
   with Display = Outbox.new(plan.backups), Logbook = Backlog.new() {
-    _ = tasks.all(
-      () => coordinate(plan),
-      () => display.write_rows(row_pause),
-      logbook.write_messages,
-    )
+    cores.each(3, thread => match thread {
+      0 => coordinate(plan)
+      1 => display.write_rows(row_pause)
+      else => logbook.write_messages()
+    })
   }
 }
 
@@ -83,7 +85,7 @@ fn Runner.take_actions(edit self) {
       :ask(helper, question) =>
         @processes.send(helper, protocol.question_line(question.ticket, question.inputs))
       :stop(helper) => @processes.stop(helper)
-      :report(cause) => Logbook.note(system.unquoted_line("{cause}"))
+      :report(cause) => @log(system.unquoted_line("{cause}"))
     }
   }
 }
@@ -117,6 +119,7 @@ fn Runner.wait_until(edit self, deadline: MonotonicTime?) {
       :printed(helper, :whole(line)) => @coordinator.hear(helper, line, now)
       :printed(helper, :too_long) => @coordinator.give_up_on(helper, :out_of_step, now)
       :ended(helper, problem) => @coordinator.give_up_on(helper, problem, now)
+      :paused(length) => @coordinator.allow_for_pause(length)
     }
   }
 
@@ -143,9 +146,9 @@ fn Runner.read(edit self, take chunk: List<u8>, now: MonotonicTime) {
     @line_number += 1
     match line {
       :whole(bytes) => @coordinator.record(bytes, now) catch _ {
-        skip(@line_number, "it isn't NAME=VALUE pairs")
+        @skip(@line_number, "it isn't NAME=VALUE pairs")
       }
-      :too_long => skip(@line_number, "it's too long")
+      :too_long => @skip(@line_number, "it's too long")
     }
   }
 
@@ -154,12 +157,18 @@ fn Runner.read(edit self, take chunk: List<u8>, now: MonotonicTime) {
 
 fn Runner.end_readings(edit self) {
   if @feed.take() is some(feed) and feed.is_cut_off() {
-    skip(@line_number + 1, "it has no newline")
+    @skip(@line_number + 1, "it has no newline")
   }
 
   @coordinator.end_readings()
 }
 
-fn skip(line_number: Int, reason: LogLine) {
-  Logbook.note("skipped line {line_number} of the readings: {reason}")
+fn Runner.skip(edit self, line_number: Int, reason: LogLine) {
+  @log("skipped line {line_number} of the readings: {reason}")
+}
+
+fn Runner.log(edit self, message: LogLine) {
+  Logbook.note(message)
+  time_lost = logbook.wait_for_room()
+  if time_lost > 0s { @coordinator.allow_for_pause(time_lost) }
 }

@@ -93,7 +93,9 @@ def whatever_stalls_every_row_is_as_it_would_have_been():
         for logged_bytes in [0, 100, 3_000_000]:  # The last is more than the log may fall behind.
             which = f"{draw.randint(1, 4)}{draw.choice(['', '+3'])}"
             stall = (file, which, draw.randint(600, 1100))
-            work = f"sleep {draw.choice([0.02, 0.05, 0.12])}; head -c {logged_bytes} /dev/zero >&2"
+            with open("noise", "wb") as noise:  # `cat` makes few writes, and strace slows each.
+                noise.write(bytes(logged_bytes))
+            work = f"sleep {draw.choice([0.02, 0.05, 0.12])}; cat noise >&2"
             rows = play(GROUPED | {"helpers": [doubler("h", work) | dict(timeout_ms=550)]}, lines, stall)
             for number, values in rows:
                 h = number - 1
