@@ -620,7 +620,8 @@ fn log_entry(line: Str, began_at: Moment) -> Text {
     cells.push(if cell.at("from").opt_text() is some(name) { "{shown} from {name}" } else { shown })
   }
 
-  written_ms = (row.at("time").decode<Moment>() - began_at).ms()
+  // This is the nearest millisecond, since a simulated helper's sleep may be a fraction short.
+  written_ms = (row.at("time").decode<Moment>() - began_at + 500us).ms()
   "{written_ms} ms, set {row.at("set").int()}: {cells.join(", ")}"
 }
 
@@ -758,5 +759,92 @@ test "the last row is written even if a backup could have renewed it" {
     program.close_input()
     expect program.wait_for_exit(3s) == 0
     expect program.stdout().lines().map(line => json.parse(line).at("set").int()) == [1, 2]
+  })
+}
+
+// The steps of a helper that takes this long over each question, whatever it is.
+fn answers_after(time: Duration, outputs: [Int]) -> List<ScriptStep> {
+  var steps = List<ScriptStep>()
+  for at, output in outputs {
+    steps.extend([:read_until("\n"), :sleep(time), :stdout("{at + 1} {output}\n")])
+  }
+
+  steps
+}
+
+// Helper x reads s and h, and `bad` reads neither.
+fn beside_a_bad_helper(timeout_ms: Int) -> Text {
+  """
+    \{
+      "sensors": [
+        \{"name": "s", "stale_after_ms": 500, "backup": "b"},
+        \{"name": "b"}, \{"name": "h"}, \{"name": "a"}
+      ],
+      "helpers": [
+        \{"name": "x", "run": "./x", "inputs": ["s", "h"], "outputs": ["x"]},
+        \{
+          "name": "bad", "run": "./bad", "inputs": ["a"], "outputs": ["bad"],
+          "timeout_ms": {timeout_ms}, "hung_after_ms": 500
+        }
+      ]
+    }
+    """
+}
+
+test "a hung helper that has nothing to do with a sensor doesn't blank it at its changeover" {
+  is_paced = each(true, false)
+  on_board(() => {
+    sim.set_max_delay(0ms)  // The times and ages are exact.
+    install("./x", answers_after(80ms, [12, 12, 14]))
+    install("./bad", answers_after(0s, [1]))
+    (first, late) = ("s=6 b=7 h=1 a=1", "bad: didn't answer in time")
+    if is_paced {
+      lines: List<(Int, Text)> = [(0, first), (450, "h=2"), (480, "a=2")]
+      expect log_of(beside_a_bad_helper(1000), lines, 1600, "--pace 700ms") == [
+        "80 ms, set 1: 6@80, 7@80, 1@80, 1@80, 12@80, 1@80",
+        "1530 ms, set 3: 7@1530 from b, 7@1530, 2@1080, 2@1050, 14@1530, {late}",
+      ]
+    } else {
+      expect log_of(beside_a_bad_helper(350), [(0, first), (100, "a=2"), (200, "h=2")], 700) == [
+        "80 ms, set 1: 6@80, 7@80, 1@80, 1@80, 12@80, 1@80",
+        "450 ms, set 2: 6@450, 7@450, 1@450, 2@350, 12@450, {late}",
+        "610 ms, set 3: 7@610 from b, 7@610, 2@410, 2@510, 14@610, {late}",
+      ]
+    }
+  })
+}
+
+// When each row was written, and its first value without the age, as in (750, "7 from b").
+fn first_values(log: [Text]) -> List<(Int, Text)> {
+  log.map(entry => {
+    cell = (entry.cut_text(": ").1 else panic("it has values")).cut(',').0
+    ms = entry.cut(' ').0.to_int() else panic("it has a time")
+    (ms, cell.words().map(word => word.cut('@').0).join(" "))
+  })
+}
+
+test "nor does a healthy one" {
+  on_board(() => {
+    sim.set_max_delay(0ms)  // The times are exact.
+    install("./x", answers_after(150ms, List.filled(25, 0)))
+    written = with_b_as(`{"name": "b", "stale_after_ms": 1000}, {"name": "h"}`)
+    lines = List.filled_by(25, n => (n * 100, "{if n == 0 { "s=6 " } else { "" }}b=7 h={n}"))
+    (pace, times) = each(
+      (0ms, [150, 300, 450] + List.filled_by(12, n => 750 + n * 150)),
+      (550ms, [150] + List.filled_by(4, n => 750 + n * 550)),
+    )
+
+    expect first_values(log_of(written.replace(`["s"]`, `["h"]`), lines, 2450, "--pace {pace}"))
+      == times.map(ms => (ms, Text(if ms < 500 { "6" } else { "7 from b" })))
+  })
+}
+
+test "no row is left out for a backup that never takes over" {
+  on_board(() => {
+    sim.set_max_delay(0ms)  // The times are exact.
+    install("./x", answers_after(500ms, List.filled(7, 0)))
+    lines = List.filled_by(30, n => (n * 100, "s={n} b=7"))
+    expect first_values(log_of(backed_up.replace("500", "300"), lines, 3050))
+      == List.filled_by(6, n => (500 + n * 500, Text("s: the reading is too old")))
   })
 }
