@@ -77,13 +77,14 @@ fn Outbox.next_at(edit self, now: MonotonicTime) -> Delivery? {
 // Whether to leave out the waiting row, since it went stale while it waited and
 // a fresh one is on its way. That one may be held up by a helper that has yet to time out.
 fn Outbox.passes_over(edit self, row: Row, now: MonotonicTime) -> Bool {
-  // The last set's last row is always written, and so is one of any two in a row.
+  // The newest set's row is passed over only where a backup has taken over.
   claim if result {
-    not old @has_just_passed_over
-      and @newest is some(set)
-      and (set.number > row.set or @may_change_instruments())
+    old @newest is some(set) and (set.number > row.set or (old self).has_taken_over(row, now))
   }
 
+  // There it always is, unless the row before was too. One of any two in a row is written.
+  claim if not old @has_just_passed_over and (old self).has_taken_over(row, now) { result }
+  claim if result { not old @has_just_passed_over }
   claim @has_just_passed_over == result
 
   // A backup may have taken over since the last line was read.
@@ -114,5 +115,19 @@ pub fn write_rows(pause: Duration) {
   while changed.wait_for_item(() => Display.next()) is :ok(:row(row, now)) {
     io.write_stdout(row.line(now, Clock.now()))
     if pause > 0s { _ = changed.wait_until(pause, () => Display.is_done()) }
+  }
+}
+
+// A sensor's own reading in the row is stale, it has no good one now, and its backup has.
+spec fn Outbox.has_taken_over(self, row: Row, now: MonotonicTime) -> Bool {
+  @newest is some(set) and any at, choice in @backups {
+    choice is some(backup)
+      and row.cells.get(at)?.value is some(:known(_, dating, none))
+      and dating.expiry is some(expiry)
+      and expiry.time <= now
+      and match set.values.get(at)?.as_of(now) {
+        some(:known(_, _, from)) => from is not none
+        _ => set.values.get(backup.sensor)?.as_of(now) is some(:known(_, _, _))
+      }
   }
 }

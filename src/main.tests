@@ -848,3 +848,46 @@ test "no row is left out for a backup that never takes over" {
       == List.filled_by(6, n => (500 + n * 500, Text("s: the reading is too old")))
   })
 }
+
+// s reports every 50 ms until it falls silent, and b goes on. Helper `bad` answers this many times.
+data Changeover {
+  silent_from: Lines,
+  bad_answers: Lines,
+  bad_timeout: Steps,
+  x_time: Share,
+  x_reads_s: Bool,
+  pace: Steps?,
+}
+
+type Lines = Int where 1 <= it <= 20
+type Steps = Int where 1 <= it <= 100
+type Share = Int where 0 <= it <= 44  // With the wait for a line, that's within the limit of s.
+
+test "whatever the helpers and the pace, a sensor that falls silent goes straight to its backup" (
+  drawn: Changeover,
+) {
+  on_board(() => {
+    sim.set_max_delay(0ms)  // A delay could take x past the limit.
+    install("./x", answers_after(10ms * drawn.x_time, List.filled(110, 0)))
+    install("./bad", answers_after(0s, List.filled(drawn.bad_answers, 0)))
+    written = beside_a_bad_helper(drawn.bad_timeout * 10)
+      .replace(`["s", "h"]`, if drawn.x_reads_s { `["s", "h"]` } else { `["h"]` })
+    lines = List.filled_by(100, n => {
+      (n * 50, "{if n < drawn.silent_from { "s=6 " } else { "" }}b=7 h={n} a={n}")
+    })
+
+    pace = 10ms * (drawn.pace else 0)
+    shown = first_values(log_of(written, lines, 5000, "--pace {pace}"))
+
+    // A wait may take in one timeout, the set that was skipped for it, and a row that's left out.
+    longest_wait = pace.ms() + drawn.bad_timeout * 10 + max(drawn.x_time * 10, 50) * 3 + 5
+    var previous = 0
+    for (ms, value) in shown {
+      expect value == if ms < (drawn.silent_from - 1) * 50 + 500 { "6" } else { "7 from b" }
+      expect ms - previous <= longest_wait
+      previous = ms
+    }
+
+    expect 5000 - previous <= longest_wait
+  })
+}
