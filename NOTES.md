@@ -1,16 +1,15 @@
 # Notes
 
 ## Open questions about the spec
-- Should a backup stand in within a group? The ticket for backups doesn't mention groups. For now it
-  doesn't, since rule 8 asks for a sensor's own readings and only a sensor's value may have `from`.
-  So `wind.boat_speed` goes blank with the paddle wheel, even while `boat_speed` has its backup's.
+None.
 
 ## Rules that must always hold
 1. Every number in a row comes from the readings as they stood at that row's own set.
 2. A running helper isn't asked the question that it was just asked.
 3. When helpers fail, in any order, the values that depend on them say so, and no other value is
-   lost, a group's included. But a limit that's tighter than README.md advises may blank values just
-   after a failure. Rows keep coming: between two rows, no helper's timeout is waited out twice.
+   lost, even in a group or as a backup takes over. But a limit that's tighter than README.md advises
+   may blank values just after a failure. Rows keep coming: between two rows, no helper's timeout is
+   waited out twice.
 4. Helpers that fall behind skip to the newest readings, and the display never goes back in time.
 5. No number is dated later than a reading behind it was read, or is in a row whose write begins
    once that reading is past its limit. Every reading that a group uses is behind all of its values.
@@ -44,9 +43,11 @@
   helpers are set aside: they aren't asked until the next row, which shows their last trouble.
   Another skip takes another such helper. A row that went stale because of the time spent on
   restarts is skipped too.
-- A row that goes stale while it waits for the display is passed over if that sensor or group has a
-  fresh value, even a backup's in the same set, since a failing helper may be holding up the next.
-  That next one is always written, and so is the last row of all.
+- A row that goes stale while it waits for the display is passed over if a newer set has that value
+  fresh, since a failing helper may be holding up the next. That's only done after a written row.
+- A row is passed over if a sensor's own reading in it has gone stale and its backup has taken over,
+  whatever the row waited for, unless the row before was passed over for that too. So at least one
+  row in three is written, and the last row of all always is.
 - An `error` answer that comes in time is a healthy helper's, however slow it is.
 - Numbers are 64-bit floats in their shortest spelling, so `045.0` is 45 and isn't a change from it.
 - A reading that isn't a number, such as `wind=nan`, makes that sensor unavailable.
@@ -93,7 +94,9 @@
 - A sensor that's unavailable when a set is frozen, for any reason, has its backup's reading in that
   set if that's available, with the backup's age and limit. Otherwise it has its own reason.
 - The instrument is chosen only when the set is frozen. If its reading goes stale while the row
-  waits, the value is unavailable in that instrument's name, and has no `from`.
+  waits, and the row is written, the value is unavailable in that instrument's name, with no `from`.
+- A backup doesn't stand in within a group. So `wind.boat_speed` goes blank with the paddle wheel,
+  even while `boat_speed` has its backup's number.
 - A change of instrument gives a row, even if the number is the same.
 - A plan is refused if a backup isn't a sensor, is the sensor itself, or has a backup of its own. A
   `backup` of null means none.

@@ -56,9 +56,10 @@ and the row says where it came from. No other value has `from`, not even those h
 
 - If both are unavailable, the sensor has its own reason. As soon as it has a good reading again,
   that's used. A change of instrument gives a row, even if the number is the same.
-- A set keeps the instrument that it was frozen with. If that reading goes stale while the row waits
-  for a helper, the row says so in that instrument's name, as in `gps_speed: the reading is too old`.
-  So with slow helpers, there may be one such row before the backup takes over.
+- A set keeps the instrument that it was frozen with. If the sensor's own reading goes stale while
+  the row waits, and its backup has taken over, that row is left out and the next has the backup's
+  number. Two rows in succession aren't left out for this, and nor is the last of all. A row that's
+  written with a stale reading names its instrument, as in `gps_speed: the reading is too old`.
 - The backup is an ordinary sensor, with its own value in rows, and may back up several others. A
   plan is refused if a backup isn't a sensor, is the sensor itself, or has a backup of its own.
   `--check` lists them, as in `boat_speed: backup gps_speed`.

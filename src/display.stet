@@ -11,16 +11,18 @@ pub locked port Display = Outbox { show, note_newest, close, next, is_done }
 pub type Outbox {
   backups: List<Backup?>,
   waiting: Row? = none,
-  // When the latest row was made.
-  made_at: MonotonicTime = MonotonicTime.distant_past(),
+  // What has gone stale in it since this time is a reason to pass it over.
+  stale_since: MonotonicTime = MonotonicTime.distant_past(),
   // The waiting row has been passed over. It's kept in case it turns out to be the last of all.
   is_held_back: Bool = false,
   newest: ReadingSet? = none,
-  has_just_passed_over: Bool = false,
+  // Why the row before was passed over, if it was.
+  last_excuse: Excuse? = none,
   is_closed: Bool = false,
 }
   claim are_one_deep(@backups)
 
+type Excuse = went_stale | changeover
 type Delivery = row(Row, now: MonotonicTime) | closed
 
 const changed = tasks.Notify.new()
@@ -34,8 +36,9 @@ pub fn Outbox.new(backups: [Backup?]) -> Outbox {
 fn Outbox.show(edit self, take row: Row, now: MonotonicTime) {
   claim @waiting == row and not @is_held_back
 
+  // The backup's row is on its way then, even if the sensor comes back before this one's turn.
+  @stale_since = if @is_at_changeover(row, now) { row.arrived_at } else { now }
   @waiting = row
-  @made_at = now
   @is_held_back = false
   changed.wake_all()
 }
@@ -74,34 +77,48 @@ fn Outbox.next_at(edit self, now: MonotonicTime) -> Delivery? {
   :row(row, now)
 }
 
-// Whether to leave out the waiting row, since it went stale while it waited and
-// a fresh one is on its way. That one may be held up by a helper that has yet to time out.
+// Whether to leave out the waiting row, since it has gone stale and a fresh one is on its way. That
+// one may be held up by a helper that has yet to time out.
 fn Outbox.passes_over(edit self, row: Row, now: MonotonicTime) -> Bool {
   // The newest set's row is passed over only where a backup has taken over.
   claim if result {
     old @newest is some(set) and (set.number > row.set or (old self).has_taken_over(row, now))
   }
 
-  // There it always is, unless the row before was too. One of any two in a row is written.
-  claim if not old @has_just_passed_over and (old self).has_taken_over(row, now) { result }
-  claim if result { not old @has_just_passed_over }
-  claim @has_just_passed_over == result
+  // There any row is, unless the one before was for the same reason.
+  claim (@last_excuse == :changeover)
+    == (old @last_excuse != :changeover and (old self).has_taken_over(row, now))
 
-  // A backup may have taken over since the last line was read.
-  if edit @newest is some(set) { fall_back(edit set.values, @backups, now) }
+  // Any other follows a row that was written, so at least one in three is.
+  claim if @last_excuse == :went_stale { old @last_excuse is none }
+  claim result == (@last_excuse is not none)
 
-  @has_just_passed_over = not @has_just_passed_over
-    and @newest is some(set)
-    and (set.number > row.set or @may_change_instruments())
-    and set.renews(row.readings(set.values.size), @made_at, now)
-  @has_just_passed_over
+  is_at_changeover = @is_at_changeover(row, now)
+  @last_excuse = if is_at_changeover and @last_excuse != :changeover {
+    :changeover
+  } else if @last_excuse is none
+      and @newest is some(set)
+      and set.number > row.set
+      and set.renews(row.readings(set.values.size), @stale_since, now) {
+    :went_stale
+  } else {
+    none
+  }
+
+  @last_excuse is not none
 }
 
-// Whether the same set may yet be given again, with a backup's reading in place of a stale one.
-fn Outbox.may_change_instruments(self) -> Bool {
-  claim if result { not @is_closed }
-
-  not @is_closed and @backups.any(backup => backup is not none)
+// Whether a sensor's own reading in the row is stale, and the newest set has its backup's. This
+// brings that set up to date, since a backup may have taken over since the last line was read.
+fn Outbox.is_at_changeover(edit self, row: Row, now: MonotonicTime) -> Bool {
+  edit set = @newest else return false
+  fall_back(edit set.values, @backups, now)
+  any at, backup in @backups {
+    backup is not none
+      and row.cells[at].value is :known(_, _, none)
+      and row.cells[at].value.as_of(now) is :unavailable(_)
+      and set.values[at].as_of(now) is :known(_, _, some(_))
+  }
 }
 
 fn Outbox.is_done(self) -> Bool { @is_closed and @waiting is none }

@@ -620,8 +620,8 @@ fn log_entry(line: Str, began_at: Moment) -> Text {
     cells.push(if cell.at("from").opt_text() is some(name) { "{shown} from {name}" } else { shown })
   }
 
-  // This is the nearest millisecond, since a simulated helper's sleep may be a fraction short.
-  written_ms = (row.at("time").decode<Moment>() - began_at + 500us).ms()
+  // The simulated wall clock adds varying microseconds to the true millisecond.
+  written_ms = row.at("time").decode<Moment>().ms() - began_at.ms()
   "{written_ms} ms, set {row.at("set").int()}: {cells.join(", ")}"
 }
 
