@@ -891,3 +891,61 @@ test "whatever the helpers and the pace, a sensor that falls silent goes straigh
     expect 5000 - previous <= longest_wait
   })
 }
+
+// Sensors h and w, which make up group g, and a. The helpers read a, and exit as they start.
+fn beside_crashes(helper_count: Size, limit_ms: Int, w_delay_ms: Int) -> Text {
+  Exec.register("/bin/sh", Script {}, ["./crash"])
+  helpers = List.filled_by(helper_count, n => {
+    `{"name": "cN", "run": "./crash", "inputs": ["a"], "outputs": ["cN"]}`.replace("N", "{n}")
+  })
+
+  """
+    \{
+      "sensors": [
+        \{"name": "h", "stale_after_ms": {limit_ms}},
+        \{"name": "w", "stale_after_ms": {limit_ms}},
+        \{"name": "a"}
+      ],
+      "groups": [
+        \{"name": "g", "sensors": [\{"name": "h"}, \{"name": "w", "delay_ms": {w_delay_ms}}]}
+      ],
+      "helpers": [{helpers.join(", ")}]
+    }
+    """
+}
+
+// Each row's set, and the numbers of g.h and g.w, over 8 s. A simulated start takes 2 ms.
+fn group_numbers(lines: [(Int, Text)]) -> List<(Int, F64?, F64?)> {
+  (_, output) = output_for("plan", lines, 8000)
+  expect Exec.calls.size >= 3 * 400
+  output.lines().map(line => {
+    row = json.parse(line)
+    values = row.at("values")
+    (h, w) = (values.at("g.h").at("value"), values.at("g.w").at("value"))
+    (row.at("set").int(), h.opt_float(), w.opt_float())
+  }) catch e {
+    panic("{e}")
+  }
+}
+
+test "400 helpers that keep crashing mix no moments in a group" {
+  on_board(() => {
+    write_file("plan", beside_crashes(400, 3000, 0))
+    shown = group_numbers(List.filled_by(160, n => {
+      (n * 50, if n % 5 == 0 { "h={n * 3} w={n * 3}" } else { "h={n * 3}" })
+    }))
+
+    expect shown.size >= 20
+    for (set, h, w) in shown { expect h == F64((set - 1) / 5 * 15) and w == h }
+  })
+}
+
+test "nor do they cost it its values" {
+  on_board(() => {
+    write_file("plan", beside_crashes(400, 500, 300))
+    lines = List.filled_by(160, n => (n * 50, "a={n + 1} h={n + 1} w={n + 1}"))
+    shown = group_numbers(lines).filter(row => row.0 >= 41)
+    expect shown.size >= 20
+    for (set, h, w) in shown { expect h == F64(set - 6) and w == F64(set) }
+  })
+}
