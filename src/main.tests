@@ -949,3 +949,43 @@ test "nor do they cost it its values" {
     for (set, h, w) in shown { expect h == F64(set - 6) and w == F64(set) }
   })
 }
+
+data Crashes { helper_count: HelperCount, start_ms: ShortMs, gap_ms: GapMs, line_bytes: LineBytes }
+
+type HelperCount = Int where 1 <= it <= 30
+type ShortMs = Int where 1 <= it <= 100
+type LineBytes = Int where 0 <= it <= 10_000
+
+test "however many helpers restart, no line is dated later for it than one start takes" (
+  drawn: Crashes,
+) {
+  expect_true_dates(drawn)
+}
+
+test "even if far more comes meanwhile than a pipe holds" {
+  expect_true_dates(Crashes { helper_count: 30, start_ms: 40, gap_ms: 20, line_bytes: 10_000 })
+}
+
+// Each line has a sensor of its own, so the last row shows the dates of them all.
+fn expect_true_dates(crashes: Crashes) {
+  on_board(() => {
+    sim.set_max_delay(0ms)  // Only each helper's first two starts take any time.
+    sensors = List.filled_by(60, n => "\{\"name\": \"s{n}\"}, ").join("")
+    written = beside_crashes(crashes.helper_count, 500, 0)
+    write_file("plan", written.replace(`{"name": "a"}`, sensors + `{"name": "a"}`))
+    lines =
+      List.filled_by(60, n => (n * crashes.gap_ms, "a={n} s{n}=1".pad_end(crashes.line_bytes)))
+    start_count = 2 * crashes.helper_count
+    starts = List.filled_by(start_count, n => "slow(Exec.spawn, {n + 1}, {crashes.start_ms}ms)")
+    (began_at, output) = simulate(replay: starts.join(", "), () => {
+      output_for("plan", lines, 60 * crashes.gap_ms + start_count * crashes.start_ms)
+    })
+
+    row = json.parse(output.lines().last() else panic("there's no row"))
+    written_ms = row.at("time").decode<Moment>().ms() - began_at.ms()
+    for n, (sent_ms, _) in lines {
+      dated_ms = written_ms - row.at("values").at("s{n}").at("age_ms").int()
+      expect sent_ms <= dated_ms <= sent_ms + crashes.start_ms
+    }
+  })
+}
