@@ -65,7 +65,9 @@ None.
 - A late answer is still shown if the inputs are the same when it comes.
 - Restarts wait for the row in hand, and don't happen after the readings have ended. A helper that
   keeps failing in the same way is logged once.
-- The time that the coordinator spends starting processes counts toward no helper's timeout.
+- The time that the coordinator spends starting processes, and taking in the readings that came
+  meanwhile, counts toward no helper's timeout. However many helpers restart together, a line's date
+  is no later for it than one start takes.
 - If standard error isn't being read, 1 MiB of messages wait, and the rest are dropped and counted.
   Once the helpers have gone, they get one more second. What helpers log takes the same way, byte for
   byte, and each of their lines counts as a message. So a helper's standard error is always a pipe.
@@ -77,8 +79,7 @@ None.
 - For a group, a reading was measured when it was read, less its `delay_ms`. The group's instant is
   the earliest time at which one of its sensors' latest readings was measured.
 - Of a sensor's readings with the same time, the last counts. Lines that are read together have the
-  same time. Otherwise every line counts for a group, even if its set was skipped. Nothing is read
-  while a process is being started, so to a group a slow start is a gap in the readings.
+  same time. Otherwise every line counts for a group, even if its set was skipped.
 - A sensor measured at just the instant gives that reading. Any other gives the point on the
   straight line between its nearest readings on either side, and equal readings give exactly that
   number.

@@ -112,6 +112,11 @@ A sensor that the line leaves out keeps its last reading. With the plan above in
 - A row's `age_ms` is the time since its line of readings arrived. A value's is the time since the
   oldest reading behind it did. Both are as of `time`, when the row was written. A line
   arrives when it's read, so any time that it spent in the pipe before that isn't counted.
+- So the program can't know when a line came if it was suspended, as by Ctrl-Z, or if one slow start
+  of a helper kept it from reading. It reads on during a start, but only until 64 KiB is waiting, and
+  restarts don't add up. Lines that had to wait get one late date, and look newer than they are. A
+  group takes them for one moment, so it may pair a new heading with an old wind, with no warning. It
+  also sees a gap before them, and has no values until it has readings within its limits again.
 - A missing value names where the trouble began: `{"unavailable":"double: exited with code 1"}`. A
   reason of over 200 characters is cut there, and ends in `...`.
 - A gap in `set` means that sets were skipped. A set is given again if a reading goes stale, or a
@@ -161,7 +166,7 @@ timed out since it last answered in time.
 | **Failures** | No number depends on a helper that's down when the row is made. A missing value names a sensor, group or helper that it depends on, and which has that problem or has had it since the last row. One helper's failure changes no other's answer or health. | That a helper is asked again after its trouble. That the time lost to failures blanks no other value, even as a backup takes over. REVIEWS.md has cases where it does |
 | **Keeping up** | A row waits only while a healthy helper owes an answer, and only until that helper's timeout. With nothing to wait for, the latest row is for the newest set. Only the newest set is ever begun, and rows never go back. Every row that's made is handed to the display. | That no timeout is waited out twice between two rows |
 | **Skipping** | Work starts over on a newer set only if a value has gone stale and the newer set has it fresh. Each such skip either follows a restart or sets one more helper aside, which means that it isn't asked until the next row. A set like that is always skipped if a helper has newly failed or recovered since the last row, unless that helper is already set aside. | Telling that the newest set has a stale value fresh |
-| **Restarts** | The time that's measured for starting a process is added to every helper's time limits, and nothing else is. | That just the start is measured |
+| **Restarts** | The time that's measured for starting a process is added to every helper's time limits, and only a reported pause is. | That the only pauses are a start, with taking in the lines that came during it, and one wait for a stalled log. That restarts put off no line's date by more than one start |
 | **Ages** | No number is dated later than any reading behind it. It's unavailable in a row that's written once one of those has reached its limit, and it goes stale no sooner. Ages round up. | That the age in a row is exactly the oldest reading's |
 | **Backups** | A backup stands in just when, as the set is frozen, the sensor's own reading is unavailable and the backup's isn't. The value has the backup's number, date and limit. It's marked with the backup's name, and no other value is. In an accepted plan, each backup is a sensor with no backup of its own. | Writing the mark as `from`, and that a change of instrument is written as a row |
 | **Groups** | A group's values are all there, with one date, or all have one reason: the first unavailable sensor's, or else one in the group's name. Each is worked out for the group's one instant, from the nearest readings on either side that the group has kept of its sensor. The rule for ages holds for those kept readings. | That the group keeps the readings that it needs, with their true numbers and dates, and so has values whenever it can. That each value lies between its two readings, at the right point, and has the right sensor's name. Angles, and that memory stays small |

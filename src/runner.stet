@@ -6,6 +6,7 @@ import system
 import tasks
 import ./coordinator { Coordinator }
 import ./display { Display, Outbox }
+import ./feed { Feed, Inbox }
 import ./lines { Splitter }
 import ./logbook { Backlog, Logbook }
 import ./plan { Plan }
@@ -16,8 +17,10 @@ unique type Runner {
   coordinator: Coordinator,
   processes: Processes,
   // None once the readings have ended.
-  feed: Splitter?,
+  splitter: Splitter?,
   line_number: Int = 0,
+  // Some has been taken in since the coordinator last advanced.
+  has_new_input: Bool = false,
 }
 
 // Turns the readings on standard input into rows on standard output, until the readings end or the
@@ -28,10 +31,11 @@ pub fn run(plan: Plan, row_pause: Duration) {
   claim never uses Console except [io.write_stdout]
 
   // A write to a file stops its thread for as long as the disk stalls, so each has its own.
-  with Display = Outbox.new(plan.backups), Logbook = Backlog.new() {
-    cores.each(3, thread => match thread {
+  with Feed = Inbox.new(), Display = Outbox.new(plan.backups), Logbook = Backlog.new() {
+    cores.each(4, thread => match thread {
       0 => coordinate(plan)
-      1 => display.write_rows(row_pause)
+      1 => feed.read_input()
+      2 => display.write_rows(row_pause)
       else => logbook.write_messages()
     })
   }
@@ -54,7 +58,7 @@ fn coordinate(plan: Plan) {
   var runner = Runner {
     coordinator: Coordinator.new(plan),
     processes: Processes.new(),
-    feed: Splitter.new(),
+    splitter: Splitter.new(),
   }
 
   runner.run_to_end() catch e {
@@ -72,9 +76,10 @@ fn Runner.run_to_end(edit self) {
   while not tasks.is_canceled() {
     now = Clock.monotonic()
     if @coordinator.advance(now) is some(row) { Display.show(row, now) }
+    @has_new_input = false
     @take_actions()
-    if @coordinator.is_finished() { return }
-    @wait_until(@coordinator.next_deadline(now))
+    if @coordinator.is_finished() and not @has_new_input { return }
+    @wait_until(if @has_new_input { now } else { @coordinator.next_deadline(now) })
   }
 }
 
@@ -85,15 +90,16 @@ fn Runner.take_actions(edit self) {
       :ask(helper, question) =>
         @processes.send(helper, protocol.question_line(question.ticket, question.inputs))
       :stop(helper) => @processes.stop(helper)
-      :report(cause) => @log(system.unquoted_line("{cause}"))
+      :report(cause) => @allow_for(log(system.unquoted_line("{cause}")))
     }
   }
 }
 
-// A start takes a millisecond or more, during which nothing moves through any helper's pipes.
+// A start takes a millisecond or more, during which nothing moves through any helper's pipes. The
+// readings are taken in after each, so that a long run of starts doesn't fill the feed.
 fn Runner.start(edit self, helper: Size) {
   // The pause that's reported is just the time between two readings of the clock.
-  claim Coordinator.allow_for_pause.calls.size == 1
+  claim if succeeds { Coordinator.allow_for_pause.calls.size == 1 }
   claim before Coordinator.allow_for_pause(_, length) {
     last Clock.monotonic returned end
       and any Clock.monotonic() returned began { length == end - began }
@@ -101,17 +107,16 @@ fn Runner.start(edit self, helper: Size) {
 
   began_at = Clock.monotonic()
   @processes.start(helper, @coordinator.plan.steps[helper].calculation.run)
+  _ = @take_in_readings()
   @coordinator.allow_for_pause(Clock.monotonic() - began_at)
 }
 
 // Waits for something to happen, and passes it on to the coordinator.
 fn Runner.wait_until(edit self, deadline: MonotonicTime?) {
   // A deadline may have passed while processes were started. If the sleep then ended at once, the
-  // readings that came meanwhile wouldn't be read, and their sensors would be shown as too old.
+  // answers and exits that came meanwhile wouldn't be heard.
   time_left = if deadline is some(time) { max(time - Clock.monotonic(), 100us) } else { forever }
-  is_reading = @feed is not none
-  (_, input, _) =
-    tasks.race(() => @processes.wait(), () => next_input(is_reading), () => tasks.sleep(time_left))
+  _ = tasks.race(() => @processes.wait(), feed.wait, () => tasks.sleep(time_left))
 
   now = Clock.monotonic()
   for news in @processes.take_news() {
@@ -123,52 +128,61 @@ fn Runner.wait_until(edit self, deadline: MonotonicTime?) {
     }
   }
 
-  match take input {
-    :ok(chunk) => @read(chunk, now)
-    :closed => @end_readings()
-    :timed_out | :canceled => {}
-    :failed(reason) => fail FeedFailed { reason: "{reason}" }
-    :malformed => fail FeedFailed { reason: "the read broke" }
-  }
+  @allow_for(@take_in_readings())
+}
+
+fn Runner.allow_for(edit self, time_lost: Duration) {
+  if time_lost > 0s { @coordinator.allow_for_pause(time_lost) }
 }
 
 pub data FeedFailed { reason: Text }
 
-fn next_input(is_reading: Bool) -> Stdin.read {
-  if is_reading { return Stdin.read(1 << 16) }
-  _ = tasks.sleep(forever)
-  :canceled
-}
+// Passes on all that has been read. This and the functions below return the time lost to the log.
+fn Runner.take_in_readings(edit self) -> Duration {
+  arrivals = Feed.take_arrivals()
+  if arrivals.is_empty() { return 0s }
 
-fn Runner.read(edit self, take chunk: List<u8>, now: MonotonicTime) {
-  edit feed = @feed else panic("nothing is read after the end")
-  for line in feed.split(chunk) {
-    @line_number += 1
-    match line {
-      :whole(bytes) => @coordinator.record(bytes, now) catch _ {
-        @skip(@line_number, "it isn't NAME=VALUE pairs")
-      }
-      :too_long => @skip(@line_number, "it's too long")
+  var time_lost = 0s
+  for arrival in take arrivals {
+    time_lost += match take arrival {
+      :chunk(bytes, read_at) => @read(bytes, read_at)
+      :ended => @end_readings()
+      :failed(reason) => fail FeedFailed { reason }
     }
   }
 
-  Display.note_newest(@coordinator.readings.freeze(now))
+  @has_new_input = true
+  Display.note_newest(@coordinator.readings.freeze(Clock.monotonic()))
+  time_lost
 }
 
-fn Runner.end_readings(edit self) {
-  if @feed.take() is some(feed) and feed.is_cut_off() {
-    @skip(@line_number + 1, "it has no newline")
+fn Runner.read(edit self, take chunk: List<u8>, read_at: MonotonicTime) -> Duration {
+  edit splitter = @splitter else panic("nothing is read after the end")
+  var time_lost = 0s
+  for line in splitter.split(chunk) {
+    @line_number += 1
+    match line {
+      :whole(bytes) => @coordinator.record(bytes, read_at) catch _ {
+        time_lost += skip(@line_number, "it isn't NAME=VALUE pairs")
+      }
+      :too_long => time_lost += skip(@line_number, "it's too long")
+    }
   }
 
+  time_lost
+}
+
+fn Runner.end_readings(edit self) -> Duration {
   @coordinator.end_readings()
+  is_cut_off = @splitter.take() is some(splitter) and splitter.is_cut_off()
+  if is_cut_off { skip(@line_number + 1, "it has no newline") } else { 0s }
 }
 
-fn Runner.skip(edit self, line_number: Int, reason: LogLine) {
-  @log("skipped line {line_number} of the readings: {reason}")
+fn skip(line_number: Int, reason: LogLine) -> Duration {
+  log("skipped line {line_number} of the readings: {reason}")
 }
 
-fn Runner.log(edit self, message: LogLine) {
+fn log(message: LogLine) -> Duration {
   Logbook.note(message)
-  time_lost = logbook.wait_for_room()
-  if time_lost > 0s { @coordinator.allow_for_pause(time_lost) }
+  logbook.wait_for_room()
 }
