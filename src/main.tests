@@ -866,6 +866,21 @@ type Share = Int where 0 <= it <= 44  // With the wait for a line, that's within
 test "whatever the helpers and the pace, a sensor that falls silent goes straight to its backup" (
   drawn: Changeover,
 ) {
+  expect_clean_changeover(drawn)
+}
+
+test "even if one row is waiting for the display then, and the next for a helper" {
+  expect_clean_changeover(Changeover {
+    silent_from: 12,
+    bad_answers: each(1, 20),
+    bad_timeout: 1,
+    x_time: 8,
+    x_reads_s: false,
+    pace: 25,
+  })
+}
+
+fn expect_clean_changeover(drawn: Changeover) {
   on_board(() => {
     sim.set_max_delay(0ms)  // A delay could take x past the limit.
     install("./x", answers_after(10ms * drawn.x_time, List.filled(110, 0)))
