@@ -46,8 +46,8 @@ None.
 - A row that goes stale while it waits for the display is passed over if a newer set has that value
   fresh, since a failing helper may be holding up the next. That's only done after a written row.
 - A row is passed over if a sensor's own reading in it has gone stale and its backup has taken over,
-  whatever the row waited for, unless the row before was passed over for that too. So at least one
-  row in three is written, and the last row of all always is.
+  whatever the row waited for. After that, the next is too only if its reading was already stale by
+  then. At least one row in three is written, and the last row of all always is.
 - An `error` answer that comes in time is a healthy helper's, however slow it is.
 - Numbers are 64-bit floats in their shortest spelling, so `045.0` is 45 and isn't a change from it.
 - A reading that isn't a number, such as `wind=nan`, makes that sensor unavailable.

@@ -58,8 +58,9 @@ and the row says where it came from. No other value has `from`, not even those h
   that's used. A change of instrument gives a row, even if the number is the same.
 - A set keeps the instrument that it was frozen with. If the sensor's own reading goes stale while
   the row waits, and its backup has taken over, that row is left out and the next has the backup's
-  number. Two rows in succession aren't left out for this, and nor is the last of all. A row that's
-  written with a stale reading names its instrument, as in `gps_speed: the reading is too old`.
+  number. To keep rows coming, that next one is written even if another sensor goes stale meanwhile,
+  and so is the last of all. A row that's written with a stale reading names its instrument, as in
+  `gps_speed: the reading is too old`.
 - The backup is an ordinary sensor, with its own value in rows, and may back up several others. A
   plan is refused if a backup isn't a sensor, is the sensor itself, or has a backup of its own.
   `--check` lists them, as in `boat_speed: backup gps_speed`.

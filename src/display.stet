@@ -16,13 +16,13 @@ pub type Outbox {
   // The waiting row has been passed over. It's kept in case it turns out to be the last of all.
   is_held_back: Bool = false,
   newest: ReadingSet? = none,
-  // Why the row before was passed over, if it was.
-  last_excuse: Excuse? = none,
+  // The rows that have been passed over since one was last written.
+  left_out: LeftOut? = none,
   is_closed: Bool = false,
 }
   claim are_one_deep(@backups)
 
-type Excuse = went_stale | changeover
+type LeftOut = one_that_went_stale | one_for_a_backup(at: MonotonicTime) | two
 type Delivery = row(Row, now: MonotonicTime) | closed
 
 const changed = tasks.Notify.new()
@@ -37,7 +37,7 @@ fn Outbox.show(edit self, take row: Row, now: MonotonicTime) {
   claim @waiting == row and not @is_held_back
 
   // The backup's row is on its way then, even if the sensor comes back before this one's turn.
-  @stale_since = if @is_at_changeover(row, now) { row.arrived_at } else { now }
+  @stale_since = if @is_at_changeover(row, now, now) { row.arrived_at } else { now }
   @waiting = row
   @is_held_back = false
   changed.wake_all()
@@ -82,41 +82,52 @@ fn Outbox.next_at(edit self, now: MonotonicTime) -> Delivery? {
 fn Outbox.passes_over(edit self, row: Row, now: MonotonicTime) -> Bool {
   // The newest set's row is passed over only where a backup has taken over.
   claim if result {
-    old @newest is some(set) and (set.number > row.set or (old self).has_taken_over(row, now))
+    old @newest is some(set) and (set.number > row.set or (old self).has_taken_over(row, now, now))
   }
 
-  // There any row is, unless the one before was for the same reason.
-  claim (@last_excuse == :changeover)
-    == (old @last_excuse != :changeover and (old self).has_taken_over(row, now))
-
-  // Any other follows a row that was written, so at least one in three is.
-  claim if @last_excuse == :went_stale { old @last_excuse is none }
-  claim result == (@last_excuse is not none)
-
-  is_at_changeover = @is_at_changeover(row, now)
-  @last_excuse = if is_at_changeover and @last_excuse != :changeover {
-    :changeover
-  } else if @last_excuse is none
-      and @newest is some(set)
-      and set.number > row.set
-      and set.renews(row.readings(set.values.size), @stale_since, now) {
-    :went_stale
-  } else {
-    none
+  // There any row is, but a second only if it was already stale with the first. A third never is.
+  claim match old @left_out {
+    none => if (old self).has_taken_over(row, now, now) { @left_out == :one_for_a_backup(now) }
+    some(:one_that_went_stale) => result == (old self).has_taken_over(row, now, now)
+    some(:one_for_a_backup(at)) => result == (old self).has_taken_over(row, at, now)
+    some(:two) => not result
   }
 
-  @last_excuse is not none
+  claim result == (@left_out is not none)
+  claim (@left_out == :two) == (result and old @left_out is not none)
+
+  stale_by = if @left_out is some(:one_for_a_backup(at)) { min(at, now) } else { now }
+  is_at_changeover = @is_at_changeover(row, stale_by, now)
+  @left_out = match @left_out {
+    none if is_at_changeover => :one_for_a_backup(now)
+    none if @has_fresher_set(row, now) => :one_that_went_stale
+    some(:one_that_went_stale | :one_for_a_backup(_)) if is_at_changeover => :two
+    _ => none
+  }
+
+  @left_out is not none
 }
 
-// Whether a sensor's own reading in the row is stale, and the newest set has its backup's. This
-// brings that set up to date, since a backup may have taken over since the last line was read.
-fn Outbox.is_at_changeover(edit self, row: Row, now: MonotonicTime) -> Bool {
+fn Outbox.has_fresher_set(self, row: Row, now: MonotonicTime) -> Bool {
+  @newest is some(set)
+    and set.number > row.set
+    and set.renews(row.readings(set.values.size), @stale_since, now)
+}
+
+// Whether a sensor's own reading in the row was stale by then, and the newest set has its backup's.
+// This brings that set up to date, since a backup may have taken over since the last line was read.
+fn Outbox.is_at_changeover(
+  edit self,
+  row: Row,
+  stale_by: MonotonicTime,
+  now: MonotonicTime,
+) -> Bool {
   edit set = @newest else return false
   fall_back(edit set.values, @backups, now)
   any at, backup in @backups {
     backup is not none
       and row.cells[at].value is :known(_, _, none)
-      and row.cells[at].value.as_of(now) is :unavailable(_)
+      and row.cells[at].value.as_of(stale_by) is :unavailable(_)
       and set.values[at].as_of(now) is :known(_, _, some(_))
   }
 }
@@ -135,12 +146,13 @@ pub fn write_rows(pause: Duration) {
   }
 }
 
-// A sensor's own reading in the row is stale, it has no good one now, and its backup has.
-spec fn Outbox.has_taken_over(self, row: Row, now: MonotonicTime) -> Bool {
+// A sensor's own reading in the row was stale by then, it has no good one now, and its backup has.
+spec fn Outbox.has_taken_over(self, row: Row, stale_by: MonotonicTime, now: MonotonicTime) -> Bool {
   @newest is some(set) and any at, choice in @backups {
     choice is some(backup)
       and row.cells.get(at)?.value is some(:known(_, dating, none))
       and dating.expiry is some(expiry)
+      and expiry.time <= stale_by
       and expiry.time <= now
       and match set.values.get(at)?.as_of(now) {
         some(:known(_, _, from)) => from is not none

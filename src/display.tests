@@ -41,7 +41,15 @@ fn Bridge.written_at_once(edit self, row: Row, now: Duration) -> Text? {
   @written(now)
 }
 
-test "two rows in succession aren't left out for backups" {
+test "both of the rows that one changeover overtakes are left out" {
+  var bridge = Bridge.new()
+  bridge.sense("s=1 t=2 b=7", 0s)
+  expect bridge.written_at_once(bridge.freeze(400ms), 550ms) is none
+  expect bridge.written_at_once(bridge.freeze(480ms), 560ms) is none
+  expect bridge.written_at_once(bridge.freeze(560ms), 800ms) == "7 t u 7"
+}
+
+test "two rows in succession aren't left out for different changeovers" {
   var bridge = Bridge.new()
   bridge.sense("s=1 t=2 b=7", 0s)
   expect bridge.written_at_once(bridge.freeze(400ms), 600ms) is none
