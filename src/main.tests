@@ -1004,3 +1004,29 @@ fn expect_true_dates(crashes: Crashes) {
     }
   })
 }
+
+test "the last row doesn't go stale over restarts that were under way as the readings ended" {
+  restart_count = each(1, 150)
+  has_working_helper = each(false, true)
+  on_board(() => {
+    install("./x", answers_after(0s, List.filled(200, 0)))
+    x = `"helpers": [{"name": "x", "run": "./x", "inputs": ["a"], "outputs": ["x"]}, `
+    written = beside_crashes(300, 500, 300)
+    write_file(
+      "plan",
+      if has_working_helper { written.replace(`"helpers": [`, x) } else { written },
+    )
+    program = start_command("plan")
+    var n = 0
+    while Exec.calls.size <= 300 + restart_count {
+      n += 1
+      feed(program, "a={n} h={n} w={n}", 50ms)
+    }
+
+    program.close_input()
+    expect program.wait_for_exit(1m) == 0
+    last = json.parse(program.stdout().lines().last() else panic("there's no row")).at("values")
+    expect last.at("g.w").at("value").opt_int() == n
+    expect last.at("c299").at("unavailable").text() == "c299: exited with code 0"
+  })
+}
