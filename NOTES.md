@@ -63,8 +63,8 @@ None.
   words are joined by single spaces, and bytes that aren't UTF-8 are replaced.
 - A helper that exits loses its last answer, even if its inputs haven't changed.
 - A late answer is still shown if the inputs are the same when it comes.
-- Restarts wait for the row in hand, and don't happen after the readings have ended. A helper that
-  keeps failing in the same way is logged once.
+- Restarts wait for the row in hand, and don't happen after the readings have ended, even if they
+  were already due. A helper that keeps failing in the same way is logged once.
 - The time that the coordinator spends starting processes, and taking in the readings that came
   meanwhile, counts toward no helper's timeout. However many helpers restart together, a line's date
   is no later for it than one start takes.

@@ -85,6 +85,11 @@ pub fn Coordinator.record(edit self, line: [u8], now: MonotonicTime) {
 // From now on no helper is restarted, so that the work comes to an end.
 pub fn Coordinator.end_readings(edit self) { @have_readings_ended = true }
 
+// The helper's last trouble, if the readings have ended since its restart was asked for.
+pub fn Coordinator.reason_to_stay_down(self, at: Size) -> Problem? {
+  if @have_readings_ended { @helpers[at].trouble } else { none }
+}
+
 // Takes in a line that a helper printed.
 pub fn Coordinator.hear(edit self, at: Size, line: [u8], now: MonotonicTime) {
   claim are_others_untouched(@helpers, old @helpers, at)

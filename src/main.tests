@@ -1005,7 +1005,7 @@ fn expect_true_dates(crashes: Crashes) {
   })
 }
 
-test "the last row doesn't go stale over restarts that were under way as the readings ended" {
+test "the last set isn't kept waiting by restarts that were under way as the readings ended" {
   restart_count = each(1, 150)
   has_working_helper = each(false, true)
   on_board(() => {
@@ -1023,9 +1023,13 @@ test "the last row doesn't go stale over restarts that were under way as the rea
       feed(program, "a={n} h={n} w={n}", 50ms)
     }
 
+    // x is heard in the same poll as the exits, which the simulator would give 4 ms each.
+    if has_working_helper and restart_count == 150 { sim.set_max_delay(0ms) }
+    start_count = Exec.calls.size
     program.close_input()
-    expect program.wait_for_exit(1m) == 0
-    last = json.parse(program.stdout().lines().last() else panic("there's no row")).at("values")
+    expect program.wait_for_exit(1m) == 0 and Exec.calls.size <= start_count + 1
+    line = program.stdout().lines().first_where(row => row.starts_with("\{\"set\":{n},"))
+    last = json.parse(line else panic("the last set has no row")).at("values")
     expect last.at("g.w").at("value").opt_int() == n
     expect last.at("c299").at("unavailable").text() == "c299: exited with code 0"
   })

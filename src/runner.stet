@@ -78,15 +78,25 @@ fn Runner.run_to_end(edit self) {
     if @coordinator.advance(now) is some(row) { Display.show(row, now) }
     @has_new_input = false
     @take_actions()
-    if @coordinator.is_finished() and not @has_new_input { return }
+
+    // Nothing newer will replace the last set, so it doesn't wait for the restarted helpers' news.
+    if @has_new_input and @splitter is none { continue }
+    if @coordinator.is_finished() { return }
     @wait_until(if @has_new_input { now } else { @coordinator.next_deadline(now) })
   }
 }
 
 fn Runner.take_actions(edit self) {
+  var called_off = Set<Size>()
   for action in @coordinator.take_actions() {
     match action {
-      :start(helper) => @start(helper)
+      :start(helper) => if @coordinator.reason_to_stay_down(helper) is some(problem) {
+        @coordinator.give_up_on(helper, problem, Clock.monotonic())
+        called_off.add(helper)
+      } else {
+        @start(helper)
+      }
+      :ask(helper, _) if called_off.has(helper) => {}
       :ask(helper, question) =>
         @processes.send(helper, protocol.question_line(question.ticket, question.inputs))
       :stop(helper) => @processes.stop(helper)
