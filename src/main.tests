@@ -1034,3 +1034,44 @@ test "the last set isn't kept waiting by restarts that were under way as the rea
     expect last.at("c299").at("unavailable").text() == "c299: exited with code 0"
   })
 }
+
+// Gives each piece of input at its millisecond, to a plan with these sensors and no helpers.
+fn log_of_pieces(sensors: Str, pieces: [(Int, List<u8>)]) -> List<Text> {
+  sim.set_max_delay(0ms)  // The times and ages are exact.
+  write_file("plan", "\{\"sensors\": [{sensors}], \"helpers\": []}")
+  program = start_command("plan")
+  _ = tasks.sleep(100ms)
+  began_at = Clock.now()
+  for at, (ms, piece) in pieces {
+    program.type_bytes(piece)
+    _ = tasks.sleep(1ms * ((pieces.get(at + 1)?.0 else (ms + 1)) - ms))
+  }
+
+  program.stdout().lines().map(line => log_entry(line, began_at) catch e { panic("{line}: {e}") })
+}
+
+test "a line that's held up halfway is dated by its first word" {
+  (start, rest_ms, rest, row) = each(
+    ("a=1 ", 3000, "b=2\n", "3000 ms, set 1: a: the reading is too old, 2@3000"),
+    ("a=1 ", 200, "b=2\nb=3\n", "200 ms, set 2: 1@200, 3@0"),
+    ("\u{FEFF} ", 3000, "a=1 b=2\n", "3000 ms, set 1: 1@0, 2@0"),
+  )
+
+  on_board(() => {
+    sensors = `{"name": "a", "stale_after_ms": 500}, {"name": "b"}`
+    expect log_of_pieces(sensors, [(0, start.bytes), (rest_ms, rest.bytes)]) == [row]
+  })
+}
+
+test "and so is its row" {
+  on_board(() => {
+    sim.set_max_delay(0ms)  // The age is exact.
+    write_file("plan", `{"sensors": [{"name": "a"}, {"name": "b"}], "helpers": []}`)
+    program = start_command("plan")
+    _ = tasks.sleep(100ms)
+    program.type_text("a=1 ")
+    _ = tasks.sleep(3s)
+    feed(program, "b=2", 1ms)
+    expect json.parse(program.stdout()).at("age_ms").int() == 3000
+  })
+}
