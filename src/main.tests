@@ -1075,3 +1075,50 @@ test "and so is its row" {
     expect json.parse(program.stdout()).at("age_ms").int() == 3000
   })
 }
+
+// Part of a byte-order mark is the start of a word.
+table Opening | bytes: [u8]                 | is_a_word: Bool {
+  plain       | []                          | false
+  mark        | [0xEF, 0xBB, 0xBF]          | false
+  two_thirds  | [0xEF, 0xBB, '=', '0', ' '] | true
+}
+
+table Filler   | text: Str {
+  space        | " "
+  tab          | "\t"
+  blank_line   | "\r\n"
+  damaged_line | "junk\n"
+  other_sensor | "z=1\n"
+}
+
+type Fillers = List<List<Filler>> where 1 <= it.size <= 8
+type PieceSizes = List<PieceSize> where not it.is_empty()
+type PieceSize = Int where 1 <= it <= 20
+
+test "however the input is cut up, each line is dated by the first byte of its first word" (
+  opening: Opening,
+  before_lines: Fillers,
+  sizes: PieceSizes,
+) {
+  var stream: List<u8> = copy opening.bytes, starts = List<Int>()
+  for n, fillers in before_lines {
+    for filler in fillers { stream.extend(filler.text) }
+    starts.push(if opening.is_a_word and not stream.has('\n') { 0 } else { stream.size })
+    stream.extend("z=0 s{n}=1 \r\n")
+  }
+
+  var pieces = List<(Int, List<u8>)>(), sent_ms = List<Int>()
+  while sent_ms.size < stream.size {
+    ms = pieces.size
+    piece = stream[sent_ms.size..].first_items(sizes[ms % sizes.size])
+    pieces.push((ms, piece))
+    sent_ms.grow_by(piece.size, ms)
+  }
+
+  on_board(() => {
+    end_ms = pieces.size - 1
+    sensors = List.filled_by(starts.size, n => "\{\"name\": \"s{n}\"}").join(", ")
+    values = starts.map(start => "1@{end_ms - sent_ms[start]}").join(", ")
+    expect log_of_pieces(sensors, pieces).last() == "{end_ms} ms, set {starts.size}: {values}"
+  })
+}
