@@ -34,8 +34,10 @@ None.
 - A reading goes stale only where the plan gives a limit, which applies when the row is written. So
   a healthy helper that's slower than that limit does blank the sensor.
 - Rows may pause for a failing helper's timeout. There are no partial rows.
-- A reading is dated when it's read. So is an answer, which is late if it sat out a long SIGSTOP of
-  the coordinator.
+- A whole line of readings is dated when the first byte of its first word is read. Blanks before
+  that, and a byte-order mark, don't count. The line makes its set only once its newline has come.
+- An answer is dated when its newline is read, so it's late if it sat out a long SIGSTOP of the
+  coordinator.
 - One set is worked on at a time, with independent helpers in parallel. So a slow but healthy helper
   sets the pace of every row, and a shorter `timeout_ms` trades its values for quicker rows.
 - A row is skipped for the newest set's if a sensor's or a group's value in it has gone stale, the
@@ -76,10 +78,10 @@ None.
 - At the end of the readings, open questions are waited for. Then the helpers' input is closed, and
   any that remain get SIGTERM after a second and SIGKILL after another. SIGINT, SIGTERM and SIGHUP
   go straight to the SIGTERM.
-- For a group, a reading was measured when it was read, less its `delay_ms`. The group's instant is
+- For a group, a reading was measured at its line's date, less its `delay_ms`. The group's instant is
   the earliest time at which one of its sensors' latest readings was measured.
-- Of a sensor's readings with the same time, the last counts. Lines that are read together have the
-  same time. Otherwise every line counts for a group, even if its set was skipped.
+- Of a sensor's readings with the same time, the last counts. Lines that begin in the same read
+  have the same time. Otherwise every line counts for a group, even if its set was skipped.
 - A sensor measured at just the instant gives that reading. Any other gives the point on the
   straight line between its nearest readings on either side, and equal readings give exactly that
   number.

@@ -111,8 +111,9 @@ A sensor that the line leaves out keeps its last reading. With the plan above in
     {"set":1,"age_ms":2,"time":"2027-01-07T17:48:47.602592Z","values":{"speed":{"value":7,"age_ms":2},"twice":{"value":14,"age_ms":2}}}
 
 - A row's `age_ms` is the time since its line of readings arrived. A value's is the time since the
-  oldest reading behind it did. Both are as of `time`, when the row was written. A line
-  arrives when it's read, so any time that it spent in the pipe before that isn't counted.
+  oldest reading behind it did. Both are as of `time`, when the row was written. A line arrives
+  when the first byte of its first word is read, though it makes its set only once its newline has
+  come. Any time that it spent in the pipe before that byte was read isn't counted.
 - So the program can't know when a line came if it was suspended, as by Ctrl-Z, or if one slow start
   of a helper kept it from reading. It reads on during a start, but only until 64 KiB is waiting, and
   restarts don't add up. Lines that had to wait get one late date, and look newer than they are. A

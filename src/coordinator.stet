@@ -71,15 +71,15 @@ pub fn Coordinator.new(plan: Plan) -> Coordinator {
   }
 }
 
-pub fn Coordinator.record(edit self, line: [u8], now: MonotonicTime) {
+pub fn Coordinator.record(edit self, line: [u8], date: MonotonicTime) {
   claim fails == any word in line.word_list() { not word.has('=') }
   claim if fails {
     identical(self, old self)
   } else {
-    @readings.have_taken_in(line, now, old @readings)
+    @readings.have_taken_in(line, date, old @readings)
   }
 
-  @readings.record(line, now)
+  @readings.record(line, date)
 }
 
 // From now on no helper is restarted, so that the work comes to an end.

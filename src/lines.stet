@@ -13,6 +13,8 @@ pub unique type Splitter {
   fails_fast: Bool = false,
   // The stream's first bytes, for as long as they may be the start of a byte-order mark.
   opening: List<u8>? = none,
+  // When the first word of the unfinished line began, if it has.
+  began_at: MonotonicTime? = none,
 }
 
 // Reports a line that's too long once it ends, and goes on to the next. Ignores a byte-order mark
@@ -50,6 +52,33 @@ pub fn Splitter.split(edit self, take chunk: List<u8>) -> List<Line> {
     if not has_line { return lines }
     lines.push(:whole(@reader.line()))
   }
+}
+
+// Like `split`, but gives each line the time that the first byte of its first word was read.
+pub fn Splitter.split_with_dates(
+  edit self,
+  take chunk: List<u8>,
+  read_at: MonotonicTime,
+) -> List<(Line, MonotonicTime)> {
+  // Part of a byte-order mark counts as a word, until the rest of it comes.
+  var text = chunk[..]
+  if @opening is some(earlier)
+      and chunk.strip_prefix(byte_order_mark[earlier.size..]) is some(rest) {
+    text = rest
+    @began_at = none
+  }
+
+  first_at = @began_at else read_at
+  (before, after) = text.cut_last('\n')
+  if after is not none { @began_at = none }
+  if @began_at is none and not (after else before).trim().is_empty() { @began_at = read_at }
+
+  var dated = List<(Line, MonotonicTime)>()
+  for line in take @split(chunk) {
+    dated.push((line, if dated.is_empty() { first_at } else { read_at }))
+  }
+
+  dated
 }
 
 // Whether the stream stops partway through a line.

@@ -58,9 +58,9 @@ pub fn Readings.new(sensors: [Sensor], backups: [Backup?], groups: [Group]) -> R
 
 // Takes in a line such as "heading=181.5 speed=7.2". A line is one moment, so it's taken whole or
 // not at all. The feed may carry sensors that the plan doesn't use, and those are passed over.
-pub fn Readings.record(edit self, line: [u8], now: MonotonicTime) {
+pub fn Readings.record(edit self, line: [u8], date: MonotonicTime) {
   claim fails == any word in line.word_list() { not word.has('=') }
-  claim if fails { identical(self, old self) } else { @have_taken_in(line, now, old self) }
+  claim if fails { identical(self, old self) } else { @have_taken_in(line, date, old self) }
   claim every at, history in old @histories { @histories[at].has_kept(old @instruments, history) }
 
   var updates = List<(Size, Number?)>()
@@ -78,21 +78,21 @@ pub fn Readings.record(edit self, line: [u8], now: MonotonicTime) {
   }
 
   if updates.is_empty() { return }
-  if @last_line_at != now {
-    for edit history in @histories { history.keep(@instruments, now) }
+  if @last_line_at != date {
+    for edit history in @histories { history.keep(@instruments, date) }
   }
 
   spec before = @instruments
   for done, (at, number) in updates {
     invariant every position, instrument in @instruments {
-      instrument.is_updated(last_update(updates[..done], position), now, before[position])
+      instrument.is_updated(last_update(updates[..done], position), date, before[position])
     }
 
-    @instruments[at].latest = Reading { number, arrived_at: now }
+    @instruments[at].latest = Reading { number, arrived_at: date }
   }
 
   @line_count += 1
-  @last_line_at = now
+  @last_line_at = date
 }
 
 // Returns none until the first readings have come.
@@ -179,9 +179,14 @@ pub spec fn Readings.are_for(self, sensors: [Sensor], groups: [Group]) -> Bool {
     and every at, history in @histories { history.group == groups[at] }
 }
 
-// Each sensor that the line names has that reading, dated `now`, and the others keep theirs, with
+// Each sensor that the line names has that reading and date, and the others keep theirs, with
 // their dates. If it names any, it makes the next set.
-pub spec fn Readings.have_taken_in(self, line: [u8], now: MonotonicTime, before: Readings) -> Bool {
+pub spec fn Readings.have_taken_in(
+  self,
+  line: [u8],
+  date: MonotonicTime,
+  before: Readings,
+) -> Bool {
   words = line.word_list()
   is_news = any instrument in before.instruments {
     last_said(words, instrument.sensor.name) is not none
@@ -189,18 +194,18 @@ pub spec fn Readings.have_taken_in(self, line: [u8], now: MonotonicTime, before:
 
   @instruments.size == before.instruments.size
     and (every at, earlier in before.instruments {
-      @instruments[at].is_updated(last_said(words, earlier.sensor.name), now, earlier)
+      @instruments[at].is_updated(last_said(words, earlier.sensor.name), date, earlier)
     })
     and @line_count == before.line_count + Int(is_news)
-    and @last_line_at == if is_news { now } else { before.last_line_at }
+    and @last_line_at == if is_news { date } else { before.last_line_at }
 }
 
 spec data Said { number: Number? }
 
-spec fn Instrument.is_updated(self, said: Said?, now: MonotonicTime, before: Instrument) -> Bool {
+spec fn Instrument.is_updated(self, said: Said?, date: MonotonicTime, before: Instrument) -> Bool {
   @sensor == before.sensor
     and if said is some(news) {
-      @latest is some(reading) and reading.number == news.number and reading.arrived_at == now
+      @latest is some(reading) and reading.number == news.number and reading.arrived_at == date
     } else {
       @latest == before.latest
     }

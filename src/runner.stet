@@ -169,10 +169,10 @@ fn Runner.take_in_readings(edit self) -> Duration {
 fn Runner.read(edit self, take chunk: List<u8>, read_at: MonotonicTime) -> Duration {
   edit splitter = @splitter else panic("nothing is read after the end")
   var time_lost = 0s
-  for line in splitter.split(chunk) {
+  for (line, date) in splitter.split_with_dates(chunk, read_at) {
     @line_number += 1
     match line {
-      :whole(bytes) => @coordinator.record(bytes, read_at) catch _ {
+      :whole(bytes) => @coordinator.record(bytes, date) catch _ {
         time_lost += skip(@line_number, "it isn't NAME=VALUE pairs")
       }
       :too_long => time_lost += skip(@line_number, "it's too long")
