@@ -105,10 +105,22 @@ def whatever_stalls_every_row_is_as_it_would_have_been():
             assert rows[-1][0] == 21
 
 
+def restarts_mix_no_moments_either():
+    """A real start stops its whole thread, which a simulated one doesn't. strace slows each."""
+    crashes = [dict(name=f"c{n}", run="exit 1", inputs=["h"], outputs=[f"c{n}"]) for n in range(200)]
+    lines = [f"h={n}" + (f" w={n}" if n % 5 == 0 else "") for n in range(51)]
+    plan = GROUPED | {"sensors": [{"name": "h"}, {"name": "w"}], "helpers": crashes}
+    rows = play(plan, lines, ("log", 1, 850))
+    for number, values in rows:
+        assert numbers(values, "g.h", "g.w") == [(number - 1) // 5 * 5] * 2, number
+    assert rows[-1][0] == 51
+
+
 for test in [
     a_stalled_write_mixes_no_moments,
     a_stalled_write_blanks_no_helper,
     whatever_stalls_every_row_is_as_it_would_have_been,
+    restarts_mix_no_moments_either,
 ]:
     started = time.monotonic()
     test()
