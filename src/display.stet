@@ -21,6 +21,7 @@ pub type Outbox {
   is_closed: Bool = false,
 }
   claim are_one_deep(@backups)
+  claim every method except [next, next_at, passes_over] { @left_out == old @left_out }
 
 type LeftOut = one_that_went_stale | one_for_a_backup(at: MonotonicTime) | two
 type Delivery = row(Row, now: MonotonicTime) | closed
@@ -62,7 +63,8 @@ fn Outbox.next_at(edit self, now: MonotonicTime) -> Delivery? {
     @waiting is none and (result == :closed or (result is none and not @is_closed))
   }
 
-  // Any other is held back only if it's passed over.
+  // Any other is held back just if it's passed over.
+  claim if result is some(:row(_, _)) and not @is_closed { Outbox.passes_over returned false }
   claim if old @waiting is not none and result is none and not old @is_held_back {
     Outbox.passes_over returned true
   }
