@@ -73,8 +73,9 @@ None.
 - If standard error isn't being read, 1 MiB of messages wait, and the rest are dropped and counted.
   Once the helpers have gone, they get one more second. What helpers log takes the same way, byte for
   byte, and each of their lines counts as a message. So a helper's standard error is always a pipe.
-- When 1 MiB is waiting, the log gets up to 50 ms to take it, so that a burst loses nothing. The first
-  time that isn't enough, the wait counts toward no helper's timeout, and the log isn't waited for again.
+- When 1 MiB is waiting, the log gets up to 50 ms to take it, so that a burst loses nothing. Lines
+  are still dated meanwhile, but answers aren't heard. A log that needs longer has stalled: that wait
+  counts toward no helper's timeout, though shorter ones do, and the log isn't waited for again.
 - At the end of the readings, open questions are waited for. Then the helpers' input is closed, and
   any that remain get SIGTERM after a second and SIGKILL after another. SIGINT, SIGTERM and SIGHUP
   go straight to the SIGTERM.

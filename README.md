@@ -151,9 +151,10 @@ The proofs cover the code that decides, from a line of readings to the row that'
 display. src/evidence.stet defines when a row is true, and `Coordinator.advance` has the main claims.
 
 For every rule below, the work around that code is only tested:
-- reading the plan's JSON, splitting the input into lines, and reading and spelling numbers
+- reading the plan's JSON, splitting the input into lines and dating them, and reading and spelling numbers
 - reading the clock at the right time, and waking on time, so that rows do keep coming
-- the text of questions, rows and messages, and which rows are written, with or without `--pace`
+- the text of questions, rows and messages, and when a row gets its turn, with or without `--pace`
+- that a stalled write, to the rows or the log, changes no number or date and costs no value
 - processes, pipes and signals: crediting a line to the helper that printed it, noticing an exit,
   killing and restarting, and that no helper outlives the coordinator
 
@@ -165,12 +166,13 @@ timed out since it last answered in time.
 | **Sets** | A line updates and dates just the sensors that it names, and a damaged line changes nothing. A set has each sensor's latest reading, date and limit, or the reason that it has none, unless a backup stands in. Nothing changes a set while it's worked on. | |
 | **One moment** | Each number in a row comes from that row's set, directly or through helpers' answers. An answer counts only for the question whose ticket it has. | |
 | **Questions** | A helper is sent only its own inputs, in order and all from one set. It isn't asked about the same inputs twice in a row, unless it's restarted. | That each question is sent just once |
-| **Failures** | No number depends on a helper that's down when the row is made. A missing value names a sensor, group or helper that it depends on, and which has that problem or has had it since the last row. One helper's failure changes no other's answer or health. | That a helper is asked again after its trouble. That the time lost to failures blanks no other value, even as a backup takes over. REVIEWS.md has cases where it does |
+| **Failures** | No number depends on a helper that's down when the row is made. A missing value names a sensor, group or helper that it depends on, and which has that problem or has had it since the last row. One helper's failure changes no other's answer or health. | That a helper is asked again after its trouble. That the time lost to failures blanks no other value, even as a backup takes over |
 | **Keeping up** | A row waits only while a healthy helper owes an answer, and only until that helper's timeout. With nothing to wait for, the latest row is for the newest set. Only the newest set is ever begun, and rows never go back. Every row that's made is handed to the display. | That no timeout is waited out twice between two rows |
 | **Skipping** | Work starts over on a newer set only if a value has gone stale and the newer set has it fresh. Each such skip either follows a restart or sets one more helper aside, which means that it isn't asked until the next row. A set like that is always skipped if a helper has newly failed or recovered since the last row, unless that helper is already set aside. | Telling that the newest set has a stale value fresh |
 | **Restarts** | The time that's measured for starting a process is added to every helper's time limits, and only a reported pause is. | That the only pauses are a start, with taking in the lines that came during it, and one wait for a stalled log. That restarts put off no line's date by more than one start |
 | **Ages** | No number is dated later than any reading behind it. It's unavailable in a row that's written once one of those has reached its limit, and it goes stale no sooner. Ages round up. | That the age in a row is exactly the oldest reading's |
 | **Backups** | A backup stands in just when, as the set is frozen, the sensor's own reading is unavailable and the backup's isn't. The value has the backup's number, date and limit. It's marked with the backup's name, and no other value is. In an accepted plan, each backup is a sensor with no backup of its own. | Writing the mark as `from`, and that a change of instrument is written as a row |
+| **Changeovers** | The display passes over the row for the newest set that it knows of only where a backup has taken over. A row whose sensor has gone stale, and whose backup has taken over, is passed over unless the one before was too. No three in succession are passed over, and the last of all always goes out. | That the display is told of the newest set, and that the backup's row follows |
 | **Groups** | A group's values are all there, with one date, or all have one reason: the first unavailable sensor's, or else one in the group's name. Each is worked out for the group's one instant, from the nearest readings on either side that the group has kept of its sensor. The rule for ages holds for those kept readings. | That the group keeps the readings that it needs, with their true numbers and dates, and so has values whenever it can. That each value lies between its two readings, at the right point, and has the right sensor's name. Angles, and that memory stays small |
 | **Plans** | Each input and each value in a row is the one with that name, and each helper comes after those whose outputs it reads. No accepted plan lets a helper mix a group's value with another group's, or with the live value of one of its sensors, even through other helpers or as a backup. | Accepting good plans, refusing other bad ones, and that no helper, group or value is left out |
 | **The log** | Messages are queued unchanged while under 1 MiB is waiting, and are otherwise counted as lost. | That they're read and written, and that a log which is flooded, stalled or gone costs no value or row |
@@ -182,4 +184,4 @@ would end the program.
 src/voyage.tests runs random plans, limits, backups and failures against a plain model. At every step
 it checks the rows' JSON, and that nothing is held up or overdue. src/history.tests checks groups
 against a model that keeps every reading. src/main.tests runs the whole program on a simulated
-machine with faults, and test/ uses real processes.
+machine with faults. test/ uses real processes, and needs strace to stall a write.
