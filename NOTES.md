@@ -14,9 +14,11 @@ None.
 5. No number is dated later than a reading behind it was read, or is in a row whose write begins
    once that reading is past its limit. Every reading that a group uses is behind all of its values.
 6. No helper is left running after the coordinator has gone.
-7. Nothing that happens to the log costs a value or a row. A stalled write, to the log or the rows,
-   never changes a number, makes it look newer, counts against a helper or costs a value. But rows
-   may pause for either file.
+7. A stalled write, to the log or the rows, never changes a number or makes it look newer, though rows
+   may pause for either file. Nothing that happens to the log costs a row. Neither the log nor a
+   stalled write counts against a helper or costs a value, with one limit: waits of under 50 ms for a
+   full log count toward a helper's timeout. So a log that's both flooded and slow can blank a helper
+   with little time to spare.
 8. All of a group's values in a row are for one instant, and are available together or not at all.
    Each lies between real readings of its sensor on either side of it. Nothing is guessed forward.
 9. No accepted plan lets a helper mix a group's instant with another group's, or with its sensors'
