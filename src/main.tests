@@ -18,12 +18,13 @@ const yacht = """
   }
   """
 
-fn on_board(scene: fn()) {
-  scenarios.run(main, autostart: false, files: [("plan", yacht)], scene)
+// Runs a scene on a machine that has this plan in the file `plan`.
+pub fn on_board(plan: Str, scene: fn()) {
+  scenarios.run(main, autostart: false, files: [("plan", plan)], scene)
 }
 
 test "a plan is printed in dependency order" {
-  on_board(() => {
+  on_board(yacht, () => {
     expect run_command("--check plan").stdout.lines() == [
       "sensors: heading wind",
       "solve: heading wind -> true_wind",
@@ -41,7 +42,7 @@ fn refusal(from: Str, to: Str) -> Text {
 }
 
 test "a mistake in the plan is explained" {
-  on_board(() => {
+  on_board(yacht, () => {
     expect refusal(`["heading"]`, `["depth"]`)
       == "samemoment: edited: tide needs depth, which nothing provides\n"
     expect refusal("60000", "0").contains("must be above 0")
@@ -96,7 +97,7 @@ fn feed(program: HostProcess, line: Str, then_wait: Duration) {
 }
 
 test "the last readings get their row before the program ends" {
-  on_board(() => {
+  on_board(yacht, () => {
     install_helpers()
     result = run_command("plan", input: "heading=90 wind=10\n")
     expect result.exit_code == 0 and result.stderr == ""
@@ -106,7 +107,7 @@ test "the last readings get their row before the program ends" {
 }
 
 test "during a quick turn, sets are skipped and none is mixed with another" {
-  on_board(() => {
+  on_board(yacht, () => {
     install("./solve", answers([("1 90 10", "1 100"), ("2 120 10", "2 130")]))
     install("./target", answers([("1 100", "1 7.5"), ("2 130", "2 8")]))
     install("./tide", answers([("1 90", "1 0.2"), ("2 120", "2 0.3")]))
@@ -120,7 +121,7 @@ test "during a quick turn, sets are skipped and none is mixed with another" {
 }
 
 test "a crash blanks the values that depend on it, until the helper is back" {
-  on_board(() => {
+  on_board(yacht, () => {
     install_helpers()
     Exec.register_once("/bin/sh", Script { code: 3 }, ["./solve"])
     program = start_command("plan")
@@ -133,7 +134,7 @@ test "a crash blanks the values that depend on it, until the helper is back" {
 }
 
 test "the other values keep pace with the readings while a helper is down or silent" {
-  on_board(() => {
+  on_board(yacht, () => {
     install_helpers()
     exchanges = List.filled_by(70, n => ("{n + 1} {n}", "{n + 1} {n * 2}"))
     install("./tide", answers(exchanges.map(((question, answer)) => (question[..], answer[..]))))
@@ -156,7 +157,7 @@ test "the other values keep pace with the readings while a helper is down or sil
 // Solve keeps crashing, and one start is slow. Tide takes 100 ms of its 150, so it's never late.
 // Nor is the wind ever too old, since it keeps being reported.
 fn expect_tide_in_every_row(slow_start: Int, start_time: Duration, reading_gap: Duration) {
-  on_board(() => {
+  on_board(yacht, () => {
     install_helpers()
     Exec.register("/bin/sh", Script { code: 3 }, ["./solve"])
     install("./tide", List.filled_by(50, n => answers([("", "{n + 1} 0.2")])).join([]))
@@ -201,7 +202,7 @@ test "a helper that answers in time is never blamed, however long any start take
 
 test "restarts put off a silent helper's timeout by just the time that they took" {
   delay = each(0ms, 7ms, 40ms)
-  on_board(() => {
+  on_board(yacht, () => {
     var helpers =
       `{"name": "x", "run": "./x", "inputs": ["a"], "outputs": ["x"], "timeout_ms": 300}`
     for n in 0..10 {
@@ -235,7 +236,7 @@ test "restarts put off a silent helper's timeout by just the time that they took
 }
 
 test "a helper that hangs is stopped before another takes its place" {
-  on_board(() => {
+  on_board(yacht, () => {
     install_helpers()
     install("./tide", answers([("2 90", "2 0.2")]))
     Exec.register_once("/bin/sh", Script { steps: [:sleep(24h)] }, ["./tide"])
@@ -253,7 +254,7 @@ test "a helper that hangs is stopped before another takes its place" {
 }
 
 test "a sensor that falls silent is noticed without any new readings" {
-  on_board(() => {
+  on_board(yacht, () => {
     install_helpers()
     program = start_command("plan")
     feed(program, "heading=90 wind=10", 61s)
@@ -264,7 +265,7 @@ test "a sensor that falls silent is noticed without any new readings" {
 }
 
 test "a reading that goes stale while a helper works isn't shown, and nor is what came of it" {
-  on_board(() => {
+  on_board(yacht, () => {
     install_helpers()
     install("./target", [:read_until("1 100\n"), :sleep(700ms), :stdout("1 7.5\n")])
     write_file("plan", yacht.replace("60000", "200"))
@@ -276,7 +277,7 @@ test "a reading that goes stale while a helper works isn't shown, and nor is wha
 }
 
 test "waiting out one helper's timeout doesn't blank a sensor that's still reporting" {
-  on_board(() => {
+  on_board(yacht, () => {
     install("./solve", answers([("1 90 10", "1 100"), ("2 90 11", "2 101")]))
     install("./target", answers([("1 100", "1 7.5"), ("2 101", "2 7.6")]))
     install("./tide", [])
@@ -295,7 +296,7 @@ test "waiting out one helper's timeout doesn't blank a sensor that's still repor
 test "a failing helper doesn't blank a sensor in the row that waits for a paced display" {
   pace = each(200ms, 700ms, 1500ms)
   turn_at = each(7, 14, 21)
-  on_board(() => {
+  on_board(yacht, () => {
     install("./solve", answers([("1 90 10", "1 100"), ("2 91 10", "2 100")]))
     install("./target", answers([("1 100", "1 7.5")]))
     install("./tide", answers([("1 90", "1 0.2")]))
@@ -313,7 +314,7 @@ test "a failing helper doesn't blank a sensor in the row that waits for a paced 
 
 test "a reason is shown up to 200 characters, and its helper keeps running" {
   (length, ending) = each((200, ""), (201, "..."), (400_000, "..."))
-  on_board(() => {
+  on_board(yacht, () => {
     install_helpers()
     install("./tide", answers([("1 90", "1 error {"é".repeat(length)}")]))
     program = start_command("plan")
@@ -323,39 +324,8 @@ test "a reason is shown up to 200 characters, and its helper keeps running" {
   })
 }
 
-test "damaged and unfinished lines are skipped, and logged" {
-  on_board(() => {
-    install_helpers()
-    result = run_command("plan", input: "heading=90 wind=10\nheading=1 oops\nheading=18")
-    expect result.exit_code == 0 and rows(result.stdout) == ["1: 90, 10, 100, 7.5, 0.2"]
-    expect result.stderr.lines() == [
-      "samemoment: skipped line 2 of the readings: it isn't NAME=VALUE pairs",
-      "samemoment: skipped line 3 of the readings: it has no newline",
-    ]
-  })
-}
-
-test "a byte-order mark at the start doesn't lose the first reading" {
-  on_board(() => {
-    write_file("plan", `{"sensors": [{"name": "a"}, {"name": "b"}], "helpers": []}`)
-    row = json.parse(run_command("plan", input: "\u{FEFF}a=1 b=2\n").stdout)
-    expect row.at("set").int() == 1
-    expect ["a", "b"].map(name => row.at("values").at(name).at("value").opt_int()) == [1, 2]
-  })
-}
-
-test "a line of readings that's too long is skipped whole, and logged" {
-  on_board(() => {
-    install_helpers()
-    result =
-      run_command("plan", input: "heading=1{" ".repeat(1 << 20)}wind=2\nheading=90 wind=10\n")
-    expect result.exit_code == 0 and rows(result.stdout) == ["1: 90, 10, 100, 7.5, 0.2"]
-    expect result.stderr == "samemoment: skipped line 1 of the readings: it's too long\n"
-  })
-}
-
 test "a signal or a display that goes away stops the helpers" {
-  on_board(() => {
+  on_board(yacht, () => {
     install_helpers()
     install("./tide", [:sleep(24h)])
     program = start_command("plan")
@@ -369,7 +339,7 @@ test "a signal or a display that goes away stops the helpers" {
 }
 
 test "a paced display gets only the newest row, and its age includes the wait" {
-  on_board(() => {
+  on_board(yacht, () => {
     install_helpers()
     program = start_command("--pace 5s plan")
     for _ in 0..3 { feed(program, "heading=90 wind=10", 1s) }
@@ -381,7 +351,7 @@ test "a paced display gets only the newest row, and its age includes the wait" {
 }
 
 test "a reading that goes stale while its row waits for a paced display isn't shown" {
-  on_board(() => {
+  on_board(yacht, () => {
     install_helpers()
     write_file("plan", yacht.replace("60000", "1000"))
     program = start_command("--pace 1200ms plan")
@@ -397,7 +367,7 @@ test "a reading that goes stale while its row waits for a paced display isn't sh
 }
 
 test "whichever helpers die or hang, each number belongs to its row's readings" {
-  on_board(() => {
+  on_board(yacht, () => {
     install("./solve", answers([("1 90 10", "1 100"), ("2 120 10", "2 130")]))
     install("./target", answers([("1 100", "1 7.5"), ("2 130", "2 8")]))
     install("./tide", answers([("1 90", "1 0.2"), ("2 120", "2 0.3")]))
@@ -506,7 +476,7 @@ fn prompt_answers(questions: [Text]) -> List<ScriptStep> {
 
 test "a group's values come after the sensors', and a helper is asked only when they change" {
   sim.set_max_delay(0ms)  // The ages are for helpers that answer at once.
-  on_board(() => {
+  on_board(yacht, () => {
     write_grouped_plan(60_000, 60_000, ["g.h", "g.w"])
 
     // A fourth question would go unanswered, and hold up its row.
@@ -532,7 +502,7 @@ test "a group's values come after the sensors', and a helper is asked only when 
 
 test "a group goes stale with the first reading that it uses, and no working sensor is blamed" {
   sim.set_max_delay(0ms)  // As above.
-  on_board(() => {
+  on_board(yacht, () => {
     write_grouped_plan(920, 1000, ["h"])
     install("./x", prompt_answers(["1"]))
     var lines = List.filled_by(33, n => (n * 100, Text("h=1")))
@@ -554,7 +524,7 @@ test "a group goes stale with the first reading that it uses, and no working sen
 
 test "a helper's timeout doesn't cost a group its values, even with a paced display" {
   command = each("plan", "--pace 450ms plan", "--pace 550ms plan", "--pace 1150ms plan")
-  on_board(() => {
+  on_board(yacht, () => {
     write_grouped_plan(600, 600, ["h"])
     install("./x", prompt_answers(["0", "2", "4", "6"]))
     lines = List.filled_by(30, n => (n * 100, "{if n % 2 == 0 { "h" } else { "w" }}={n}"))
@@ -567,7 +537,7 @@ test "a helper's timeout doesn't cost a group its values, even with a paced disp
 }
 
 test "a mistake in a group, or a helper that would mix moments, is explained" {
-  on_board(() => {
+  on_board(yacht, () => {
     write_grouped_plan(600, 600, ["g.h", "w"])
     result = run_command(each("plan", "--check plan"))
     expect result.exit_code == 2 and result.stdout == ""
@@ -626,7 +596,7 @@ fn log_entry(line: Str, began_at: Moment) -> Text {
 }
 
 test "a backup stands in while a sensor's reading isn't a number, and no longer" {
-  on_board(() => {
+  on_board(yacht, () => {
     install_doubler([6, 7, 8, 5])
     expect log_of(backed_up, [(0, "s=6 b=7"), (100, "s=nan"), (200, "b=8"), (300, "s=5")], 400) == [
       "0 ms, set 1: 6@0, 7@0, 12@0",
@@ -638,7 +608,7 @@ test "a backup stands in while a sensor's reading isn't a number, and no longer"
 }
 
 test "a backup takes over when a sensor goes stale, with no blank row between" {
-  on_board(() => {
+  on_board(yacht, () => {
     install_doubler([6, 7])
     expect log_of(backed_up, [(0, "s=6"), (300, "b=7")], 3000) == [
       "0 ms, set 1: 6@0, b: no reading yet, 12@0",
@@ -649,7 +619,7 @@ test "a backup takes over when a sensor goes stale, with no blank row between" {
 }
 
 test "a backup stands in up to its own limit, and then the sensor has its own reason" {
-  on_board(() => {
+  on_board(yacht, () => {
     install_doubler([7])
     expect log_of(with_b_as(`{"name": "b", "stale_after_ms": 1000}`), [(0, "b=7")], 3000) == [
       "0 ms, set 1: 7@0 from b, 7@0, 14@0",
@@ -659,7 +629,7 @@ test "a backup stands in up to its own limit, and then the sensor has its own re
 }
 
 test "a change of instrument gives a row even for the same number, but no new question" {
-  on_board(() => {
+  on_board(yacht, () => {
     install_doubler([7])
     expect log_of(backed_up, [(0, "s=7 b=7"), (600, "s=7")], 1000) == [
       "0 ms, set 1: 7@0, 7@0, 14@0",
@@ -670,7 +640,7 @@ test "a change of instrument gives a row even for the same number, but no new qu
 }
 
 test "one backup may serve several sensors" {
-  on_board(() => {
+  on_board(yacht, () => {
     install_doubler([3])
     written = with_b_as(`{"name": "b"}, {"name": "t", "backup": "b"}`)
     nan = "the reading isn't a number"
@@ -691,7 +661,7 @@ test "a bad backup is refused in the name of the sensor that asked for it" {
     ("b", "has a backup of its own"),
   )
 
-  on_board(() => {
+  on_board(yacht, () => {
     written = if backup == "b" {
       with_b_as(`{"name": "b", "backup": "t"}, {"name": "t"}`)
     } else {
@@ -706,7 +676,7 @@ test "a bad backup is refused in the name of the sensor that asked for it" {
 }
 
 test "a group uses only its sensors' own readings" {
-  on_board(() => {
+  on_board(yacht, () => {
     install_doubler([6, 7])
     group = `"groups": [{"name": "g", "sensors": [{"name": "s"}, {"name": "b"}]}], "helpers"`
     nan = "s: the reading isn't a number"
@@ -718,7 +688,7 @@ test "a group uses only its sensors' own readings" {
 }
 
 test "a backup's reading that goes stale while a helper works isn't shown" {
-  on_board(() => {
+  on_board(yacht, () => {
     sim.set_max_delay(0ms)  // The times and ages are exact.
     install("./x", [:read_until("1 7\n"), :sleep(300ms), :stdout("1 14\n"), :read_until("2 8\n")])
     written = with_b_as(`{"name": "b", "stale_after_ms": 200}`)
@@ -729,7 +699,7 @@ test "a backup's reading that goes stale while a helper works isn't shown" {
 }
 
 test "a helper that fails at the changeover doesn't blank the sensor, even on a paced display" {
-  on_board(() => {
+  on_board(yacht, () => {
     // Set 2's first row is stale by its turn, and x never answers for the second.
     install_doubler([6])
     expect log_of(backed_up, [(0, "s=6"), (300, "b=7")], 3000, "--pace {each(500ms, 700ms)}") == [
@@ -740,7 +710,7 @@ test "a helper that fails at the changeover doesn't blank the sensor, even on a 
 }
 
 test "nor does a helper that fails just before it" {
-  on_board(() => {
+  on_board(yacht, () => {
     install_doubler([6])
     expect log_of(backed_up, [(0, "s=6 b=7"), (100, "s=5")], 3000) == [
       "0 ms, set 1: 6@0, 7@0, 12@0",
@@ -750,7 +720,7 @@ test "nor does a helper that fails just before it" {
 }
 
 test "the last row is written even if a backup could have renewed it" {
-  on_board(() => {
+  on_board(yacht, () => {
     install_doubler([6])
     write_file("plan", backed_up)
     program = start_command("--pace 700ms plan")
@@ -793,7 +763,7 @@ fn beside_a_bad_helper(timeout_ms: Int) -> Text {
 
 test "a hung helper that has nothing to do with a sensor doesn't blank it at its changeover" {
   is_paced = each(true, false)
-  on_board(() => {
+  on_board(yacht, () => {
     sim.set_max_delay(0ms)  // The times and ages are exact.
     install("./x", answers_after(80ms, [12, 12, 14]))
     install("./bad", answers_after(0s, [1]))
@@ -824,7 +794,7 @@ fn first_values(log: [Text]) -> List<(Int, Text)> {
 }
 
 test "nor does a healthy one" {
-  on_board(() => {
+  on_board(yacht, () => {
     sim.set_max_delay(0ms)  // The times are exact.
     install("./x", answers_after(150ms, List.filled(25, 0)))
     written = with_b_as(`{"name": "b", "stale_after_ms": 1000}, {"name": "h"}`)
@@ -840,7 +810,7 @@ test "nor does a healthy one" {
 }
 
 test "no row is left out for a backup that never takes over" {
-  on_board(() => {
+  on_board(yacht, () => {
     sim.set_max_delay(0ms)  // The times are exact.
     install("./x", answers_after(500ms, List.filled(7, 0)))
     lines = List.filled_by(30, n => (n * 100, "s={n} b=7"))
@@ -881,7 +851,7 @@ test "even if one row is waiting for the display then, and the next for a helper
 }
 
 fn expect_clean_changeover(drawn: Changeover) {
-  on_board(() => {
+  on_board(yacht, () => {
     sim.set_max_delay(0ms)  // A delay could take x past the limit.
     install("./x", answers_after(10ms * drawn.x_time, List.filled(110, 0)))
     install("./bad", answers_after(0s, List.filled(drawn.bad_answers, 0)))
@@ -944,7 +914,7 @@ fn group_numbers(lines: [(Int, Text)]) -> List<(Int, F64?, F64?)> {
 }
 
 test "400 helpers that keep crashing mix no moments in a group" {
-  on_board(() => {
+  on_board(yacht, () => {
     write_file("plan", beside_crashes(400, 3000, 0))
     shown = group_numbers(List.filled_by(160, n => {
       (n * 50, if n % 5 == 0 { "h={n * 3} w={n * 3}" } else { "h={n * 3}" })
@@ -956,7 +926,7 @@ test "400 helpers that keep crashing mix no moments in a group" {
 }
 
 test "nor do they cost it its values" {
-  on_board(() => {
+  on_board(yacht, () => {
     write_file("plan", beside_crashes(400, 500, 300))
     lines = List.filled_by(160, n => (n * 50, "a={n + 1} h={n + 1} w={n + 1}"))
     shown = group_numbers(lines).filter(row => row.0 >= 41)
@@ -983,7 +953,7 @@ test "even if far more comes meanwhile than a pipe holds" {
 
 // Each line has a sensor of its own, so the last row shows the dates of them all.
 fn expect_true_dates(crashes: Crashes) {
-  on_board(() => {
+  on_board(yacht, () => {
     sim.set_max_delay(0ms)  // Only each helper's first two starts take any time.
     sensors = List.filled_by(60, n => "\{\"name\": \"s{n}\"}, ").join("")
     written = beside_crashes(crashes.helper_count, 500, 0)
@@ -1008,7 +978,7 @@ fn expect_true_dates(crashes: Crashes) {
 test "the last set isn't kept waiting by restarts that were under way as the readings ended" {
   restart_count = each(1, 150)
   has_working_helper = each(false, true)
-  on_board(() => {
+  on_board(yacht, () => {
     install("./x", answers_after(0s, List.filled(200, 0)))
     x = `"helpers": [{"name": "x", "run": "./x", "inputs": ["a"], "outputs": ["x"]}, `
     written = beside_crashes(300, 500, 300)
@@ -1032,93 +1002,5 @@ test "the last set isn't kept waiting by restarts that were under way as the rea
     last = json.parse(line else panic("the last set has no row")).at("values")
     expect last.at("g.w").at("value").opt_int() == n
     expect last.at("c299").at("unavailable").text() == "c299: exited with code 0"
-  })
-}
-
-// Gives each piece of input at its millisecond, to a plan with these sensors and no helpers.
-fn log_of_pieces(sensors: Str, pieces: [(Int, List<u8>)]) -> List<Text> {
-  sim.set_max_delay(0ms)  // The times and ages are exact.
-  write_file("plan", "\{\"sensors\": [{sensors}], \"helpers\": []}")
-  program = start_command("plan")
-  _ = tasks.sleep(100ms)
-  began_at = Clock.now()
-  for at, (ms, piece) in pieces {
-    program.type_bytes(piece)
-    _ = tasks.sleep(1ms * ((pieces.get(at + 1)?.0 else (ms + 1)) - ms))
-  }
-
-  program.stdout().lines().map(line => log_entry(line, began_at) catch e { panic("{line}: {e}") })
-}
-
-test "a line that's held up halfway is dated by its first word" {
-  (start, rest_ms, rest, row) = each(
-    ("a=1 ", 3000, "b=2\n", "3000 ms, set 1: a: the reading is too old, 2@3000"),
-    ("a=1 ", 200, "b=2\nb=3\n", "200 ms, set 2: 1@200, 3@0"),
-    ("\u{FEFF} ", 3000, "a=1 b=2\n", "3000 ms, set 1: 1@0, 2@0"),
-  )
-
-  on_board(() => {
-    sensors = `{"name": "a", "stale_after_ms": 500}, {"name": "b"}`
-    expect log_of_pieces(sensors, [(0, start.bytes), (rest_ms, rest.bytes)]) == [row]
-  })
-}
-
-test "and so is its row" {
-  on_board(() => {
-    sim.set_max_delay(0ms)  // The age is exact.
-    write_file("plan", `{"sensors": [{"name": "a"}, {"name": "b"}], "helpers": []}`)
-    program = start_command("plan")
-    _ = tasks.sleep(100ms)
-    program.type_text("a=1 ")
-    _ = tasks.sleep(3s)
-    feed(program, "b=2", 1ms)
-    expect json.parse(program.stdout()).at("age_ms").int() == 3000
-  })
-}
-
-// Part of a byte-order mark is the start of a word.
-table Opening | bytes: [u8]                 | is_a_word: Bool {
-  plain       | []                          | false
-  mark        | [0xEF, 0xBB, 0xBF]          | false
-  two_thirds  | [0xEF, 0xBB, '=', '0', ' '] | true
-}
-
-table Filler   | text: Str {
-  space        | " "
-  tab          | "\t"
-  blank_line   | "\r\n"
-  damaged_line | "junk\n"
-  other_sensor | "z=1\n"
-}
-
-type Fillers = List<List<Filler>> where 1 <= it.size <= 8
-type PieceSizes = List<PieceSize> where not it.is_empty()
-type PieceSize = Int where 1 <= it <= 20
-
-test "however the input is cut up, each line is dated by the first byte of its first word" (
-  opening: Opening,
-  before_lines: Fillers,
-  sizes: PieceSizes,
-) {
-  var stream: List<u8> = copy opening.bytes, starts = List<Int>()
-  for n, fillers in before_lines {
-    for filler in fillers { stream.extend(filler.text) }
-    starts.push(if opening.is_a_word and not stream.has('\n') { 0 } else { stream.size })
-    stream.extend("z=0 s{n}=1 \r\n")
-  }
-
-  var pieces = List<(Int, List<u8>)>(), sent_ms = List<Int>()
-  while sent_ms.size < stream.size {
-    ms = pieces.size
-    piece = stream[sent_ms.size..].first_items(sizes[ms % sizes.size])
-    pieces.push((ms, piece))
-    sent_ms.grow_by(piece.size, ms)
-  }
-
-  on_board(() => {
-    end_ms = pieces.size - 1
-    sensors = List.filled_by(starts.size, n => "\{\"name\": \"s{n}\"}").join(", ")
-    values = starts.map(start => "1@{end_ms - sent_ms[start]}").join(", ")
-    expect log_of_pieces(sensors, pieces).last() == "{end_ms} ms, set {starts.size}: {values}"
   })
 }
