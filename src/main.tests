@@ -595,98 +595,6 @@ fn log_entry(line: Str, began_at: Moment) -> Text {
   "{written_ms} ms, set {row.at("set").int()}: {cells.join(", ")}"
 }
 
-test "a backup stands in while a sensor's reading isn't a number, and no longer" {
-  on_board(yacht, () => {
-    install_doubler([6, 7, 8, 5])
-    expect log_of(backed_up, [(0, "s=6 b=7"), (100, "s=nan"), (200, "b=8"), (300, "s=5")], 400) == [
-      "0 ms, set 1: 6@0, 7@0, 12@0",
-      "100 ms, set 2: 7@100 from b, 7@100, 14@100",
-      "200 ms, set 3: 8@0 from b, 8@0, 16@0",
-      "300 ms, set 4: 5@0, 8@100, 10@0",
-    ]
-  })
-}
-
-test "a backup takes over when a sensor goes stale, with no blank row between" {
-  on_board(yacht, () => {
-    install_doubler([6, 7])
-    expect log_of(backed_up, [(0, "s=6"), (300, "b=7")], 3000) == [
-      "0 ms, set 1: 6@0, b: no reading yet, 12@0",
-      "300 ms, set 2: 6@300, 7@0, 12@300",
-      "500 ms, set 2: 7@200 from b, 7@200, 14@200",
-    ]
-  })
-}
-
-test "a backup stands in up to its own limit, and then the sensor has its own reason" {
-  on_board(yacht, () => {
-    install_doubler([7])
-    expect log_of(with_b_as(`{"name": "b", "stale_after_ms": 1000}`), [(0, "b=7")], 3000) == [
-      "0 ms, set 1: 7@0 from b, 7@0, 14@0",
-      "1000 ms, set 1: s: no reading yet, b: the reading is too old, s: no reading yet",
-    ]
-  })
-}
-
-test "a change of instrument gives a row even for the same number, but no new question" {
-  on_board(yacht, () => {
-    install_doubler([7])
-    expect log_of(backed_up, [(0, "s=7 b=7"), (600, "s=7")], 1000) == [
-      "0 ms, set 1: 7@0, 7@0, 14@0",
-      "500 ms, set 1: 7@500 from b, 7@500, 14@500",
-      "600 ms, set 2: 7@0, 7@600, 14@0",
-    ]
-  })
-}
-
-test "one backup may serve several sensors" {
-  on_board(yacht, () => {
-    install_doubler([3])
-    written = with_b_as(`{"name": "b"}, {"name": "t", "backup": "b"}`)
-    nan = "the reading isn't a number"
-    expect log_of(written, [(0, "s=nan b=nan"), (100, "b=3")], 200) == [
-      "0 ms, set 1: s: {nan}, b: {nan}, t: no reading yet, s: {nan}",
-      "100 ms, set 2: 3@0 from b, 3@0, 3@0 from b, 6@0",
-    ]
-    expect run_command("--check plan").stdout
-      == "sensors: s b t\ns: backup b\nt: backup b\nx: s -> x\n"
-  })
-}
-
-test "a bad backup is refused in the name of the sensor that asked for it" {
-  (backup, fault) = each(
-    ("nothing", "isn't a sensor"),
-    ("x", "isn't a sensor"),
-    ("s", "is the sensor itself"),
-    ("b", "has a backup of its own"),
-  )
-
-  on_board(yacht, () => {
-    written = if backup == "b" {
-      with_b_as(`{"name": "b", "backup": "t"}, {"name": "t"}`)
-    } else {
-      backed_up.replace(`"backup": "b"`, "\"backup\": \"{backup}\"")
-    }
-
-    write_file("plan", written)
-    result = run_command(each("plan", "--check plan"))
-    expect result.exit_code == 2 and result.stdout == ""
-    expect result.stderr == "samemoment: plan: sensor s has the backup {backup}, which {fault}\n"
-  })
-}
-
-test "a group uses only its sensors' own readings" {
-  on_board(yacht, () => {
-    install_doubler([6, 7])
-    group = `"groups": [{"name": "g", "sensors": [{"name": "s"}, {"name": "b"}]}], "helpers"`
-    nan = "s: the reading isn't a number"
-    expect log_of(backed_up.replace(`"helpers"`, group), [(0, "s=6 b=7"), (100, "s=nan")], 200) == [
-      "0 ms, set 1: 6@0, 7@0, 6@0, 7@0, 12@0",
-      "100 ms, set 2: 7@100 from b, 7@100, {nan}, {nan}, 14@100",
-    ]
-  })
-}
-
 test "a backup's reading that goes stale while a helper works isn't shown" {
   on_board(yacht, () => {
     sim.set_max_delay(0ms)  // The times and ages are exact.

@@ -1,9 +1,8 @@
 // Lines of readings that are damaged, too long or in pieces.
-import sim
 import server/scenarios { run_command }
 import ../main { on_board }
 import ./plans { plan_of, sensor }
-import ./stage { Row, play_pieces, summaries }
+import ./stage { Row, keep_exact_time, play_pieces, summaries }
 import ./yacht
 
 with scenarios
@@ -44,7 +43,7 @@ test "a line that's held up halfway is dated by its first word" {
   )
 
   on_board(plan_of([sensor("a", stale_after_ms: 500), sensor("b")]), () => {
-    sim.set_max_delay(0ms)  // The times and ages are exact.
+    keep_exact_time()
     rows = play_pieces([(0, start.bytes), (rest_ms, rest.bytes)], rest_ms + 1)
     expect rows.map(Row.in_full) == [row]
   })
@@ -52,7 +51,7 @@ test "a line that's held up halfway is dated by its first word" {
 
 test "the age of a row runs from the first word of a line that's held up halfway" {
   on_board(plan_of([sensor("a"), sensor("b")]), () => {
-    sim.set_max_delay(0ms)  // The age is exact.
+    keep_exact_time()
     rows = play_pieces([(0, "a=1 ".bytes), (3000, "b=2\n".bytes)], 3001)
     expect rows.map(row => row.age_ms) == [3000]
   })
@@ -98,7 +97,7 @@ test "however the input is cut up, each line is dated by the first byte of its f
   }
 
   on_board(plan_of(List.filled_by(starts.size, n => sensor("s{n}"))), () => {
-    sim.set_max_delay(0ms)  // The times and ages are exact.
+    keep_exact_time()
     last_ms = pieces.size - 1
     values = starts.map(start => "1@{last_ms - sent_ms[start]}").join(", ")
     expect play_pieces(pieces, last_ms + 1).last()?.in_full()

@@ -2,10 +2,14 @@
 // This file scripts their helpers, sends their input and reads their rows.
 import exec { Script, ScriptStep }
 import json
+import sim
 import tasks
 import server/scenarios { HostProcess, start_command }
 
 with scenarios
+
+// A simulation otherwise resumes tasks a little late.
+pub fn keep_exact_time() { sim.set_max_delay(0ms) }
 
 // The helper expects each question in turn, and takes `time` over its answer. Then it falls silent,
 // as it does at any question that it doesn't expect.
@@ -18,15 +22,25 @@ pub fn script(helper: Str, time: Duration, exchanges: [(Text, Text)]) {
   Exec.register("/bin/sh", Script { steps: steps + [:read_to_end] }, ["./{helper}"])
 }
 
+// The exchanges of a helper that gives these outputs in turn, whatever it's asked.
+pub fn to_any_questions(outputs: [F64]) -> List<(Text, Text)> {
+  List.filled_by(outputs.size, at => (Text(""), "{at + 1} {outputs[at]}"))
+}
+
 pub fn feed(program: HostProcess, line: Str, then_wait: Duration) {
   program.type_text("{line}\n")
   _ = tasks.sleep(then_wait)
 }
 
-// Starts the program, and then sends each piece of input at its millisecond. Returns the rows that
-// have come by `end_ms`.
-pub fn play_pieces(pieces: [(Int, List<u8>)], end_ms: Int) -> List<Row> {
-  program = start_command("plan")
+// Starts the program, and then sends each line at its millisecond. Returns the rows that have come
+// by `end_ms`.
+pub fn play(lines: [(Int, Text)], end_ms: Int, options: Str = "") -> List<Row> {
+  play_pieces(lines.map(((ms, line)) => (ms, "{line}\n".into_bytes())), end_ms, options)
+}
+
+// Like `play`, for input that isn't sent in whole lines.
+pub fn play_pieces(pieces: [(Int, List<u8>)], end_ms: Int, options: Str = "") -> List<Row> {
+  program = start_command("{options} plan")
   _ = tasks.sleep(100ms)
   began_at = Clock.now()
   for at, (ms, piece) in pieces {
@@ -69,6 +83,9 @@ fn read_cell(name: Str, cell: json.Node) -> Cell {
 pub fn Row.cell(self, name: Str) -> read Cell {
   @cells.first_where(cell => cell.name == name) else panic("the row has no {name}")
 }
+
+// As in "7", "7 from b" or "x: hung".
+pub fn Row.value(self, name: Str) -> Text { @cell(name).describe(with_age: false) }
 
 // The set and the values, as in "2: 7 from b, 7, x: hung".
 pub fn Row.summary(self) -> Text {
