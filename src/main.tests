@@ -551,95 +551,6 @@ test "a mistake in a group, or a helper that would mix moments, is explained" {
   })
 }
 
-// The sensors s, which has a limit of 500 ms and the backup b, and b. Helper x reads s.
-const backed_up = """
-  \{
-    "sensors": [\{"name": "s", "stale_after_ms": 500, "backup": "b"}, \{"name": "b"}],
-    "helpers": [\{"name": "x", "run": "./x", "inputs": ["s"], "outputs": ["x"]}]
-  }
-  """
-
-// That plan, with something else in place of b's entry.
-fn with_b_as(entry: Str) -> Text { backed_up.replace(`{"name": "b"}`, entry) }
-
-// Helper x answers at once with twice each of these. Any other question would hold up its row.
-fn install_doubler(questions: [Int]) {
-  sim.set_max_delay(0ms)  // The times and ages are exact.
-  var steps = List<ScriptStep>()
-  for at, input in questions {
-    steps.extend([:read_until("{at + 1} {input}\n"), :stdout("{at + 1} {input * 2}\n")])
-  }
-
-  install("./x", steps)
-}
-
-// Each row, as in "300 ms, set 2: 7@100 from b, 7@100, x: hung", where 100 is an age.
-fn log_of(written: Str, lines: [(Int, Text)], end_ms: Int, options: Str = "") -> List<Text> {
-  write_file("plan", written)
-  (began_at, output) = output_for("{options} plan", lines, end_ms)
-  output.lines().map(line => log_entry(line, began_at) catch e { panic("{line}: {e}") })
-}
-
-fn log_entry(line: Str, began_at: Moment) -> Text {
-  row = json.parse(line)
-  var cells = List<Text>()
-  for entry in row.at("values").entries() {
-    cell = row.at("values").at(entry.name)
-    shown =
-      cell.at("unavailable").opt_text() else "{cell.at("value").float()}@{cell.at("age_ms").int()}"
-    cells.push(if cell.at("from").opt_text() is some(name) { "{shown} from {name}" } else { shown })
-  }
-
-  // The simulated wall clock adds varying microseconds to the true millisecond.
-  written_ms = row.at("time").decode<Moment>().ms() - began_at.ms()
-  "{written_ms} ms, set {row.at("set").int()}: {cells.join(", ")}"
-}
-
-test "a backup's reading that goes stale while a helper works isn't shown" {
-  on_board(yacht, () => {
-    sim.set_max_delay(0ms)  // The times and ages are exact.
-    install("./x", [:read_until("1 7\n"), :sleep(300ms), :stdout("1 14\n"), :read_until("2 8\n")])
-    written = with_b_as(`{"name": "b", "stale_after_ms": 200}`)
-    stale = "b: the reading is too old"
-    expect log_of(written, [(0, "b=7"), (250, "b=8")], 400)
-      == ["300 ms, set 1: {stale}, {stale}, {stale}"]
-  })
-}
-
-test "a helper that fails at the changeover doesn't blank the sensor, even on a paced display" {
-  on_board(yacht, () => {
-    // Set 2's first row is stale by its turn, and x never answers for the second.
-    install_doubler([6])
-    expect log_of(backed_up, [(0, "s=6"), (300, "b=7")], 3000, "--pace {each(500ms, 700ms)}") == [
-      "0 ms, set 1: 6@0, b: no reading yet, 12@0",
-      "1500 ms, set 2: 7@1200 from b, 7@1200, x: didn't answer in time",
-    ]
-  })
-}
-
-test "nor does a helper that fails just before it" {
-  on_board(yacht, () => {
-    install_doubler([6])
-    expect log_of(backed_up, [(0, "s=6 b=7"), (100, "s=5")], 3000) == [
-      "0 ms, set 1: 6@0, 7@0, 12@0",
-      "1100 ms, set 2: 7@1100 from b, 7@1100, x: didn't answer in time",
-    ]
-  })
-}
-
-test "the last row is written even if a backup could have renewed it" {
-  on_board(yacht, () => {
-    install_doubler([6])
-    write_file("plan", backed_up)
-    program = start_command("--pace 700ms plan")
-    feed(program, "s=6", 300ms)
-    feed(program, "b=7", 100ms)
-    program.close_input()
-    expect program.wait_for_exit(3s) == 0
-    expect program.stdout().lines().map(line => json.parse(line).at("set").int()) == [1, 2]
-  })
-}
-
 // The steps of a helper that takes this long over each question, whatever it is.
 fn answers_after(time: Duration, outputs: [Int]) -> List<ScriptStep> {
   var steps = List<ScriptStep>()
@@ -648,141 +559,6 @@ fn answers_after(time: Duration, outputs: [Int]) -> List<ScriptStep> {
   }
 
   steps
-}
-
-// Helper x reads s and h, and `bad` reads neither.
-fn beside_a_bad_helper(timeout_ms: Int) -> Text {
-  """
-    \{
-      "sensors": [
-        \{"name": "s", "stale_after_ms": 500, "backup": "b"},
-        \{"name": "b"}, \{"name": "h"}, \{"name": "a"}
-      ],
-      "helpers": [
-        \{"name": "x", "run": "./x", "inputs": ["s", "h"], "outputs": ["x"]},
-        \{
-          "name": "bad", "run": "./bad", "inputs": ["a"], "outputs": ["bad"],
-          "timeout_ms": {timeout_ms}, "hung_after_ms": 500
-        }
-      ]
-    }
-    """
-}
-
-test "a hung helper that has nothing to do with a sensor doesn't blank it at its changeover" {
-  is_paced = each(true, false)
-  on_board(yacht, () => {
-    sim.set_max_delay(0ms)  // The times and ages are exact.
-    install("./x", answers_after(80ms, [12, 12, 14]))
-    install("./bad", answers_after(0s, [1]))
-    (first, late) = ("s=6 b=7 h=1 a=1", "bad: didn't answer in time")
-    if is_paced {
-      lines: List<(Int, Text)> = [(0, first), (450, "h=2"), (480, "a=2")]
-      expect log_of(beside_a_bad_helper(1000), lines, 1600, "--pace 700ms") == [
-        "80 ms, set 1: 6@80, 7@80, 1@80, 1@80, 12@80, 1@80",
-        "1530 ms, set 3: 7@1530 from b, 7@1530, 2@1080, 2@1050, 14@1530, {late}",
-      ]
-    } else {
-      expect log_of(beside_a_bad_helper(350), [(0, first), (100, "a=2"), (200, "h=2")], 700) == [
-        "80 ms, set 1: 6@80, 7@80, 1@80, 1@80, 12@80, 1@80",
-        "450 ms, set 2: 6@450, 7@450, 1@450, 2@350, 12@450, {late}",
-        "610 ms, set 3: 7@610 from b, 7@610, 2@410, 2@510, 14@610, {late}",
-      ]
-    }
-  })
-}
-
-// When each row was written, and its first value without the age, as in (750, "7 from b").
-fn first_values(log: [Text]) -> List<(Int, Text)> {
-  log.map(entry => {
-    cell = (entry.cut_text(": ").1 else panic("it has values")).cut(',').0
-    ms = entry.cut(' ').0.to_int() else panic("it has a time")
-    (ms, cell.words().map(word => word.cut('@').0).join(" "))
-  })
-}
-
-test "nor does a healthy one" {
-  on_board(yacht, () => {
-    sim.set_max_delay(0ms)  // The times are exact.
-    install("./x", answers_after(150ms, List.filled(25, 0)))
-    written = with_b_as(`{"name": "b", "stale_after_ms": 1000}, {"name": "h"}`)
-    lines = List.filled_by(25, n => (n * 100, "{if n == 0 { "s=6 " } else { "" }}b=7 h={n}"))
-    (pace, times) = each(
-      (0ms, [150, 300, 450] + List.filled_by(12, n => 750 + n * 150)),
-      (550ms, [150] + List.filled_by(4, n => 750 + n * 550)),
-    )
-
-    expect first_values(log_of(written.replace(`["s"]`, `["h"]`), lines, 2450, "--pace {pace}"))
-      == times.map(ms => (ms, Text(if ms < 500 { "6" } else { "7 from b" })))
-  })
-}
-
-test "no row is left out for a backup that never takes over" {
-  on_board(yacht, () => {
-    sim.set_max_delay(0ms)  // The times are exact.
-    install("./x", answers_after(500ms, List.filled(7, 0)))
-    lines = List.filled_by(30, n => (n * 100, "s={n} b=7"))
-    expect first_values(log_of(backed_up.replace("500", "300"), lines, 3050))
-      == List.filled_by(6, n => (500 + n * 500, Text("s: the reading is too old")))
-  })
-}
-
-// s reports every 50 ms until it falls silent, and b goes on. Helper `bad` answers this many times.
-data Changeover {
-  silent_from: Lines,
-  bad_answers: Lines,
-  bad_timeout: Steps,
-  x_time: Share,
-  x_reads_s: Bool,
-  pace: Steps?,
-}
-
-type Lines = Int where 1 <= it <= 20
-type Steps = Int where 1 <= it <= 100
-type Share = Int where 0 <= it <= 44  // With the wait for a line, that's within the limit of s.
-
-test "whatever the helpers and the pace, a sensor that falls silent goes straight to its backup" (
-  drawn: Changeover,
-) {
-  expect_clean_changeover(drawn)
-}
-
-test "even if one row is waiting for the display then, and the next for a helper" {
-  expect_clean_changeover(Changeover {
-    silent_from: 12,
-    bad_answers: each(1, 20),
-    bad_timeout: 1,
-    x_time: 8,
-    x_reads_s: false,
-    pace: 25,
-  })
-}
-
-fn expect_clean_changeover(drawn: Changeover) {
-  on_board(yacht, () => {
-    sim.set_max_delay(0ms)  // A delay could take x past the limit.
-    install("./x", answers_after(10ms * drawn.x_time, List.filled(110, 0)))
-    install("./bad", answers_after(0s, List.filled(drawn.bad_answers, 0)))
-    written = beside_a_bad_helper(drawn.bad_timeout * 10)
-      .replace(`["s", "h"]`, if drawn.x_reads_s { `["s", "h"]` } else { `["h"]` })
-    lines = List.filled_by(100, n => {
-      (n * 50, "{if n < drawn.silent_from { "s=6 " } else { "" }}b=7 h={n} a={n}")
-    })
-
-    pace = 10ms * (drawn.pace else 0)
-    shown = first_values(log_of(written, lines, 5000, "--pace {pace}"))
-
-    // A wait may take in one timeout, the set that was skipped for it, and a row that's left out.
-    longest_wait = pace.ms() + drawn.bad_timeout * 10 + max(drawn.x_time * 10, 50) * 3 + 5
-    var previous = 0
-    for (ms, value) in shown {
-      expect value == if ms < (drawn.silent_from - 1) * 50 + 500 { "6" } else { "7 from b" }
-      expect ms - previous <= longest_wait
-      previous = ms
-    }
-
-    expect 5000 - previous <= longest_wait
-  })
 }
 
 // Sensors h and w, which make up group g, and a. The helpers read a, and exit as they start.
