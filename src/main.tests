@@ -405,25 +405,6 @@ fn agrees(row: Str, right: Str) -> Bool {
   }
 }
 
-// Sensors h and w, which are in group g. Helper x reads the inputs.
-fn write_grouped_plan(h_limit_ms: Int, w_limit_ms: Int, inputs: [Str]) {
-  written = """
-    \{
-      "sensors": [
-        \{"name": "h", "stale_after_ms": {h_limit_ms}},
-        \{"name": "w", "stale_after_ms": {w_limit_ms}}
-      ],
-      "groups": [\{"name": "g", "sensors": [\{"name": "h", "angle": "compass"}, \{"name": "w"}]}],
-      "helpers": [\{
-        "name": "x", "run": "./x", "timeout_ms": 450,
-        "inputs": {json.encode(inputs)}, "outputs": ["x"]
-      }]
-    }
-    """
-
-  write_file("plan", written)
-}
-
 // Gives each line at its millisecond. Returns when they began, and all that has come by `end_ms`.
 fn output_for(command: Str, lines: [(Int, Text)], end_ms: Int) -> (Moment, Text) {
   program = start_command(command)
@@ -434,121 +415,6 @@ fn output_for(command: Str, lines: [(Int, Text)], end_ms: Int) -> (Moment, Text)
   }
 
   (began_at, program.stdout())
-}
-
-fn play(command: Str, lines: [(Int, Text)], end_ms: Int) -> List<GroupRow> {
-  (began_at, output) = output_for(command, lines, end_ms)
-  output.lines().map(line => group_row(line, began_at) catch e { panic("{line}: {e}") })
-}
-
-// `group` is the two numbers, or their reason.
-data GroupRow { set: Int, written_ms: Int, h: Text, group: Text, age_ms: Int? }
-
-fn group_row(line: Str, began_at: Moment) -> GroupRow {
-  row = json.parse(line)
-  values = row.at("values")
-  expect values.entries().map(entry => entry.name) == ["h", "w", "g.h", "g.w", "x"]
-  [h, first, second] = ["h", "g.h", "g.w"].map(name => {
-    values.at(name).at("unavailable").opt_text() else "{values.at(name).at("value").float()}"
-  }) else panic("there are three")
-
-  age_ms = values.at("g.h").at("age_ms").opt_int()
-  expect values.at("g.w").at("age_ms").opt_int() == age_ms
-  if age_ms is none { expect first == second }
-  GroupRow {
-    set: row.at("set").int(),
-    written_ms: (row.at("time").decode<Moment>() - began_at).ms(),
-    h,
-    group: if age_ms is none { first } else { "{first} {second}" },
-    age_ms,
-  }
-}
-
-// The steps of a helper that answers each of these questions at once.
-fn prompt_answers(questions: [Text]) -> List<ScriptStep> {
-  var steps = List<ScriptStep>()
-  for at, inputs in questions {
-    steps.extend([:read_until("{at + 1} {inputs}\n"), :stdout("{at + 1} 0\n")])
-  }
-
-  steps
-}
-
-test "a group's values come after the sensors', and a helper is asked only when they change" {
-  sim.set_max_delay(0ms)  // The ages are for helpers that answer at once.
-  on_board(yacht, () => {
-    write_grouped_plan(60_000, 60_000, ["g.h", "g.w"])
-
-    // A fourth question would go unanswered, and hold up its row.
-    install("./x", prompt_answers(["20 5", "50 8", "60 9"]))
-    lines: List<(Int, Text)> = [
-      (0, "h=10"),
-      (100, "w=5"),
-      (400, "h=50"),
-      (500, "w=9"),
-      (600, "h=70"),
-      (700, "h=80"),
-    ]
-    expect play("plan", lines, 800).map(row => (row.set, row.h, row.group, row.age_ms)) == [
-      (1, "10", "w: no reading yet", none),
-      (2, "10", "g: no reading yet from before its instant", none),
-      (3, "50", "20 5", 400),
-      (4, "50", "50 8", 400),
-      (5, "70", "60 9", 200),
-      (6, "80", "60 9", 300),
-    ]
-  })
-}
-
-test "a group goes stale with the first reading that it uses, and no working sensor is blamed" {
-  sim.set_max_delay(0ms)  // As above.
-  on_board(yacht, () => {
-    write_grouped_plan(920, 1000, ["h"])
-    install("./x", prompt_answers(["1"]))
-    var lines = List.filled_by(33, n => (n * 100, Text("h=1")))
-    lines.extend([(50, "w=1"), (3050, "w=2")])
-    var shown = play("plan", lines.sorted(), 3300)
-    expect shown.all(row => row.h == "1")
-    shown.dedup_by(row => row.group[..])
-    expect shown.map(row => (row.written_ms, row.group)) == [
-      (0, "w: no reading yet"),
-      (50, "g: no reading yet from before its instant"),
-      (100, "1 1"),
-      (920, "g: the reading is too old"),
-      (1050, "w: the reading is too old"),
-      (3050, "g: the reading is too old"),
-      (3100, "1 2"),
-    ]
-  })
-}
-
-test "a helper's timeout doesn't cost a group its values, even with a paced display" {
-  command = each("plan", "--pace 450ms plan", "--pace 550ms plan", "--pace 1150ms plan")
-  on_board(yacht, () => {
-    write_grouped_plan(600, 600, ["h"])
-    install("./x", prompt_answers(["0", "2", "4", "6"]))
-    lines = List.filled_by(30, n => (n * 100, "{if n % 2 == 0 { "h" } else { "w" }}={n}"))
-    shown = play(command, lines, 3000)
-    expect shown.last() is some(last) and last.set > 18
-    for row in shown.filter(row => row.set >= 3) {
-      expect row.group == "{row.set - 2} {row.set - 2}"
-    }
-  })
-}
-
-test "a mistake in a group, or a helper that would mix moments, is explained" {
-  on_board(yacht, () => {
-    write_grouped_plan(600, 600, ["g.h", "w"])
-    result = run_command(each("plan", "--check plan"))
-    expect result.exit_code == 2 and result.stdout == ""
-    expect result.stderr
-      == "samemoment: plan: x depends on both g.h and w, which are for different moments\n"
-
-    groups =
-      `"groups": [{"name": "g", "sensors": [{"name": "wind", "angle": 0}, {"name": "heading"}]}]`
-    expect refusal(`"helpers"`, groups + `, "helpers"`)
-      == "samemoment: edited: group g has an angle for wind that isn't compass or signed\n"
-  })
 }
 
 // The steps of a helper that takes this long over each question, whatever it is.

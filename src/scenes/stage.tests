@@ -80,6 +80,8 @@ fn read_cell(name: Str, cell: json.Node) -> Cell {
   Cell { name, shown, age_ms, from: cell.at("from").opt_text() }
 }
 
+pub fn Row.names(self) -> List<Text> { @cells.map(cell => cell.name) }
+
 pub fn Row.cell(self, name: Str) -> read Cell {
   @cells.first_where(cell => cell.name == name) else panic("the row has no {name}")
 }
