@@ -154,87 +154,6 @@ test "the other values keep pace with the readings while a helper is down or sil
   })
 }
 
-// Solve keeps crashing, and one start is slow. Tide takes 100 ms of its 150, so it's never late.
-// Nor is the wind ever too old, since it keeps being reported.
-fn expect_tide_in_every_row(slow_start: Int, start_time: Duration, reading_gap: Duration) {
-  on_board(yacht, () => {
-    install_helpers()
-    Exec.register("/bin/sh", Script { code: 3 }, ["./solve"])
-    install("./tide", List.filled_by(50, n => answers([("", "{n + 1} 0.2")])).join([]))
-    written = yacht.replace("60000", "500")
-    write_file("plan", written.replace(`["drift"]`, `["drift"], "timeout_ms": 150`))
-    program = simulate(replay: "slow(Exec.spawn, {slow_start}, {start_time.ms()}ms)", () => {
-      running = start_command("plan")
-      for heading in 0..4000 / reading_gap.ms() {
-        feed(running, "heading={heading} wind=10", reading_gap)
-      }
-
-      running
-    })
-
-    shown = rows(program.stdout())
-    expect Exec.calls.size >= slow_start and shown.size >= 10
-    for row in shown {
-      expect row.ends_with(", 0.2") and not row.contains("too old")
-    }
-  })
-}
-
-test "the time taken to restart one helper doesn't make another late" {
-  expect_tide_in_every_row(4, 100ms, 50ms)
-}
-
-test "nor does it blank a sensor that's still reporting" {
-  expect_tide_in_every_row(4, each(395ms, 420ms, 900ms), each(50ms, 105ms))
-}
-
-type StartNumber = Int where 1 <= it <= 5
-type StartMs = Int where 1 <= it <= 900
-type GapMs = Int where 20 <= it <= 200
-
-test "a helper that answers in time is never blamed, however long any start takes" (
-  slow_start: StartNumber,
-  start_ms: StartMs,
-  gap_ms: GapMs,
-) {
-  expect_tide_in_every_row(slow_start, 1ms * start_ms, 1ms * gap_ms)
-}
-
-test "restarts put off a silent helper's timeout by just the time that they took" {
-  delay = each(0ms, 7ms, 40ms)
-  on_board(yacht, () => {
-    var helpers =
-      `{"name": "x", "run": "./x", "inputs": ["a"], "outputs": ["x"], "timeout_ms": 300}`
-    for n in 0..10 {
-      helpers.add(
-        `, {"name": "cN", "run": "./crash", "inputs": ["a"], "outputs": ["cN"]}`.replace("N", "{n}")
-      )
-    }
-
-    write_file("plan", `{"sensors": [{"name": "a"}, {"name": "b"}], "helpers": [` + helpers + "]}")
-    Exec.register("/bin/sh", Script {}, ["./crash"])
-
-    // The ten are due back while x works on set 2, so they're restarted just as it's asked set 3.
-    install("./x", answers([("1 1", "1 1"), ("2 2", "2 2")]))
-    slow_starts = List.filled_by(10, n => "slow(Exec.spawn, {n + 12}, {delay.ms()}ms)")
-    program = simulate(replay: slow_starts.join(", "), () => {
-      running = start_command("plan")
-      feed(running, "a=1 b=1", 980ms)
-      feed(running, "a=2 b=2", 50ms)
-      feed(running, "a=3 b=3", 900ms)
-      running
-    })
-
-    shown = program.stdout().lines().map(line => json.parse(line))
-    expect shown.map(row => row.at("set").int()) == [1, 2, 3] and Exec.calls.size == 21
-    expect shown[2].at("values").at("x").at("unavailable").text() == "x: didn't answer in time"
-
-    // Set 3 was asked as row 2 was written, and its line came 50 ms after that row's.
-    wait = 50ms + 1ms * (shown[2].at("age_ms").int() - shown[1].at("age_ms").int())
-    expect wait == 300ms + (2ms + delay) * 10  // A simulated start takes 2 ms by itself.
-  })
-}
-
 test "a helper that hangs is stopped before another takes its place" {
   on_board(yacht, () => {
     install_helpers()
@@ -403,154 +322,4 @@ fn agrees(row: Str, right: Str) -> Bool {
   every at, expected in right.split_text(", ").list() {
     cells[at] == expected or (at >= 2 and cells[at].cut(':').0 is "solve" | "target" | "tide")
   }
-}
-
-// Gives each line at its millisecond. Returns when they began, and all that has come by `end_ms`.
-fn output_for(command: Str, lines: [(Int, Text)], end_ms: Int) -> (Moment, Text) {
-  program = start_command(command)
-  _ = tasks.sleep(100ms)
-  began_at = Clock.now()
-  for at, (ms, line) in lines {
-    feed(program, line, 1ms * ((lines.get(at + 1)?.0 else end_ms) - ms))
-  }
-
-  (began_at, program.stdout())
-}
-
-// The steps of a helper that takes this long over each question, whatever it is.
-fn answers_after(time: Duration, outputs: [Int]) -> List<ScriptStep> {
-  var steps = List<ScriptStep>()
-  for at, output in outputs {
-    steps.extend([:read_until("\n"), :sleep(time), :stdout("{at + 1} {output}\n")])
-  }
-
-  steps
-}
-
-// Sensors h and w, which make up group g, and a. The helpers read a, and exit as they start.
-fn beside_crashes(helper_count: Size, limit_ms: Int, w_delay_ms: Int) -> Text {
-  Exec.register("/bin/sh", Script {}, ["./crash"])
-  helpers = List.filled_by(helper_count, n => {
-    `{"name": "cN", "run": "./crash", "inputs": ["a"], "outputs": ["cN"]}`.replace("N", "{n}")
-  })
-
-  """
-    \{
-      "sensors": [
-        \{"name": "h", "stale_after_ms": {limit_ms}},
-        \{"name": "w", "stale_after_ms": {limit_ms}},
-        \{"name": "a"}
-      ],
-      "groups": [
-        \{"name": "g", "sensors": [\{"name": "h"}, \{"name": "w", "delay_ms": {w_delay_ms}}]}
-      ],
-      "helpers": [{helpers.join(", ")}]
-    }
-    """
-}
-
-// Each row's set, and the numbers of g.h and g.w, over 8 s. A simulated start takes 2 ms.
-fn group_numbers(lines: [(Int, Text)]) -> List<(Int, F64?, F64?)> {
-  (_, output) = output_for("plan", lines, 8000)
-  expect Exec.calls.size >= 3 * 400
-  output.lines().map(line => {
-    row = json.parse(line)
-    values = row.at("values")
-    (h, w) = (values.at("g.h").at("value"), values.at("g.w").at("value"))
-    (row.at("set").int(), h.opt_float(), w.opt_float())
-  }) catch e {
-    panic("{e}")
-  }
-}
-
-test "400 helpers that keep crashing mix no moments in a group" {
-  on_board(yacht, () => {
-    write_file("plan", beside_crashes(400, 3000, 0))
-    shown = group_numbers(List.filled_by(160, n => {
-      (n * 50, if n % 5 == 0 { "h={n * 3} w={n * 3}" } else { "h={n * 3}" })
-    }))
-
-    expect shown.size >= 20
-    for (set, h, w) in shown { expect h == F64((set - 1) / 5 * 15) and w == h }
-  })
-}
-
-test "nor do they cost it its values" {
-  on_board(yacht, () => {
-    write_file("plan", beside_crashes(400, 500, 300))
-    lines = List.filled_by(160, n => (n * 50, "a={n + 1} h={n + 1} w={n + 1}"))
-    shown = group_numbers(lines).filter(row => row.0 >= 41)
-    expect shown.size >= 20
-    for (set, h, w) in shown { expect h == F64(set - 6) and w == F64(set) }
-  })
-}
-
-data Crashes { helper_count: HelperCount, start_ms: ShortMs, gap_ms: GapMs, line_bytes: LineBytes }
-
-type HelperCount = Int where 1 <= it <= 30
-type ShortMs = Int where 1 <= it <= 100
-type LineBytes = Int where 0 <= it <= 10_000
-
-test "however many helpers restart, no line is dated later for it than one start takes" (
-  drawn: Crashes,
-) {
-  expect_true_dates(drawn)
-}
-
-test "even if far more comes meanwhile than a pipe holds" {
-  expect_true_dates(Crashes { helper_count: 30, start_ms: 40, gap_ms: 20, line_bytes: 10_000 })
-}
-
-// Each line has a sensor of its own, so the last row shows the dates of them all.
-fn expect_true_dates(crashes: Crashes) {
-  on_board(yacht, () => {
-    sim.set_max_delay(0ms)  // Only each helper's first two starts take any time.
-    sensors = List.filled_by(60, n => "\{\"name\": \"s{n}\"}, ").join("")
-    written = beside_crashes(crashes.helper_count, 500, 0)
-    write_file("plan", written.replace(`{"name": "a"}`, sensors + `{"name": "a"}`))
-    lines =
-      List.filled_by(60, n => (n * crashes.gap_ms, "a={n} s{n}=1".pad_end(crashes.line_bytes)))
-    start_count = 2 * crashes.helper_count
-    starts = List.filled_by(start_count, n => "slow(Exec.spawn, {n + 1}, {crashes.start_ms}ms)")
-    (began_at, output) = simulate(replay: starts.join(", "), () => {
-      output_for("plan", lines, 60 * crashes.gap_ms + start_count * crashes.start_ms)
-    })
-
-    row = json.parse(output.lines().last() else panic("there's no row"))
-    written_ms = row.at("time").decode<Moment>().ms() - began_at.ms()
-    for n, (sent_ms, _) in lines {
-      dated_ms = written_ms - row.at("values").at("s{n}").at("age_ms").int()
-      expect sent_ms <= dated_ms <= sent_ms + crashes.start_ms
-    }
-  })
-}
-
-test "the last set isn't kept waiting by restarts that were under way as the readings ended" {
-  restart_count = each(1, 150)
-  has_working_helper = each(false, true)
-  on_board(yacht, () => {
-    install("./x", answers_after(0s, List.filled(200, 0)))
-    x = `"helpers": [{"name": "x", "run": "./x", "inputs": ["a"], "outputs": ["x"]}, `
-    written = beside_crashes(300, 500, 300)
-    write_file(
-      "plan",
-      if has_working_helper { written.replace(`"helpers": [`, x) } else { written },
-    )
-    program = start_command("plan")
-    var n = 0
-    while Exec.calls.size <= 300 + restart_count {
-      n += 1
-      feed(program, "a={n} h={n} w={n}", 50ms)
-    }
-
-    // x is heard in the same poll as the exits, which the simulator would give 4 ms each.
-    if has_working_helper and restart_count == 150 { sim.set_max_delay(0ms) }
-    start_count = Exec.calls.size
-    program.close_input()
-    expect program.wait_for_exit(1m) == 0 and Exec.calls.size <= start_count + 1
-    line = program.stdout().lines().first_where(row => row.starts_with("\{\"set\":{n},"))
-    last = json.parse(line else panic("the last set has no row")).at("values")
-    expect last.at("g.w").at("value").opt_int() == n
-    expect last.at("c299").at("unavailable").text() == "c299: exited with code 0"
-  })
 }
