@@ -121,7 +121,7 @@ test "a helper may read a group beside a sensor that isn't in it" {
     == ["sensors: h w sail", "g: h w -> g.h g.w", "y: sail g.w -> y", "x: g.h y -> x"]
 }
 
-test "nor may it read a group beside a sensor whose backup is in that group" {
+test "no helper may read a group beside a sensor whose backup is in that group" {
   expect refusal(with_backups(with_y_reading("sail"), [("sail", "w")]))
     == "x depends on both g.h and sail's backup w, which are for different moments"
   expect refusal(with_backups(with_y_reading("w"), [("w", each("h", "sail"))]))

@@ -482,7 +482,10 @@ test "every row is right for its own readings, and all is well once the trouble 
   expect row.values.values() == [1, 2, 11, 21, 1, 2111].map(n => Shown.number(n, row.arrived_at))
 }
 
-test "the same holds for any plan" (boat: Boat, events: List<Event>) {
+test "with any plan, every row is right for its readings, and all is well once the trouble stops" (
+  boat: Boat,
+  events: List<Event>,
+) {
   _ = sail(boat.draft(), events)
 }
 
@@ -546,7 +549,7 @@ test "however helpers fail, no sensor that keeps reporting is lost" (boat: Boat,
   }
 }
 
-test "nor is a sensor that falls silent, if its backup keeps reporting" (
+test "however helpers fail, a sensor that falls silent isn't lost if its backup keeps reporting" (
   boat: Boat,
   mishaps: [Mishap?; 4],
   silence: (Ticks, Ticks),
@@ -670,7 +673,7 @@ test "in whatever order helpers fail and recover, rows keep coming with every ot
 
 type WithinGap = Int where 1 <= it <= 5
 
-test "nor is a group's value lost, though it goes stale before its sensors' own" (
+test "however helpers fail, a group keeps its values, though they go stale before its sensors'" (
   boat: Boat,
   habits: [Habit; 4],
   delay: WithinGap,
