@@ -46,6 +46,13 @@ test "a mistake in the plan is explained" {
   })
 }
 
+test "a pace that's negative, or isn't a duration, is refused" {
+  on_board(yacht.plan(), () => {
+    result = run_command("--pace {each("-1s", "soon")} plan", input: "heading=90\n")
+    expect result.exit_code == 2 and result.stdout == "" and result.stderr.contains("--pace")
+  })
+}
+
 test "a signal or a display that goes away stops the helpers" {
   on_board(yacht.plan(), () => {
     yacht.script_helpers()

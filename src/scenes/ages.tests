@@ -1,7 +1,8 @@
 // Readings that grow old while a sensor is silent, or a row waits for a helper or the display.
 import server/scenarios { start_command }
 import ../main { on_board }
-import ./stage { feed, rows_in, script, summaries }
+import ./plans { plan_of, sensor }
+import ./stage { Row, feed, keep_exact_time, play, rows_in, script, summaries }
 import ./yacht
 
 with scenarios
@@ -68,6 +69,14 @@ test "a reading that goes stale while its row waits for a paced display isn't sh
     stale = "wind: the reading is too old"
     expect summaries(program.stdout())
       == ["1: 90, 10, 100, 7.5, 0.2", "2: 90, {stale}, {stale}, {stale}, 0.2"]
+  })
+}
+
+test "the pace delays the news that a reading is stale" {
+  on_board(plan_of([sensor("a", stale_after_ms: 500)]), () => {
+    keep_exact_time()
+    expect play([(0, "a=1")], 10_000, "--pace 2s").map(Row.in_full)
+      == ["0 ms, set 1: 1@0", "2000 ms, set 1: a: the reading is too old"]
   })
 }
 

@@ -47,6 +47,17 @@ test "a backup stands in up to its own limit, and then the sensor has its own re
   })
 }
 
+test "a backup with no limit stands in at any age" {
+  on_board(plan_of([s, sensor("b")]), () => {
+    keep_exact_time()
+    expect play([(0, "b=1"), (3000, "s=7")], 10_000).map(Row.in_full) == [
+      "0 ms, set 1: 1@0 from b, 1@0",
+      "3000 ms, set 2: 7@0, 1@3000",
+      "3500 ms, set 2: 1@3500 from b, 1@3500",
+    ]
+  })
+}
+
 test "a change of instrument gives a row even for the same number, but no new question" {
   on_board(plan_of([s, sensor("b")], [x]), () => {
     keep_exact_time()
@@ -70,6 +81,13 @@ test "one backup may serve several sensors" {
     ]
     expect run_command("--check plan").stdout
       == "sensors: s b t\ns: backup b\nt: backup b\nx: s -> x\n"
+  })
+}
+
+test "a backup of null means none" {
+  on_board(`{"sensors": [{"name": "s", "backup": null}, {"name": "b"}], "helpers": []}`, () => {
+    expect run_command("--check plan").stdout == "sensors: s b\n"
+    expect play([(0, "b=7")], 1000).map(Row.summary) == ["1: s: no reading yet, 7"]
   })
 }
 

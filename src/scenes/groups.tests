@@ -70,6 +70,15 @@ test "a group goes stale with the first reading that it uses, and no working sen
   })
 }
 
+test "a group with no limits draws a line across any silence" {
+  plan = plan_of([sensor("h"), sensor("w")], groups: [group("g", [member("h"), member("w")])])
+  on_board(plan, () => {
+    keep_exact_time()
+    expect play([(0, "h=0"), (2500, "w=1"), (5000, "h=90")], 6000).last()?.in_full()
+      == "5000 ms, set 3: 90@0, 1@2500, 45@5000, 1@5000"
+  })
+}
+
 test "a helper's timeout doesn't cost a group its values, even with a paced display" {
   options = each("", "--pace 450ms", "--pace 550ms", "--pace 1150ms")
   on_board(grouped(h_limit_ms: 600, w_limit_ms: 600, x_inputs: "h"), () => {

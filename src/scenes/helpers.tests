@@ -1,9 +1,10 @@
-// Sets that pass through helpers which are slow, crash or hang.
+// Sets that pass through helpers which are slow, crash, hang or give bad answers.
 import exec { Script }
 import tasks
 import server/scenarios { run_command, start_command }
 import ../main { on_board }
-import ./stage { feed, rows_in, script, summaries }
+import ./plans { helper, plan_of, sensor }
+import ./stage { feed, rows_in, script, summaries, to_any_questions }
 import ./yacht
 
 with scenarios
@@ -95,6 +96,31 @@ test "a reason is shown up to 200 characters, and its helper keeps running" {
     feed(program, "heading=90 wind=10", 5s)
     expect summaries(program.stdout()) == ["1: 90, 10, 100, 7.5, tide: {"é".repeat(200)}{ending}"]
     expect Exec.calls.size == 3
+  })
+}
+
+test "an answer without a number for each output blanks them all, and its helper keeps running" {
+  on_board(plan_of([sensor("a")], [helper("x", "a", "p q")]), () => {
+    script("x", 0ms, [("1 1", "1 1"), ("2 2", "2 1 nan"), ("3 3", "3 1 2")])
+    program = start_command("plan")
+    for a in 1..=3 { feed(program, "a={a}", 200ms) }
+    bad = "x: didn't answer with 2 numbers"
+    expect summaries(program.stdout()) == ["1: 1, {bad}, {bad}", "2: 2, {bad}, {bad}", "3: 3, 1, 2"]
+    expect Exec.calls.size == 1 and program.stderr() == ""
+  })
+}
+
+test "a helper is sent each number in its shortest spelling, which may have an exponent" {
+  on_board(plan_of([sensor("a")], [helper("x", "a", "x")]), () => {
+    script("x", 0ms, to_any_questions([1e-6, 1e-7, 1e21]))
+    program = start_command("plan")
+    for a in ["0.000001", "0.0000001", "1e-7", "1000000000000000000000"] {
+      feed(program, "a={a}", 200ms)
+    }
+
+    expect Exec.stdin_of(0) == "1 0.000001\n2 1e-7\n3 1e+21\n"
+    expect summaries(program.stdout())
+      == ["1: 0.000001, 0.000001", "2: 1e-7, 1e-7", "3: 1e-7, 1e-7", "4: 1e+21, 1e+21"]
   })
 }
 
