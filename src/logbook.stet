@@ -9,6 +9,7 @@ pub locked port Logbook = Backlog {
   relay,
   is_worth_a_wait,
   note_stall,
+  take_time_lost,
   close,
   next,
   has_ended,
@@ -18,6 +19,8 @@ pub type Backlog {
   lines: List<u8> = [],
   lost_count: Int = 0,
   has_stalled: Bool = false,
+  // The wait that it took to find the stall, until it's been allowed for.
+  time_lost: Duration = 0s,
   is_closed: Bool = false,
 }
 
@@ -28,6 +31,18 @@ const last_chance = 1s
 const patience = 50ms
 const changed = tasks.Notify.new()
 const emptied = tasks.Notify.new()
+
+// Logs one of the program's own messages. This may wait: see `wait_for_room`.
+pub fn note(message: LogLine) {
+  Logbook.note(message)
+  wait_for_room()
+}
+
+// Logs a helper's bytes unchanged. This may wait too.
+pub fn relay(bytes: [u8]) {
+  Logbook.relay(bytes)
+  wait_for_room()
+}
 
 pub fn Backlog.new() -> Backlog { Backlog {} }
 
@@ -54,22 +69,25 @@ fn Backlog.relay(edit self, bytes: [u8]) {
 
 fn Backlog.is_worth_a_wait(self) -> Bool { @lines.size >= max_backlog_bytes and not @has_stalled }
 
-fn Backlog.note_stall(edit self) { @has_stalled = true }
+fn Backlog.note_stall(edit self, time_lost: Duration) {
+  @has_stalled = true
+  @time_lost = time_lost
+}
 
-// Call this after adding a message. A burst can fill the backlog before the log's thread has had a
-// turn, so this gives it a moment. A log that needs more has stalled, and is never waited for
-// again. Returns the time that was lost in finding that out.
-pub fn wait_for_room() -> Duration {
-  if not Logbook.is_worth_a_wait() { return 0s }
+fn Backlog.take_time_lost(edit self) -> Duration { replace(edit @time_lost, 0s) }
+
+// A burst can fill the backlog before the log's thread has had a turn, so this gives it a moment. A
+// log that needs more has stalled, and is never waited for again. Only that last wait is kept for
+// `Logbook.take_time_lost`, so the shorter ones count toward the helpers' timeouts.
+fn wait_for_room() {
+  if not Logbook.is_worth_a_wait() { return }
 
   began_at = Clock.monotonic()
   has_room = tasks.uncanceled(forever, () => {
     emptied.wait_until(patience, () => not Logbook.is_worth_a_wait())
   })
 
-  if has_room { return 0s }
-  Logbook.note_stall()
-  Clock.monotonic() - began_at
+  if not has_room { Logbook.note_stall(Clock.monotonic() - began_at) }
 }
 
 fn Backlog.close(edit self) {

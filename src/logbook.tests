@@ -28,16 +28,20 @@ test "a full backlog is waited for until the log first stalls" with Logbook = Ba
   sim.set_max_delay(0ms)
   burst = List.filled(1 << 20, u8('x'))
   began_at = Clock.monotonic()
-  Logbook.relay(burst)
-  (time_lost, _) = tasks.all(wait_for_room, () => {
-    _ = tasks.sleep(10ms)
-    _ = Logbook.next()
-  })
+  _ = tasks.all(
+    () => relay(burst),
+    () => {
+      _ = tasks.sleep(10ms)
+      _ = Logbook.next()
+    },
+  )
 
-  expect time_lost == 0s and Clock.monotonic() - began_at == 10ms
-  Logbook.relay(burst)
-  expect wait_for_room() == 50ms and wait_for_room() == 0s
+  expect Logbook.take_time_lost() == 0s and Clock.monotonic() - began_at == 10ms
+  relay(burst)
+  expect Logbook.take_time_lost() == 50ms
+  note("one")
+  expect Logbook.take_time_lost() == 0s
   _ = Logbook.next()
-  Logbook.relay(burst)
-  expect wait_for_room() == 0s and Clock.monotonic() - began_at == 60ms
+  relay(burst)
+  expect Logbook.take_time_lost() == 0s and Clock.monotonic() - began_at == 60ms
 }

@@ -4,13 +4,13 @@ import exec
 import net
 import tasks
 import ./lines { Line, Splitter }
-import ./logbook { Logbook }
+import ./logbook
 import ./values { Problem }
 
 // How long a helper has to clean up, between SIGTERM and SIGKILL.
 pub const grace = 1s
 
-pub type News = printed(helper: Size, Line) | ended(helper: Size, Problem) | paused(Duration)
+pub type News = printed(helper: Size, Line) | ended(helper: Size, Problem) | logged(List<u8>)
 
 // A process that's being stopped may overlap with its replacement, so each has its own serial.
 data Key { helper: Size, serial: Int }
@@ -62,7 +62,6 @@ pub fn Processes.stop(edit self, helper: Size) {
 // Moves bytes through the pipes until there may be news. Canceling it loses nothing.
 pub fn Processes.wait(edit self) { @children.wait() }
 
-// Also passes on to the logbook whatever the helpers have logged.
 pub fn Processes.take_news(edit self) -> List<News> {
   var news = List<News>()
   while @children.next() is some(event) {
@@ -75,11 +74,7 @@ pub fn Processes.take_news(edit self) -> List<News> {
       :exited(key, result) => if @current.get(key.helper)?.key == key {
         news.push(:ended(key.helper, :ended(values.shortened(describe(result.status)))))
       }
-      :error(_, chunk) => {
-        Logbook.relay(chunk)
-        time_lost = logbook.wait_for_room()
-        if time_lost > 0s { news.push(:paused(time_lost)) }
-      }
+      :error(_, chunk) => news.push(:logged(chunk))
       :writable(_) => {}
     }
   }
@@ -112,7 +107,9 @@ pub fn Processes.finish(take self) {
 fn Processes.wait_for_exits(edit self) {
   while not @children.is_empty() and not tasks.is_canceled() {
     @wait()
-    _ = @take_news()
+    for news in @take_news() {
+      if news is :logged(bytes) { logbook.relay(bytes) }
+    }
   }
 }
 

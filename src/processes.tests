@@ -1,4 +1,5 @@
 import exec { FakeExec, FakeStreams, Script, Scripts }
+import ./logbook { Logbook }
 
 with Exec, Scripts = FakeExec.new(), Net = FakeStreams.new(), Logbook = logbook.Backlog.new()
 

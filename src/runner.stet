@@ -100,7 +100,10 @@ fn Runner.take_actions(edit self) {
       :ask(helper, question) =>
         @processes.send(helper, protocol.question_line(question.ticket, question.inputs))
       :stop(helper) => @processes.stop(helper)
-      :report(cause) => @allow_for(log(system.unquoted_line("{cause}")))
+      :report(cause) => {
+        logbook.note(system.unquoted_line("{cause}"))
+        @allow_for_stalled_log()
+      }
     }
   }
 }
@@ -117,7 +120,10 @@ fn Runner.start(edit self, helper: Size) {
 
   began_at = Clock.monotonic()
   @processes.start(helper, @coordinator.plan.steps[helper].calculation.run)
-  _ = @take_in_readings()
+  @take_in_readings()
+
+  // Any wait for the log is part of the time that's measured here, and mustn't count twice.
+  _ = Logbook.take_time_lost()
   @coordinator.allow_for_pause(Clock.monotonic() - began_at)
 }
 
@@ -134,28 +140,33 @@ fn Runner.wait_until(edit self, deadline: MonotonicTime?) {
       :printed(helper, :whole(line)) => @coordinator.hear(helper, line, now)
       :printed(helper, :too_long) => @coordinator.give_up_on(helper, :out_of_step, now)
       :ended(helper, problem) => @coordinator.give_up_on(helper, problem, now)
-      :paused(length) => @coordinator.allow_for_pause(length)
+      :logged(bytes) => {
+        logbook.relay(bytes)
+        @allow_for_stalled_log()
+      }
     }
   }
 
-  @allow_for(@take_in_readings())
+  @take_in_readings()
+  @allow_for_stalled_log()
 }
 
-fn Runner.allow_for(edit self, time_lost: Duration) {
+// Call this after anything that may have logged, since no answer is heard while the log is awaited.
+fn Runner.allow_for_stalled_log(edit self) {
+  time_lost = Logbook.take_time_lost()
   if time_lost > 0s { @coordinator.allow_for_pause(time_lost) }
 }
 
 pub data FeedFailed { reason: Text }
 
-// Passes on all that has been read. This and the functions below return the time lost to the log.
-fn Runner.take_in_readings(edit self) -> Duration {
+// Passes on all that has been read.
+fn Runner.take_in_readings(edit self) {
   arrivals = Feed.take_arrivals()
-  if arrivals.is_empty() { return 0s }
+  if arrivals.is_empty() { return }
 
-  var time_lost = 0s
   for arrival in take arrivals {
-    time_lost += match take arrival {
-      :chunk(bytes, read_at) => @read(bytes, read_at)
+    match take arrival {
+      :chunk(bytes, read_at) => @record_lines(bytes, read_at)
       :ended => @end_readings()
       :failed(reason) => fail FeedFailed { reason }
     }
@@ -163,36 +174,28 @@ fn Runner.take_in_readings(edit self) -> Duration {
 
   @has_new_input = true
   Display.note_newest(@coordinator.readings.freeze(Clock.monotonic()))
-  time_lost
 }
 
-fn Runner.read(edit self, take chunk: List<u8>, read_at: MonotonicTime) -> Duration {
+fn Runner.record_lines(edit self, take chunk: List<u8>, read_at: MonotonicTime) {
   edit splitter = @splitter else panic("nothing is read after the end")
-  var time_lost = 0s
   for (line, date) in splitter.split_with_dates(chunk, read_at) {
     @line_number += 1
     match line {
       :whole(bytes) => @coordinator.record(bytes, date) catch _ {
-        time_lost += skip(@line_number, "it isn't NAME=VALUE pairs")
+        log_skipped(@line_number, "it isn't NAME=VALUE pairs")
       }
-      :too_long => time_lost += skip(@line_number, "it's too long")
+      :too_long => log_skipped(@line_number, "it's too long")
     }
   }
-
-  time_lost
 }
 
-fn Runner.end_readings(edit self) -> Duration {
+fn Runner.end_readings(edit self) {
   @coordinator.end_readings()
-  is_cut_off = @splitter.take() is some(splitter) and splitter.is_cut_off()
-  if is_cut_off { skip(@line_number + 1, "it has no newline") } else { 0s }
+  if @splitter.take() is some(splitter) and splitter.is_cut_off() {
+    log_skipped(@line_number + 1, "it has no newline")
+  }
 }
 
-fn skip(line_number: Int, reason: LogLine) -> Duration {
-  log("skipped line {line_number} of the readings: {reason}")
-}
-
-fn log(message: LogLine) -> Duration {
-  Logbook.note(message)
-  logbook.wait_for_room()
+fn log_skipped(line_number: Int, reason: LogLine) {
+  logbook.note("skipped line {line_number} of the readings: {reason}")
 }
