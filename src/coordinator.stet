@@ -20,8 +20,8 @@ pub type Coordinator {
   pub readonly readings: Readings,
   helpers: List<Helper>,
   in_progress: ReadingSet? = none,
-  // How long the set in hand has been held up by starting processes.
-  time_paused: Duration = 0s,
+  // How long the set in hand has been held up by starting processes, or by a stalled log.
+  time_lost: Duration = 0s,
   last_row: Row? = none,
   actions: List<Action>,
   have_readings_ended: Bool = false,
@@ -46,8 +46,8 @@ pub type Coordinator {
   claim every method except [advance, finish] {
     every at, helper in old @helpers { @helpers[at].is_set_aside == helper.is_set_aside }
   }
-  // Nothing but a pause puts off a helper's time limits.
-  claim every method except [allow_for_pause] {
+  // Nothing but lost time puts off a helper's time limits.
+  claim every method except [allow_for_lost_time] {
     every at, helper in @helpers {
       helper.extra_time == 0s or helper.extra_time == (old @helpers)[at].extra_time
     }
@@ -104,7 +104,7 @@ pub fn Coordinator.hear(edit self, at: Size, line: [u8], now: MonotonicTime) {
   if not @helpers[at].hear(line, now) { @give_up_on(at, :out_of_step, now) }
 }
 
-// Stops the helper's process, if it's still running, and starts another after a pause.
+// Stops the helper's process, if it's still running, and starts another after a delay.
 pub fn Coordinator.give_up_on(edit self, at: Size, problem: Problem, now: MonotonicTime) {
   claim @helpers[at].state is :down(_) and are_others_untouched(@helpers, old @helpers, at)
   claim (old @helpers)[at].state is :down(_) or @actions.last() == :stop(at)
@@ -122,14 +122,14 @@ pub fn Coordinator.give_up_on(edit self, at: Size, problem: Problem, now: Monoto
 }
 
 // For this long, no question could be sent and no answer heard. That's no helper's fault.
-pub fn Coordinator.allow_for_pause(edit self, length: Duration) {
+pub fn Coordinator.allow_for_lost_time(edit self, length: Duration) {
   // Every helper's time limits are put off by just that long.
   claim every at, helper in old @helpers {
     @helpers[at].state == helper.state and @helpers[at].extra_time == helper.extra_time + length
   }
 
   for edit helper in @helpers { helper.allow_extra(length) }
-  @time_paused += length
+  @time_lost += length
 }
 
 // Does all that can be done now, and returns a row if there's news for the display. Call it after
@@ -160,12 +160,12 @@ pub fn Coordinator.advance(edit self, now: MonotonicTime) -> Row? {
   }
 
   // A set is dropped without its row, or a later one, only for newer readings in place of stale
-  // ones. That uses up a pause or sets one more helper aside, so it can't go on for ever.
+  // ones. That uses up the lost time or sets one more helper aside, so it can't go on for ever.
   claim if old @in_progress is some(set) and @in_progress != set and not @has_row_for(set) {
     @in_progress is some(newest)
       and newest.renews(set.values, set.arrived_at, now)
-      and @time_paused == 0s
-      and (old @time_paused > 0s
+      and @time_lost == 0s
+      and (old @time_lost > 0s
         or any at, helper in old @helpers { @helpers[at].is_set_aside and not helper.is_set_aside })
   }
 
@@ -232,7 +232,7 @@ pub fn Coordinator.advance(edit self, now: MonotonicTime) -> Row? {
   // The same readings may give a new row, if one has gone stale or a helper has failed or
   // recovered.
   newest = try frozen
-  @time_paused = 0s
+  @time_lost = 0s
   newest_row = @work_on(newest, now)
   if newest_row is none { @in_progress = newest } else { forget_setbacks(edit @helpers) }
 
@@ -252,8 +252,8 @@ fn Coordinator.finish(edit self, set: ReadingSet, newest: ReadingSet, now: Monot
   claim if @in_progress != set {
     @in_progress == newest
       and newest.renews(set.values, set.arrived_at, now)
-      and @time_paused == 0s
-      and (old @time_paused > 0s
+      and @time_lost == 0s
+      and (old @time_lost > 0s
         or any at, helper in old @helpers { @helpers[at].is_set_aside and not helper.is_set_aside })
   }
 
@@ -301,7 +301,7 @@ fn Coordinator.finish(edit self, set: ReadingSet, newest: ReadingSet, now: Monot
   }
 
   @in_progress = newest
-  @time_paused = 0s
+  @time_lost = 0s
   @work_on(newest, now)
 }
 
@@ -309,7 +309,7 @@ fn Coordinator.finish(edit self, set: ReadingSet, newest: ReadingSet, now: Monot
 fn Coordinator.is_spoiled(self, set: ReadingSet, newest: ReadingSet, now: MonotonicTime) -> Bool {
   newest.renews(set.values, set.arrived_at, now)
     and (@helpers.any(helper => helper.is_suspect())
-      or newest.renews(set.values, now - @time_paused, now))
+      or newest.renews(set.values, now - @time_lost, now))
 }
 
 fn forget_setbacks(edit helpers: [Helper]) {
@@ -390,7 +390,7 @@ fn Coordinator.restart_helpers(edit self, now: MonotonicTime) {
         and @helpers[at].trouble == helper.trouble)
   }
 
-  // No helper stays down past its pause.
+  // No helper stays down past its delay.
   claim every helper in @helpers {
     if helper.state is :down(until) { now < until }
   }

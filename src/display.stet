@@ -138,13 +138,13 @@ fn Outbox.is_done(self) -> Bool { @is_closed and @waiting is none }
 
 // Returns once the display is closed and its last row is written, or when the task is canceled.
 //
-// A pipe takes hundreds of rows before a write has to wait, so `pause` is what keeps a display
+// A pipe takes hundreds of rows before a write has to wait, so `pace` is what keeps a display
 // that's always slow from falling behind.
-pub fn write_rows(pause: Duration) {
+pub fn write_rows(pace: Duration) {
   // The ages are taken only as a row is handed over, so they include the wait for the row before.
   while changed.wait_for_item(() => Display.next()) is :ok(:row(row, now)) {
     io.write_stdout(row.line(now, Clock.now()))
-    if pause > 0s { _ = changed.wait_until(pause, () => Display.is_done()) }
+    if pace > 0s { _ = changed.wait_until(pace, () => Display.is_done()) }
   }
 }
 

@@ -4,8 +4,8 @@ import ./plan { Calculation }
 import ./protocol { Answer }
 import ./values { Number, Problem }
 
-// The pause keeps a helper that crashes at once from taking over the processor.
-pub const restart_pause = 1s
+// The delay keeps a helper that crashes at once from taking over the processor.
+pub const restart_delay = 1s
 
 pub data Question { ticket: Int, inputs: List<Number>, asked_at: MonotonicTime }
 
@@ -127,7 +127,7 @@ pub fn Helper.hear(edit self, line: [u8], now: MonotonicTime) -> Bool {
 
 // Records that the process has ended or is being killed. Its last answer goes with it.
 pub fn Helper.go_down(edit self, problem: Problem, now: MonotonicTime) {
-  @state = :down(now + restart_pause)
+  @state = :down(now + restart_delay)
   if @trouble is none or @setback is not none { @setback = problem }
   @trouble = problem
 }

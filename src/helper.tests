@@ -40,7 +40,7 @@ test "a late answer is kept, but only a prompt one ends the trouble" {
   expect helper.hear("2 12", at(2100ms)) and helper.trouble is none
 }
 
-test "a helper that went down is restarted after a pause, and asked afresh" {
+test "a helper that went down is restarted after a delay, and asked afresh" {
   var helper = asked_helper()
   expect helper.hear("1 10", at(0s))
   helper.go_down(:ended("crashed"), at(5s))

@@ -13,9 +13,9 @@ import ./runner
 
 // Runs a yacht's chained calculations, and never mixes readings from different moments.
 data Options {
-  plan: cli.File,    // the sensors and helpers, in JSON
-  check: Bool,       // print the order of the calculations, and run nothing
-  pace: Pause = 0s,  // the least time between rows, for a slow display
+  plan: cli.File,   // the sensors and helpers, in JSON
+  check: Bool,      // print the order of the calculations, and run nothing
+  pace: Pace = 0s,  // the least time between rows, for a slow display
 }
 
 Options is cli.Cli {
@@ -23,10 +23,10 @@ Options is cli.Cli {
   pace as "--pace DURATION"
 }
 
-type Pause = Duration where it >= 0s, "can't be negative"
+type Pace = Duration where it >= 0s, "can't be negative"
 
-fn coordinate(plan: Plan, row_pause: Duration) -> u8 {
-  runner.run(plan, row_pause) catch failure {
+fn coordinate(plan: Plan, pace: Duration) -> u8 {
+  runner.run(plan, pace) catch failure {
     return match failure {
       runner.FeedFailed(e) => io.report(1, "samemoment: can't read the readings: {e.reason}")
       io.Error(e) => report_lost_output(e)

@@ -25,7 +25,7 @@ unique type Runner {
 
 // Turns the readings on standard input into rows on standard output, until the readings end or the
 // task is canceled. Fails if either stream does.
-pub fn run(plan: Plan, row_pause: Duration) {
+pub fn run(plan: Plan, pace: Duration) {
   // Each of these stops every task for as long as its reader stalls.
   claim never uses Log except [logbook.write_messages]
   claim never uses Console except [io.write_stdout]
@@ -35,7 +35,7 @@ pub fn run(plan: Plan, row_pause: Duration) {
     cores.each(4, thread => match thread {
       0 => coordinate(plan)
       1 => feed.read_input()
-      2 => display.write_rows(row_pause)
+      2 => display.write_rows(pace)
       else => logbook.write_messages()
     })
   }
@@ -111,9 +111,9 @@ fn Runner.take_actions(edit self) {
 // A start takes a millisecond or more, during which nothing moves through any helper's pipes. The
 // readings are taken in after each, so that a long run of starts doesn't fill the feed.
 fn Runner.start(edit self, helper: Size) {
-  // The pause that's reported is just the time between two readings of the clock.
-  claim if succeeds { Coordinator.allow_for_pause.calls.size == 1 }
-  claim before Coordinator.allow_for_pause(_, length) {
+  // The time that's allowed for is just the time between two readings of the clock.
+  claim if succeeds { Coordinator.allow_for_lost_time.calls.size == 1 }
+  claim before Coordinator.allow_for_lost_time(_, length) {
     last Clock.monotonic returned end
       and any Clock.monotonic() returned began { length == end - began }
   }
@@ -124,7 +124,7 @@ fn Runner.start(edit self, helper: Size) {
 
   // Any wait for the log is part of the time that's measured here, and mustn't count twice.
   _ = Logbook.take_time_lost()
-  @coordinator.allow_for_pause(Clock.monotonic() - began_at)
+  @coordinator.allow_for_lost_time(Clock.monotonic() - began_at)
 }
 
 // Waits for something to happen, and passes it on to the coordinator.
@@ -154,7 +154,7 @@ fn Runner.wait_until(edit self, deadline: MonotonicTime?) {
 // Call this after anything that may have logged, since no answer is heard while the log is awaited.
 fn Runner.allow_for_stalled_log(edit self) {
   time_lost = Logbook.take_time_lost()
-  if time_lost > 0s { @coordinator.allow_for_pause(time_lost) }
+  if time_lost > 0s { @coordinator.allow_for_lost_time(time_lost) }
 }
 
 pub data FeedFailed { reason: Text }

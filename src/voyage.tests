@@ -11,7 +11,7 @@ import ./rows { Row }
 type Level = Int where 0 <= it <= 3  // With few values, inputs often repeat.
 type Which = Int where 0 <= it <= 3
 
-table Pause    | length: Duration {
+table Period   | length: Duration {
   short        | 100ms
   past_timeout | 1s
   past_hung    | 11s
@@ -27,9 +27,9 @@ type Event =
   | repeat_answer(Which)
   | crash(Which)
   // Time passes, and the coordinator wakes only at the deadlines that it gave.
-  | wait(Pause)
+  | wait(Period)
   // Time passes, and the coordinator doesn't get to run until the end of it.
-  | stall(Pause)
+  | stall(Period)
 
 // What a helper works out, which its `run` names. A coarse one refuses 0, and gives the same for 2
 // as for 3.
@@ -66,7 +66,7 @@ type Picks = List<u8> where it.size <= 3
 
 // With `delays`, both sensors are in group g.
 data Boat {
-  limits: [Pause?; 2],
+  limits: [Period?; 2],
   fallback: Fallback?,
   delays: [DelayTicks; 2]?,
   helpers: [Design; 4],
@@ -96,8 +96,8 @@ fn Boat.draft(self) -> Draft {
   if @is_listed_backward { helpers.reverse() }
   var written = draft("a b", helpers)
   for sensor, limit in @limits {
-    if limit is some(pause) {
-      written.sensors[sensor].stale_after = TimeLimit(pause.length * 2)
+    if limit is some(period) {
+      written.sensors[sensor].stale_after = TimeLimit(period.length * 2)
     }
   }
 
@@ -243,8 +243,8 @@ fn Voyage.apply(edit self, event: Event) {
       @coordinator.give_up_on(which % count, :ended("crashed"), at(@now))
       @processes[which % count].end(@now)
     }
-    :wait(pause) => @sleep_until(@now + pause.length)
-    :stall(pause) => @move_clock(@now + pause.length)
+    :wait(period) => @sleep_until(@now + period.length)
+    :stall(period) => @move_clock(@now + period.length)
   }
 
   @advance()
@@ -313,8 +313,8 @@ fn Voyage.advance(edit self) {
     sheet = read_back(row, @now)
     expect sheet.set >= (@last_row?.set else 1)
     @check(sheet, @now)
-    for pause in Pause.all {
-      @check(read_back(row, @now + pause.length), @now + pause.length)
+    for period in Period.all {
+      @check(read_back(row, @now + period.length), @now + period.length)
     }
 
     @last_row = sheet
