@@ -1,27 +1,27 @@
-test "a line may span chunks, and end in LF or CR LF" {
-  var splitter = Splitter.new()
-  expect splitter.split("a=1\r\nb=".bytes) == [:whole("a=1".bytes)]
-  expect splitter.split("2\n\nc".bytes) == [:whole("b=2".bytes), :whole([])]
+import ./examples { at }
+
+// The lines that this chunk completes. scenes/input.tests checks their dates.
+fn ReadingSplitter.lines(edit self, chunk: [u8]) -> List<Line> {
+  @split(chunk, at(0s)).map(((line, _)) => line)
+}
+
+test "a line of readings may span chunks, and end in LF or CR LF" {
+  var splitter = ReadingSplitter.new()
+  expect splitter.lines("a=1\r\nb=") == [:whole("a=1".bytes)]
+  expect splitter.lines("2\n\nc") == [:whole("b=2".bytes), :whole([])]
   expect splitter.is_cut_off()
 }
 
-test "a line that's too long is reported once, and the next is read" {
-  var splitter = Splitter.new(), lines = List<Line>()
-  for _ in 0..40 { lines += splitter.split(List.filled(1 << 16, u8('x'))) }
-  lines += splitter.split("\nok\n".bytes)
+test "a line of readings that's too long is reported once, and the next is read" {
+  var splitter = ReadingSplitter.new(), lines = List<Line>()
+  for _ in 0..40 { lines += splitter.lines(List.filled(1 << 16, u8('x'))) }
+  lines += splitter.lines("\nok\n")
   expect lines == [:too_long, :whole("ok".bytes)] and not splitter.is_cut_off()
 }
 
-test "a splitter that fails fast doesn't wait for a long line to end" {
-  var splitter = Splitter.new_fail_fast()
+test "a helper's line that's too long is reported without waiting for its end" {
+  var splitter = AnswerSplitter.new()
   expect splitter.split(List.filled(2 << 20, u8('x'))) == [:too_long]
-}
-
-// The stream's lines, and whether it's cut off.
-fn split_in_chunks(take splitter: Splitter, stream: [u8], chunk_size: Int) -> (List<Line>, Bool) {
-  var lines = List<Line>()
-  for chunk in stream.chunks(chunk_size) { lines += splitter.split(chunk) }
-  (lines, splitter.is_cut_off())
 }
 
 // With so few bytes, marks and parts of them turn up everywhere.
@@ -39,7 +39,11 @@ test "only one whole byte-order mark is ignored, at the very start, however it a
   stream = pieces.flat_map(piece => copy piece.bytes)
   rest = if pieces.first() == Piece.mark { stream[3..] } else { stream[..] }
 
-  // A splitter that fails fast knows nothing of marks.
-  expect split_in_chunks(Splitter.new(), stream, each(1, 2, 3, 4, 1000))
-    == split_in_chunks(Splitter.new_fail_fast(), rest, 1000)
+  var readings = ReadingSplitter.new(), lines = List<Line>()
+  for chunk in stream.chunks(each(1, 2, 3, 4, 1000)) { lines += readings.lines(chunk) }
+
+  // A helper's splitter knows nothing of marks.
+  var answers = AnswerSplitter.new()
+  expect lines == answers.split(rest)
+  expect readings.is_cut_off() == (not rest.is_empty() and not rest.ends_with("\n"))
 }

@@ -3,7 +3,7 @@ import children { Children }
 import exec
 import net
 import tasks
-import ./lines { Line, Splitter }
+import ./lines { Line, AnswerSplitter }
 import ./logbook
 import ./values { Problem }
 
@@ -14,7 +14,7 @@ pub type News = printed(helper: Size, Line) | ended(helper: Size, Problem) | log
 
 // A process that's being stopped may overlap with its replacement, so each has its own serial.
 data Key { helper: Size, serial: Int }
-unique type Process { key: Key, output: Splitter }
+unique type Process { key: Key, output: AnswerSplitter }
 
 pub unique type Processes {
   children: Children<Key>,
@@ -44,7 +44,7 @@ pub fn Processes.start(edit self, helper: Size, command_line: Str) {
   key = Key { helper, serial: @last_serial }
   started = exec.start(exec.any_shell("/bin/sh", command_line), options)
   if not @children.add(key, started, stop: exec.StopOptions { grace }) { panic("keys are unique") }
-  @current[helper] = Process { key, output: Splitter.new_fail_fast() }
+  @current[helper] = Process { key, output: AnswerSplitter.new() }
 }
 
 pub fn Processes.send(edit self, helper: Size, line: Str) {

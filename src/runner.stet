@@ -7,7 +7,7 @@ import tasks
 import ./coordinator { Coordinator }
 import ./display { Display, Outbox }
 import ./feed { Feed, Inbox }
-import ./lines { Splitter }
+import ./lines { ReadingSplitter }
 import ./logbook { Backlog, Logbook }
 import ./plan { Plan }
 import ./processes { Processes }
@@ -17,7 +17,7 @@ unique type Runner {
   coordinator: Coordinator,
   processes: Processes,
   // None once the readings have ended.
-  splitter: Splitter?,
+  splitter: ReadingSplitter?,
   line_number: Int = 0,
   // Some has been taken in since the coordinator last advanced.
   has_new_input: Bool = false,
@@ -58,7 +58,7 @@ fn coordinate(plan: Plan) {
   var runner = Runner {
     coordinator: Coordinator.new(plan),
     processes: Processes.new(),
-    splitter: Splitter.new(),
+    splitter: ReadingSplitter.new(),
   }
 
   runner.run_to_end() catch e {
@@ -178,7 +178,7 @@ fn Runner.take_in_readings(edit self) {
 
 fn Runner.record_lines(edit self, take chunk: List<u8>, read_at: MonotonicTime) {
   edit splitter = @splitter else panic("nothing is read after the end")
-  for (line, date) in splitter.split_with_dates(chunk, read_at) {
+  for (line, date) in splitter.split(chunk, read_at) {
     @line_number += 1
     match line {
       :whole(bytes) => @coordinator.record(bytes, date) catch _ {

@@ -14,7 +14,7 @@ test "whichever message finds that the log has stalled, that wait is added to a 
   var runner = Runner {
     coordinator: Coordinator.new(plan),
     processes: Processes.new(),
-    splitter: Splitter.new(),
+    splitter: ReadingSplitter.new(),
   }
 
   asked_at = Clock.monotonic()
