@@ -163,7 +163,7 @@ pub fn Coordinator.advance(edit self, now: MonotonicTime) -> Row? {
   // ones. That uses up the lost time or sets one more helper aside, so it can't go on for ever.
   claim if old @in_progress is some(set) and @in_progress != set and not @has_row_for(set) {
     @in_progress is some(newest)
-      and newest.renews(set.values, set.arrived_at, now)
+      and newest.renews(set.values, set.date, now)
       and @time_lost == 0s
       and (old @time_lost > 0s
         or any at, helper in old @helpers { @helpers[at].is_set_aside and not helper.is_set_aside })
@@ -172,7 +172,7 @@ pub fn Coordinator.advance(edit self, now: MonotonicTime) -> Row? {
   // And it has to be dropped then, if any helper that wasn't set aside has failed or recovered.
   claim if old @in_progress is some(set)
       and @readings.freeze(now) is some(newest)
-      and newest.renews(set.values, set.arrived_at, now)
+      and newest.renews(set.values, set.date, now)
       and result is some(row) {
     @evidence(newest, old @helpers).supports(row) or every helper in old @helpers {
       helper.is_set_aside
@@ -251,7 +251,7 @@ fn Coordinator.finish(edit self, set: ReadingSet, newest: ReadingSet, now: Monot
   claim @last_row == old @last_row
   claim if @in_progress != set {
     @in_progress == newest
-      and newest.renews(set.values, set.arrived_at, now)
+      and newest.renews(set.values, set.date, now)
       and @time_lost == 0s
       and (old @time_lost > 0s
         or any at, helper in old @helpers { @helpers[at].is_set_aside and not helper.is_set_aside })
@@ -259,7 +259,7 @@ fn Coordinator.finish(edit self, set: ReadingSet, newest: ReadingSet, now: Monot
 
   claim if result is not none
       and @in_progress != newest
-      and newest.renews(set.values, set.arrived_at, now) {
+      and newest.renews(set.values, set.date, now) {
     every helper in old @helpers { not helper.is_suspect() }
   }
 
@@ -307,7 +307,7 @@ fn Coordinator.finish(edit self, set: ReadingSet, newest: ReadingSet, now: Monot
 
 // Whether a helper's trouble, or its restart, may have cost the set a working sensor.
 fn Coordinator.is_spoiled(self, set: ReadingSet, newest: ReadingSet, now: MonotonicTime) -> Bool {
-  newest.renews(set.values, set.arrived_at, now)
+  newest.renews(set.values, set.date, now)
     and (@helpers.any(helper => helper.is_suspect())
       or newest.renews(set.values, now - @time_lost, now))
 }

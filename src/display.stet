@@ -38,7 +38,7 @@ fn Outbox.show(edit self, take row: Row, now: MonotonicTime) {
   claim @waiting == row and not @is_held_back
 
   // The backup's row is on its way then, even if the sensor comes back before this one's turn.
-  @stale_since = if @is_at_changeover(row, now, now) { row.arrived_at } else { now }
+  @stale_since = if @is_at_changeover(row, now, now) { row.date } else { now }
   @waiting = row
   @is_held_back = false
   changed.wake_all()

@@ -16,7 +16,7 @@ pub spec data Evidence { plan: Plan, set: ReadingSet, before: List<Helper>, afte
 
 pub spec fn Evidence.supports(self, row: Row) -> Bool {
   row.set == @set.number
-    and row.arrived_at == @set.arrived_at
+    and row.date == @set.date
     and row.cells.size == @plan.columns.size
     and every at, column in @plan.columns {
       row.cells[at].name == column.name and @explains(row.cells[at].value, column.source)

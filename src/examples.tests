@@ -31,7 +31,7 @@ pub fn grouped(helpers: [Calculation]) -> Draft {
 pub fn at(elapsed: Duration) -> MonotonicTime { MonotonicTime.distant_past() + 1h + elapsed }
 
 // The dating of a reading that arrived then, and never goes stale.
-pub fn dated(elapsed: Duration) -> Dating { Dating { read_at: at(elapsed) } }
+pub fn dated(elapsed: Duration) -> Dating { Dating { date: at(elapsed) } }
 
 pub fn describe(value: Value) -> Text {
   match value {

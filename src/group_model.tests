@@ -3,7 +3,7 @@ import ./examples { group }
 import ./groups { GroupDraft }
 
 // `number` is none for "nan".
-pub data Report { read_at: Duration, number: Int? }
+pub data Report { date: Duration, number: Int? }
 pub data Diary { sensor: Text, delay: Duration, limit: Duration?, reports: List<Report> = [] }
 
 pub type Expected = numbers(List<F64>, oldest: Duration, expiry: Duration?) | blamed(origin: Text)
@@ -19,24 +19,24 @@ pub fn expected_at(diaries: [Diary], now: Duration) -> Expected {
   var instant = now
   for diary in diaries {
     latest = diary.reports.last() else return :blamed(diary.sensor)
-    is_stale = now - latest.read_at >= (diary.limit else forever)
+    is_stale = now - latest.date >= (diary.limit else forever)
     if latest.number is none or is_stale { return :blamed(diary.sensor) }
-    instant = min(instant, latest.read_at - diary.delay)
+    instant = min(instant, latest.date - diary.delay)
   }
 
   var numbers = List<F64>(), oldest = now, expiries = List<Duration>()
   for diary in diaries {
     // When a reading that was measured at the instant would have been read.
     due = instant + diary.delay
-    before = diary.reports.last_where(report => report.read_at <= due) else return :blamed("g")
-    next = diary.reports.first_where(report => report.read_at >= due) else panic("the latest is")
-    after = diary.reports.last_where(report => report.read_at == next.read_at) else panic("next is")
+    before = diary.reports.last_where(report => report.date <= due) else return :blamed("g")
+    next = diary.reports.first_where(report => report.date >= due) else panic("the latest is")
+    after = diary.reports.last_where(report => report.date == next.date) else panic("next is")
     (some(from), some(to)) = (before.number, after.number) else return :blamed("g")
-    slope = F64(to - from) / F64(max((after.read_at - before.read_at).ms(), 1))
-    numbers.push(F64(from) + slope * F64((due - before.read_at).ms()))
+    slope = F64(to - from) / F64(max((after.date - before.date).ms(), 1))
+    numbers.push(F64(from) + slope * F64((due - before.date).ms()))
     for used in [before, after] {
-      oldest = min(oldest, used.read_at)
-      if diary.limit is some(limit) { expiries.push(used.read_at + limit) }
+      oldest = min(oldest, used.date)
+      if diary.limit is some(limit) { expiries.push(used.date + limit) }
     }
   }
 

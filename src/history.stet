@@ -16,15 +16,15 @@ pub fn History.new(group: Group) -> History {
   History { group, tracks: group.members.map(_ => Track.new()) }
 }
 
-// Keeps the latest readings, before a line that's read at a later time replaces any. Until then,
-// another with the same time may still take their place. Forgets those that no instant can need.
-pub fn History.keep(edit self, instruments: [Instrument], now: MonotonicTime) {
+// Keeps the latest readings, before a line with this later date replaces any. Until then, another
+// line with their own date may still take their place. Forgets those that no instant can need.
+pub fn History.keep(edit self, instruments: [Instrument], date: MonotonicTime) {
   claim @has_kept(instruments, old self)
 
   // A later instant is the time of one of these readings, or else of one that has yet to be read.
-  var instants = List<MonotonicTime>(), horizon = now
+  var instants = List<MonotonicTime>(), horizon = date
   for at, member in @group.members {
-    horizon = min(horizon, now - member.delay)
+    horizon = min(horizon, date - member.delay)
     sample = latest_of(member, instruments) else continue
     instants.push(sample.measured_at)
     @tracks[at].add(sample)
@@ -140,12 +140,12 @@ fn History.dating_of(self, spans: [Span], instruments: [Instrument], now: Monoto
   claim @are_behind(spans, result, instruments)
   claim if result.expiry is some(expiry) { expiry.origin == @group.name }
 
-  var dating = Dating { read_at: now }
+  var dating = Dating { date: now }
   for at, member in @group.members {
     limit = instruments[member.sensor].sensor.stale_after
-    for read_at in [spans[at].before.read_at, spans[at].after.read_at] {
-      expiry = limit.map(length => Expiry { time: read_at + length, origin: @group.name })
-      dating.include(Dating { read_at, expiry })
+    for date in [spans[at].before.date, spans[at].after.date] {
+      expiry = limit.map(length => Expiry { time: date + length, origin: @group.name })
+      dating.include(Dating { date, expiry })
     }
   }
 
@@ -156,8 +156,7 @@ fn History.cause(self, problem: Problem) -> Cause { Cause { origin: @group.name,
 
 fn latest_of(member: Member, instruments: [Instrument]) -> Sample? {
   reading = try instruments[member.sensor].latest
-  read_at = reading.arrived_at
-  Sample { number: reading.number, read_at, measured_at: read_at - member.delay }
+  Sample { number: reading.number, date: reading.date, measured_at: reading.date - member.delay }
 }
 
 // The latest reading of a sensor that's known to have one.
@@ -188,7 +187,7 @@ spec fn History.is_instant(self, instant: MonotonicTime, instruments: [Instrumen
 }
 
 spec fn last_measured(member: Member, instruments: [Instrument]) -> MonotonicTime? {
-  (try (try instruments.get(member.sensor)).latest).arrived_at - member.delay
+  (try (try instruments.get(member.sensor)).latest).date - member.delay
 }
 
 // Each member has its own readings on either side of the instant.
@@ -217,16 +216,15 @@ spec fn History.are_behind(self, spans: [Span], dating: Dating, instruments: [In
       any at, member in @group.members {
         spans.get(at) is some(span)
           and instruments.get(member.sensor)?.sensor.stale_after is some(limit)
-          and (expiry.time == span.before.read_at + limit
-            or expiry.time == span.after.read_at + limit)
+          and (expiry.time == span.before.date + limit or expiry.time == span.after.date + limit)
       }
     }
 }
 
 // The value is no newer than this reading, and goes stale no later.
 spec fn is_behind(sample: Sample, dating: Dating, instrument: Instrument) -> Bool {
-  dating.read_at <= sample.read_at
+  dating.date <= sample.date
     and if instrument.sensor.stale_after is some(limit) {
-      dating.expiry is some(expiry) and expiry.time <= sample.read_at + limit
+      dating.expiry is some(expiry) and expiry.time <= sample.date + limit
     }
 }

@@ -22,7 +22,7 @@ fn Readings.after(edit self, ms: Int, line: Str) -> Text {
   set = @freeze(now) else panic("there are readings")
   match (set.values[2], set.values[3]) {
     (:known(h, dating, _), :known(w, other, _)) if dating == other =>
-      "{h.text} {w.text}, {(now - dating.read_at).ms()} ms old"
+      "{h.text} {w.text}, {(now - dating.date).ms()} ms old"
     else => {
       expect set.values[2] == set.values[3]
       describe(set.values[2])
@@ -124,7 +124,7 @@ fn expect_as_modeled(readings: Readings, diaries: [Diary], now: Duration) {
       :numbers(numbers, oldest, expiry) => {
         expect value is :known(number, dating, _)
           and number.float().is_near(numbers[member], 1e-9)
-          and dating.read_at == at(oldest)
+          and dating.date == at(oldest)
           and dating.expiry?.time == expiry.map(time => at(time))
         expect readings.next_expiry(at(now)) == expiry.map(time => at(time))
       }
@@ -154,7 +154,7 @@ test "a group agrees with a model that forgets nothing" (
       n = line.numbers[position] else continue
       is_garbled = n % 16 == 13
       text.add(" {diary.sensor}={if is_garbled { "nan" } else { "{n}" }}")
-      diary.reports.push(Report { read_at: now, number: if is_garbled { none } else { n } })
+      diary.reports.push(Report { date: now, number: if is_garbled { none } else { n } })
     }
 
     readings.record(text, at(now))

@@ -5,9 +5,9 @@ import ./history { History }
 import ./plan { Sensor, have_distinct_names }
 import ./values { Cause, Dating, Expiry, Number, Problem, Value }
 
-// The readings as they stood after the `number`th line of them, which came at `arrived_at`. There's
-// a value for each of the plan's sensors, and then for each member of each group.
-pub data ReadingSet { number: Int, arrived_at: MonotonicTime, values: List<Value> }
+// The readings as they stood after the `number`th line of them, which has this date. There's a
+// value for each of the plan's sensors, and then for each member of each group.
+pub data ReadingSet { number: Int, date: MonotonicTime, values: List<Value> }
 
 // Whether it has a fresh number in place of an earlier one that went stale after `since`.
 pub fn ReadingSet.renews(self, earlier: [Value], since: MonotonicTime, now: MonotonicTime) -> Bool {
@@ -22,7 +22,7 @@ pub fn ReadingSet.renews(self, earlier: [Value], since: MonotonicTime, now: Mono
 pub data DamagedLine {}
 
 // `number` is none if the sensor sent something else, such as "nan".
-pub data Reading { number: Number?, arrived_at: MonotonicTime }
+pub data Reading { number: Number?, date: MonotonicTime }
 pub data Instrument { sensor: Sensor, latest: Reading? = none }
 
 pub type Readings {
@@ -31,9 +31,9 @@ pub type Readings {
   backups: List<Backup?>,
   histories: List<History>,
   pub readonly line_count: Int = 0,
-  last_line_at: MonotonicTime? = none,
+  last_date: MonotonicTime? = none,
 }
-  claim if @last_line_at is none { @line_count == 0 } else { @line_count > 0 }
+  claim if @last_date is none { @line_count == 0 } else { @line_count > 0 }
   // Each name leads to its own sensor's instrument.
   claim every name, at in @positions {
     at < @instruments.size and @instruments[at].sensor.name.bytes == name
@@ -47,7 +47,7 @@ pub type Readings {
 pub fn Readings.new(sensors: [Sensor], backups: [Backup?], groups: [Group]) -> Readings {
   proved require have_distinct_names(sensors), every group in groups { group.is_among(sensors) }
   proved require are_backups_of(backups, sensors)
-  claim result.are_for(sensors, groups) and result.line_count == 0 and result.last_line_at is none
+  claim result.are_for(sensors, groups) and result.line_count == 0 and result.last_date is none
   claim every instrument in result.instruments { instrument.latest is none }
 
   var positions = Map<List<u8>, Size>()
@@ -78,7 +78,7 @@ pub fn Readings.record(edit self, line: [u8], date: MonotonicTime) {
   }
 
   if updates.is_empty() { return }
-  if @last_line_at != date {
+  if @last_date != date {
     for edit history in @histories { history.keep(@instruments, date) }
   }
 
@@ -88,16 +88,16 @@ pub fn Readings.record(edit self, line: [u8], date: MonotonicTime) {
       instrument.is_updated(last_update(updates[..done], position), date, before[position])
     }
 
-    @instruments[at].latest = Reading { number, arrived_at: date }
+    @instruments[at].latest = Reading { number, date }
   }
 
   @line_count += 1
-  @last_line_at = date
+  @last_date = date
 }
 
 // Returns none until the first readings have come.
 pub fn Readings.freeze(self, now: MonotonicTime) -> ReadingSet? {
-  claim (result is none) == (@last_line_at is none)
+  claim (result is none) == (@last_date is none)
   claim if result is some(set) { @are_frozen_in(set, now) }
 
   // Each group's values follow the sensors' and those of the groups before it.
@@ -106,10 +106,10 @@ pub fn Readings.freeze(self, now: MonotonicTime) -> ReadingSet? {
       == @histories.flat_map(history => history.values(@instruments, now))
   }
 
-  arrived_at = try @last_line_at
+  date = try @last_date
   var values = @sensor_values(now)
   values.append(@histories.flat_map(history => history.values(@instruments, now)))
-  ReadingSet { number: @line_count, arrived_at, values }
+  ReadingSet { number: @line_count, date, values }
 }
 
 fn Readings.sensor_values(self, now: MonotonicTime) -> List<Value> {
@@ -137,8 +137,8 @@ pub fn Readings.next_expiry(self, now: MonotonicTime) -> MonotonicTime? {
   claim every instrument in @instruments {
     if instrument.latest is some(reading)
         and instrument.sensor.stale_after is some(limit)
-        and reading.arrived_at + limit > now {
-      result is some(time) and time <= reading.arrived_at + limit
+        and reading.date + limit > now {
+      result is some(time) and time <= reading.date + limit
     }
   }
 
@@ -156,16 +156,14 @@ pub fn Readings.next_expiry(self, now: MonotonicTime) -> MonotonicTime? {
   expiries.filter(time => time > now).min()
 }
 
-fn Instrument.expiry(self) -> MonotonicTime? {
-  (try @latest).arrived_at + (try @sensor.stale_after)
-}
+fn Instrument.expiry(self) -> MonotonicTime? { (try @latest).date + (try @sensor.stale_after) }
 
 // The sensor's own reading, whether or not it has a backup.
 pub fn Instrument.value(self, now: MonotonicTime) -> Value {
   reading = @latest else return @unavailable(:no_reading)
   number = reading.number else return @unavailable(:not_a_number)
   expiry = @expiry().map(time => Expiry { time, origin: @sensor.name })
-  Value.known(number, Dating { read_at: reading.arrived_at, expiry }, none).as_of(now)
+  Value.known(number, Dating { date: reading.date, expiry }, none).as_of(now)
 }
 
 fn Instrument.unavailable(self, problem: Problem) -> Value {
@@ -197,7 +195,7 @@ pub spec fn Readings.have_taken_in(
       @instruments[at].is_updated(last_said(words, earlier.sensor.name), date, earlier)
     })
     and @line_count == before.line_count + Int(is_news)
-    and @last_line_at == if is_news { date } else { before.last_line_at }
+    and @last_date == if is_news { date } else { before.last_date }
 }
 
 spec data Said { number: Number? }
@@ -205,7 +203,7 @@ spec data Said { number: Number? }
 spec fn Instrument.is_updated(self, said: Said?, date: MonotonicTime, before: Instrument) -> Bool {
   @sensor == before.sensor
     and if said is some(news) {
-      @latest is some(reading) and reading.number == news.number and reading.arrived_at == date
+      @latest is some(reading) and reading.number == news.number and reading.date == date
     } else {
       @latest == before.latest
     }
@@ -226,10 +224,10 @@ spec fn last_update(updates: [(Size, Number?)], position: Int) -> Said? {
   if at == position { Said { number } } else { last_update(updates[..updates.size - 1], position) }
 }
 
-// The set has the last line's number and time, and each sensor's value.
+// The set has the last line's number and date, and each sensor's value.
 pub spec fn Readings.are_frozen_in(self, set: ReadingSet, now: MonotonicTime) -> Bool {
   set.number == @line_count
-    and @last_line_at == set.arrived_at
+    and @last_date == set.date
     and set.values.size == @instruments.size + @histories.sum(history => history.group.members.size)
     and every at, instrument in @instruments { @shows(set.values[at], instrument, now) }
 }
@@ -254,16 +252,16 @@ spec fn Readings.backup_of(self, instrument: Instrument) -> Instrument? {
 spec fn Instrument.is_available(self, now: MonotonicTime) -> Bool {
   @latest is some(reading)
     and reading.number is not none
-    and if @sensor.stale_after is some(limit) { now < reading.arrived_at + limit }
+    and if @sensor.stale_after is some(limit) { now < reading.date + limit }
 }
 
 // It's this instrument's latest number, is dated no later, and goes stale by this one's limit.
 spec fn Instrument.vouches_for(self, number: Number, dating: Dating) -> Bool {
   @latest is some(reading)
     and reading.number == number
-    and dating.read_at <= reading.arrived_at
+    and dating.date <= reading.date
     and if @sensor.stale_after is some(limit) {
-      dating.expiry is some(expiry) and expiry.time <= reading.arrived_at + limit
+      dating.expiry is some(expiry) and expiry.time <= reading.date + limit
     }
 }
 
@@ -271,17 +269,17 @@ spec fn Instrument.vouches_for(self, number: Number, dating: Dating) -> Bool {
 spec fn Instrument.is_shown_by(self, value: Value, backup: Text?, now: MonotonicTime) -> Bool {
   reading = @latest else return @is_blamed_by(value, :no_reading)
   if reading.number is none { return @is_blamed_by(value, :not_a_number) }
-  if @sensor.stale_after is some(limit) and now >= reading.arrived_at + limit {
+  if @sensor.stale_after is some(limit) and now >= reading.date + limit {
     return @is_blamed_by(value, :stale)
   }
 
   value is :known(number, dating, from)
     and reading.number == number
     and from == backup
-    and dating.read_at == reading.arrived_at
+    and dating.date == reading.date
     and if @sensor.stale_after is some(limit) {
       dating.expiry is some(expiry)
-        and expiry.time == reading.arrived_at + limit
+        and expiry.time == reading.date + limit
         and expiry.origin == @sensor.name
     } else {
       dating.expiry is none

@@ -7,14 +7,14 @@ import ./worksheet { Outcome }
 
 pub data Cell { name: Text, value: Value }
 
-// Every value for the set of readings with this number.
-pub data Row { set: Int, arrived_at: MonotonicTime, cells: List<Cell> }
+// Every value for the set of readings with this number and date.
+pub data Row { set: Int, date: MonotonicTime, cells: List<Cell> }
 
 // Returns none while any value is pending.
 pub fn Row.of(plan: Plan, set: ReadingSet, outcomes: [Outcome]) -> Row? {
   claim if result is some(row) {
     row.set == set.number
-      and row.arrived_at == set.arrived_at
+      and row.date == set.date
       and row.cells.size == plan.columns.size
       and every at, column in plan.columns {
         row.cells[at].name == column.name
@@ -32,7 +32,7 @@ pub fn Row.of(plan: Plan, set: ReadingSet, outcomes: [Outcome]) -> Row? {
     })
   }
 
-  Row { set: set.number, arrived_at: set.arrived_at, cells }
+  Row { set: set.number, date: set.date, cells }
 }
 
 // The frozen set's values, which come first.
@@ -56,14 +56,14 @@ pub fn Row.line(self, now: MonotonicTime, time: Moment) -> Text {
     values = values.object(cell.name, value_json(cell.value.as_of(now), now))
   }
 
-  row = json.object().int("set", @set).int("age_ms", age_ms(@arrived_at, now)).put("time", time)
+  row = json.object().int("set", @set).int("age_ms", age_ms(@date, now)).put("time", time)
   row.object("values", values).finish() + "\n"
 }
 
 fn value_json(value: Value, now: MonotonicTime) -> json.Writer {
   match value {
     :known(number, dating, backup) => {
-      cell = json.object().raw("value", number.text).int("age_ms", age_ms(dating.read_at, now))
+      cell = json.object().raw("value", number.text).int("age_ms", age_ms(dating.date, now))
       if backup is some(name) { cell.text("from", name) } else { cell }
     }
     :unavailable(cause) => json.object().text("unavailable", "{cause}")

@@ -6,7 +6,7 @@ fn row_with(last: Outcome) -> Row? {
     :known(numbers("1")[0], dated(1s), none),
     :known(numbers("2.5")[0], dated(2s), none),
   ]
-  Row.of(diamond(), ReadingSet { number: 7, arrived_at: at(2s), values }, [
+  Row.of(diamond(), ReadingSet { number: 7, date: at(2s), values }, [
     :numbers(numbers("10 11"), dated(1s)),
     :numbers(numbers("-20"), dated(2s)),
     last,
@@ -27,7 +27,7 @@ test "a row has each value with its age, rounded up, or the reason that it's mis
 }
 
 test "a value is blanked from the moment that a reading behind it is as old as its limit" {
-  dating = Dating { read_at: at(1s), expiry: Expiry { time: at(3s), origin: "a" } }
+  dating = Dating { date: at(1s), expiry: Expiry { time: at(3s), origin: "a" } }
   row = row_with(:numbers(numbers("30"), dating)) else panic("nothing is pending")
   expect row.line(at(3s - 1us), Moment.epoch()).contains(`"z":{"value":30,"age_ms":2000}`)
   expect row.line(at(each(3s, 1000h)), Moment.epoch())
@@ -35,9 +35,9 @@ test "a value is blanked from the moment that a reading behind it is as old as i
 }
 
 test "a backup's reading says where it's from, until it's as old as the backup's limit" {
-  dating = Dating { read_at: at(1s), expiry: Expiry { time: at(3s), origin: "gps" } }
+  dating = Dating { date: at(1s), expiry: Expiry { time: at(3s), origin: "gps" } }
   cell = Cell { name: "speed", value: :known(numbers("6.5")[0], dating, "gps") }
-  row = Row { set: 1, arrived_at: at(1s), cells: [cell] }
+  row = Row { set: 1, date: at(1s), cells: [cell] }
   expect row.line(at(1040ms), Moment.epoch())
     .contains(`"speed":{"value":6.5,"age_ms":40,"from":"gps"}`)
   expect row.line(at(3s), Moment.epoch())

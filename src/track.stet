@@ -2,7 +2,7 @@
 import ./values { Number }
 
 // A reading as a group sees it. `number` is none if the sensor sent something else.
-pub data Sample { number: Number?, read_at: MonotonicTime, measured_at: MonotonicTime }
+pub data Sample { number: Number?, date: MonotonicTime, measured_at: MonotonicTime }
 
 // The nearest readings on either side of an instant. One that's measured at just that time is both.
 pub data Span { before: Sample, after: Sample }

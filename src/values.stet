@@ -18,13 +18,13 @@ pub fn Number.float(self) -> F64 { @text.to_float() else panic("it's a float's s
 // out from such a reading has none.
 pub type Value = known(number: Number, dating: Dating, backup: Text?) | unavailable(Cause)
 
-// When the oldest reading behind a number arrived, and when the first of them goes stale.
-pub data Dating { read_at: MonotonicTime, expiry: Expiry? = none }
+// The date of the oldest reading behind a number, and when the first of them goes stale.
+pub data Dating { date: MonotonicTime, expiry: Expiry? = none }
 pub data Expiry { time: MonotonicTime, origin: Text }
 
 // Takes account of one more input.
 pub fn Dating.include(edit self, input: Dating) {
-  @read_at = min(@read_at, input.read_at)
+  @date = min(@date, input.date)
   expiry = input.expiry else return
   if @expiry is some(earliest) and earliest.time <= expiry.time { return }
   @expiry = expiry
@@ -32,7 +32,7 @@ pub fn Dating.include(edit self, input: Dating) {
 
 // It's no newer than the other, and goes stale no later.
 pub spec fn Dating.is_no_fresher_than(self, other: Dating) -> Bool {
-  @read_at <= other.read_at
+  @date <= other.date
     and if other.expiry is some(limit) { @expiry is some(own) and own.time <= limit.time }
 }
 

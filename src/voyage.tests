@@ -119,12 +119,12 @@ fn Boat.draft(self) -> Draft {
 fn whole_part(number: F64) -> Int { (number + 1e-6).floor().to_int() else panic("it's small") }
 
 // A value as the display sees it. A missing one names where the trouble began.
-type Shown = number(Int, read_at: Duration) | missing(origin: Text)
+type Shown = number(Int, date: Duration) | missing(origin: Text)
 
 // The sensors' own readings after a line of them, or all the values in a row.
 data Sheet {
   set: Int,
-  arrived_at: Duration,
+  date: Duration,
   values: Map<Text, Shown>,
   // The `from` of each value that has one.
   backups: Map<Text, Text> = Map(),
@@ -152,8 +152,8 @@ fn sheet_from(line: Str, names: [Text], now: Duration) -> Sheet {
     }
   }
 
-  arrived_at = now - row.at("age_ms").int() * 1ms
-  Sheet { set: row.at("set").int(), arrived_at, values, backups }
+  date = now - row.at("age_ms").int() * 1ms
+  Sheet { set: row.at("set").int(), date, values, backups }
 }
 
 data Asked { ticket: Int, inputs: List<Int>, time: Duration }
@@ -217,7 +217,7 @@ fn Voyage.new(written: Draft) -> Voyage {
     diaries,
     processes: plan.steps.map(step => Process { helper: step.calculation }),
     coordinator: Coordinator.new(plan),
-    sets: [Sheet { set: 0, arrived_at: 0s, values }],
+    sets: [Sheet { set: 0, date: 0s, values }],
   }
 
   voyage.advance()
@@ -282,14 +282,14 @@ fn Voyage.sense(edit self, readings: [(Text, Text?)]) {
     values[name] = if text.to_int() is some(n) { :number(n, @now) } else { :missing(name) }
     for edit diary in @diaries {
       if diary.sensor == name {
-        diary.reports.push(Report { read_at: @now, number: text.to_int() })
+        diary.reports.push(Report { date: @now, number: text.to_int() })
       }
     }
   }
 
   if not line.is_empty() {
-    @sets.push(Sheet { set: @sets.size, arrived_at: @now, values })
-    expiries = @diaries.filter_map(diary => (try diary.reports.last()).read_at + (try diary.limit))
+    @sets.push(Sheet { set: @sets.size, date: @now, values })
+    expiries = @diaries.filter_map(diary => (try diary.reports.last()).date + (try diary.limit))
     times = [@now] + expiries.filter(time => time > @now)
     @freezes.push(times.map(time => (time, expected_at(@diaries, time))))
   }
@@ -364,11 +364,11 @@ fn Voyage.check_nothing_is_due(self) {
 // The row is right, if it's written at this time.
 fn Voyage.check(self, row: Sheet, time: Duration) {
   readings = @sets[row.set]
-  expect row.arrived_at == readings.arrived_at
+  expect row.date == readings.date
 
   // The set was frozen between its line and now, and only an expiry can have changed it.
   expiries = @coordinator.plan.sensors.filter_map(sensor => readings.expiry(sensor))
-  times = [row.arrived_at] + expiries.filter(expiry => row.arrived_at < expiry <= @now)
+  times = [row.date] + expiries.filter(expiry => row.date < expiry <= @now)
   expect times.any(frozen_at => @shows_sensors(row, frozen_at, time))
 
   expect @freezes[row.set].any(((frozen_at, group)) => {
@@ -379,8 +379,8 @@ fn Voyage.check(self, row: Sheet, time: Duration) {
 }
 
 fn Sheet.expiry(self, sensor: Sensor) -> Duration? {
-  :number(_, read_at) = @values[sensor.name] else return none
-  read_at + try sensor.stale_after
+  :number(_, date) = @values[sensor.name] else return none
+  date + try sensor.stale_after
 }
 
 fn Sheet.reading_at(self, sensor: Sensor, time: Duration) -> Shown {
@@ -421,12 +421,12 @@ fn Voyage.shows_group(self, row: Sheet, group: Expected, time: Duration) -> Bool
 
 // The helper's outputs are right for the row's own inputs, or are missing for a good reason.
 fn Process.check(self, row: Sheet) {
-  var inputs = List<Int>(), oldest = row.arrived_at, culprits = List<Text>()
+  var inputs = List<Int>(), oldest = row.date, culprits = List<Text>()
   for name in @helper.inputs {
     match row.values[name] {
-      :number(number, read_at) => {
+      :number(number, date) => {
         inputs.push(number)
-        oldest = min(oldest, read_at)
+        oldest = min(oldest, date)
       }
       :missing(origin) => culprits.push(origin)
     }
@@ -479,7 +479,7 @@ test "every row is right for its own readings, and all is well once the trouble 
   ])
 
   row = sail(diamond, events)
-  expect row.values.values() == [1, 2, 11, 21, 1, 2111].map(n => Shown.number(n, row.arrived_at))
+  expect row.values.values() == [1, 2, 11, 21, 1, 2111].map(n => Shown.number(n, row.date))
 }
 
 test "with any plan, every row is right for its readings, and all is well once the trouble stops" (
@@ -603,7 +603,7 @@ fn Voyage.due_event(self, turn: fn(Str, Int) -> Turn) -> Event? {
 fn Voyage.expect_steady(self, names: [Str], longest_wait: Duration) {
   var previous = 0s
   for (time, row) in @rows {
-    for name in names { expect row.values[name] == :number(row.set, row.arrived_at) }
+    for name in names { expect row.values[name] == :number(row.set, row.date) }
     expect row.backups.is_empty()
     expect time - previous <= longest_wait
     previous = time
@@ -682,7 +682,7 @@ test "however helpers fail, a group keeps its values, though they go stale befor
   voyage = race_by_habit(Boat { ..boat, delays: [0, delay] }, habits, line_gap)
   for (_, row) in voyage.rows {
     if row.set > 1 {
-      expect row.values["g.b"] == :number(row.set, row.arrived_at - line_gap)
+      expect row.values["g.b"] == :number(row.set, row.date - line_gap)
     }
   }
 }

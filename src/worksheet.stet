@@ -42,7 +42,7 @@ pub fn gather(sources: [Source], set: ReadingSet, outcomes: [Outcome]) -> Outcom
     :pending => any source in sources { entry(source, set, outcomes) is none }
   }
 
-  var numbers = List<Number>(), combined = Dating { read_at: set.arrived_at }
+  var numbers = List<Number>(), combined = Dating { date: set.date }
   for source in sources {
     match value_of(source, set, outcomes) else return :pending {
       :known(number, dating, _) => {

@@ -22,7 +22,7 @@ fn set_of(a: Str, b: Str) -> ReadingSet {
     :known(numbers(a)[0], dated(1s), none),
     :known(numbers(b)[0], dated(2s), none),
   ]
-  ReadingSet { number: 2, arrived_at: at(2s), values }
+  ReadingSet { number: 2, date: at(2s), values }
 }
 
 fn shown(set: ReadingSet, helpers: [Helper]) -> List<Text> {
