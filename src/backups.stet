@@ -37,11 +37,15 @@ pub fn fall_back(edit values: [Value], backups: [Backup?], now: MonotonicTime) {
 
   for at, choice in backups {
     backup = choice else continue
-    if values[at].as_of(now) is :unavailable(_)
-        and values[backup.sensor].as_of(now) is :known(number, dating, _) {
-      values[at] = :known(number, dating, backup.name)
-    }
+    if backup.stand_in(at, values, now) is some(value) { values[at] = value }
   }
+}
+
+// The backup's reading, under its name, if it would stand in for the value at this position.
+pub fn Backup.stand_in(self, at: Size, values: [Value], now: MonotonicTime) -> Value? {
+  :unavailable(_) = values[at].as_of(now) else return none
+  :known(number, dating, _) = values[@sensor].as_of(now) else return none
+  :known(number, dating, @name)
 }
 
 // Each is the sensor that was asked for, which has no backup of its own.

@@ -1,8 +1,11 @@
 // Writes rows to standard output from a thread of its own, so that a slow display or disk holds up
 // neither the readings nor the helpers. Only the newest row waits its turn.
+//
+// A row that has gone stale by its turn may be left out, if a better one is on its way.
+// `Outbox.reason_to_leave_out` decides that.
 import io
 import tasks
-import ./backups { Backup, are_one_deep, fall_back }
+import ./backups { Backup, are_one_deep }
 import ./readings { ReadingSet }
 import ./rows { Row }
 
@@ -10,20 +13,31 @@ pub locked port Display = Outbox { show, note_newest, close, next, is_done }
 
 pub type Outbox {
   backups: List<Backup?>,
-  waiting: Row? = none,
-  // What has gone stale in it since this time is a reason to pass it over.
-  stale_since: MonotonicTime = MonotonicTime.distant_past(),
-  // The waiting row has been passed over. It's kept in case it turns out to be the last of all.
-  is_held_back: Bool = false,
+  waiting: Waiting? = none,
   newest: ReadingSet? = none,
-  // The rows that have been passed over since one was last written.
-  left_out: LeftOut? = none,
+  left_out: Streak = :zero,
   is_closed: Bool = false,
 }
   claim are_one_deep(@backups)
-  claim every method except [next, next_at, passes_over] { @left_out == old @left_out }
+  claim every method except [next, next_at, leave_out] { @left_out == old @left_out }
 
-type LeftOut = one_that_went_stale | one_for_a_backup(at: MonotonicTime) | two
+data Waiting {
+  row: Row,
+  made_at: MonotonicTime,
+  was_overtaken_when_made: Bool,
+  // It has had its turn, and is kept only in case it turns out to be the last row of all.
+  is_left_out: Bool = false,
+}
+
+type Reason =
+  // A sensor's own reading in the row is stale, and its backup has taken over.
+  | overtaken
+  // A reading went stale while the row waited for its turn, and a newer set has a fresh one.
+  | renewed
+
+// The rows that have been left out since one was last written.
+type Streak = zero | one(Reason, left_out_at: MonotonicTime) | two
+
 type Delivery = row(Row, now: MonotonicTime) | closed
 
 const changed = tasks.Notify.new()
@@ -35,12 +49,10 @@ pub fn Outbox.new(backups: [Backup?]) -> Outbox {
 }
 
 fn Outbox.show(edit self, take row: Row, now: MonotonicTime) {
-  claim @waiting == row and not @is_held_back
+  claim @waiting is some(waiting) and waiting.row == row and not waiting.is_left_out
 
-  // The backup's row is on its way then, even if the sensor comes back before this one's turn.
-  @stale_since = if @is_at_changeover(row, now, now) { row.date } else { now }
-  @waiting = row
-  @is_held_back = false
+  was_overtaken_when_made = @is_overtaken(row, now, now)
+  @waiting = Waiting { row, made_at: now, was_overtaken_when_made }
   changed.wake_all()
 }
 
@@ -54,84 +66,98 @@ fn Outbox.close(edit self) {
 // The clock is read under the lock, so that it's never behind the row's own dates.
 fn Outbox.next(edit self) -> Delivery? { @next_at(Clock.monotonic()) }
 
+// Gives the waiting row its turn.
 fn Outbox.next_at(edit self, now: MonotonicTime) -> Delivery? {
   // A row is handed over once, and the last of all always is, before the news that it was the last.
-  claim if old @waiting is some(row) {
-    (result == :row(row, now) and @waiting is none)
-      or (result is none and @waiting == row and not @is_closed)
+  claim if old @waiting is some(waiting) {
+    (result == :row(waiting.row, now) and @waiting is none)
+      or (result is none and @waiting?.row == waiting.row and not @is_closed)
   } else {
     @waiting is none and (result == :closed or (result is none and not @is_closed))
   }
 
-  // Any other is held back just if it's passed over.
-  claim if result is some(:row(_, _)) and not @is_closed { Outbox.passes_over returned false }
-  claim if old @waiting is not none and result is none and not old @is_held_back {
-    Outbox.passes_over returned true
+  // Any other is left out just if there's a reason to, and then it's counted once.
+  claim if old @waiting is some(waiting) and not waiting.is_left_out and not @is_closed {
+    if (old self).reason_to_leave_out(waiting, now) is some(reason) {
+      result is none
+        and @waiting?.is_left_out == true
+        and @left_out == if old @left_out is :zero { :one(reason, now) } else { :two }
+    } else {
+      result is not none and @left_out is :zero
+    }
+  } else {
+    @left_out == old @left_out and (result is none or @is_closed)
   }
 
-  row = @waiting else return if @is_closed { :closed } else { none }
-  if not @is_closed and (@is_held_back or @passes_over(row, now)) {
-    @is_held_back = true
-    return none
+  waiting = @waiting else return if @is_closed { :closed } else { none }
+  if not @is_closed {
+    if waiting.is_left_out { return none }
+    if @reason_to_leave_out(waiting, now) is some(reason) {
+      @leave_out(reason, now)
+      return none
+    }
+
+    @left_out = :zero
   }
 
-  @waiting = none
-  :row(row, now)
+  :row((try @waiting.take()).row, now)
 }
 
-// Whether to leave out the waiting row, since it has gone stale and a fresh one is on its way. That
-// one may be held up by a helper that has yet to time out.
-fn Outbox.passes_over(edit self, row: Row, now: MonotonicTime) -> Bool {
-  // The newest set's row is passed over only where a backup has taken over.
-  claim if result {
-    old @newest is some(set) and (set.number > row.set or (old self).has_taken_over(row, now, now))
-  }
-
-  // There any row is, but a second only if it was already stale with the first. A third never is.
-  claim match old @left_out {
-    none => if (old self).has_taken_over(row, now, now) { @left_out == :one_for_a_backup(now) }
-    some(:one_that_went_stale) => result == (old self).has_taken_over(row, now, now)
-    some(:one_for_a_backup(at)) => result == (old self).has_taken_over(row, at, now)
-    some(:two) => not result
-  }
-
-  claim result == (@left_out is not none)
-  claim (@left_out == :two) == (result and old @left_out is not none)
-
-  stale_by = if @left_out is some(:one_for_a_backup(at)) { min(at, now) } else { now }
-  is_at_changeover = @is_at_changeover(row, stale_by, now)
-  @left_out = match @left_out {
-    none if is_at_changeover => :one_for_a_backup(now)
-    none if @has_fresher_set(row, now) => :one_that_went_stale
-    some(:one_that_went_stale | :one_for_a_backup(_)) if is_at_changeover => :two
-    _ => none
-  }
-
-  @left_out is not none
+fn Outbox.leave_out(edit self, reason: Reason, now: MonotonicTime) {
+  if edit @waiting is some(waiting) { waiting.is_left_out = true }
+  @left_out = if @left_out is :zero { :one(reason, now) } else { :two }
 }
 
-fn Outbox.has_fresher_set(self, row: Row, now: MonotonicTime) -> Bool {
-  @newest is some(set)
-    and set.number > row.set
-    and set.renews(row.readings(set.values.size), @stale_since, now)
+// A row is left out so that the display doesn't go blank while the better one is held up, as by a
+// helper that has yet to time out. But rows have to keep coming, so each one that's left out makes
+// it harder to leave out the next.
+fn Outbox.reason_to_leave_out(self, waiting: Waiting, now: MonotonicTime) -> Reason? {
+  // The newest set's row is left out only if a backup has taken over.
+  claim if result is not none {
+    @newest is some(set)
+      and (set.number > waiting.row.set or @has_taken_over(waiting.row, now, now))
+  }
+
+  // A row is left out whenever a backup has taken over from one of its sensors, with two
+  // exceptions. If the row before was left out for a backup too, this one's reading must have been
+  // stale by then. And no third row in succession is left out.
+  claim match @left_out {
+    :zero => if @has_taken_over(waiting.row, now, now) { result == :overtaken }
+    :one(:renewed, _) => (result is not none) == @has_taken_over(waiting.row, now, now)
+    :one(:overtaken, then) => (result is not none) == @has_taken_over(waiting.row, then, now)
+    :two => result is none
+  }
+
+  match @left_out {
+    :zero | :one(:renewed, _) if @is_overtaken(waiting.row, now, now) => :overtaken
+    :one(:overtaken, then) if @is_overtaken(waiting.row, min(then, now), now) => :overtaken
+    :zero if @is_renewed(waiting, now) => :renewed
+    else => none
+  }
 }
 
-// Whether a sensor's own reading in the row was stale by then, and the newest set has its backup's.
-// This brings that set up to date, since a backup may have taken over since the last line was read.
-fn Outbox.is_at_changeover(
-  edit self,
-  row: Row,
-  stale_by: MonotonicTime,
-  now: MonotonicTime,
-) -> Bool {
-  edit set = @newest else return false
-  fall_back(edit set.values, @backups, now)
-  any at, backup in @backups {
-    backup is not none
+// Whether a sensor's own reading in the row was stale at `stale_by`, and its backup stands in now.
+// The backup may have taken over before the newest set was frozen, or since.
+fn Outbox.is_overtaken(self, row: Row, stale_by: MonotonicTime, now: MonotonicTime) -> Bool {
+  set = @newest else return false
+  any at, choice in @backups {
+    choice is some(backup)
       and row.cells[at].value is :known(_, _, none)
       and row.cells[at].value.as_of(stale_by) is :unavailable(_)
-      and set.values[at].as_of(now) is :known(_, _, some(_))
+      and (set.values[at].as_of(now) is :known(_, _, some(_))
+        or backup.stand_in(at, set.values, now) is not none)
   }
+}
+
+// Whether a newer set has a fresh reading in place of one that went stale while the row waited.
+fn Outbox.is_renewed(self, waiting: Waiting, now: MonotonicTime) -> Bool {
+  set = @newest else return false
+  row = waiting.row
+
+  // Once a row is overtaken, the backup's row is on its way, even if the sensor then comes back. So
+  // for such a row, what went stale during its wait for the helpers counts too.
+  since = if waiting.was_overtaken_when_made { row.date } else { waiting.made_at }
+  set.number > row.set and set.renews(row.readings(set.values.size), since, now)
 }
 
 fn Outbox.is_done(self) -> Bool { @is_closed and @waiting is none }

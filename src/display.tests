@@ -80,7 +80,7 @@ test "no row is left out for a backup that has no good reading" {
   expect bridge.written_at_once(bridge.freeze(400ms), 600ms) == "s t u b"
 }
 
-test "a row that was passed over is written after all if it's the last" {
+test "a row that was left out is written after all if it's the last" {
   var bridge = Bridge.new()
   bridge.sense("s=1 t=2 b=7", 0s)
   expect bridge.written_at_once(bridge.freeze(400ms), 600ms) is none

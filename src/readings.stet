@@ -57,7 +57,7 @@ pub fn Readings.new(sensors: [Sensor], backups: [Backup?], groups: [Group]) -> R
 }
 
 // Takes in a line such as "heading=181.5 speed=7.2". A line is one moment, so it's taken whole or
-// not at all. The feed may carry sensors that the plan doesn't use, and those are passed over.
+// not at all. The feed may carry sensors that the plan doesn't use, and those are ignored.
 pub fn Readings.record(edit self, line: [u8], date: MonotonicTime) {
   claim fails == any word in line.word_list() { not word.has('=') }
   claim if fails { identical(self, old self) } else { @have_taken_in(line, date, old self) }
