@@ -125,3 +125,19 @@ def running(plan, log=None, rows_file=None, under=()):
         finally:
             program.kill()
             program.wait()
+
+
+def play_with_stall(plan, lines, file, which, length_ms):
+    """Sends a line every 100 ms, and returns the rows. This needs strace.
+
+    Writes to `file`, which is "rows" or "log", are held up as a disk would hold them. `which` picks
+    the writes: "2+3" is the second, and every third after.
+    """
+    watch = ["-f", "--seccomp-bpf", "-e", "trace=write", "-P", os.path.abspath(file)]
+    delay = f"inject=write:delay_enter={length_ms}ms:when={which}"
+    strace = ["strace", "-o", "trace", *watch, "-e", delay]
+    with open("log", "w") as log, running(plan, log, rows_file="rows", under=strace) as program:
+        program.play(lines, gap=0.1)
+        program.finish()
+        assert "DELAYED" in open("trace").read(), f"write {which} to {file} never stalled"
+        return program.remaining_rows()
